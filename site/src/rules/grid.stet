@@ -1,0 +1,23 @@
+// The squares of the map, and the four winds that cross it.
+
+pub const columns = 9
+pub const rows = 7
+
+// x counts eastward and y southward, from the map's northwest corner.
+pub data Square { x: Int, y: Int }
+
+// A wind is named for the way that it blows things, and not for where it comes from.
+pub table Wind | dx: Int | dy: Int {
+  north        | 0       | -1
+  east         | 1       | 0
+  south        | 0       | 1
+  west         | -1      | 0
+}
+
+pub fn Square.is_on_map(self) -> Bool { 0 <= @x < columns and 0 <= @y < rows }
+
+pub fn Square.toward(self, wind: Wind) -> Square {
+  claim (result.x - @x).abs() + (result.y - @y).abs() == 1
+
+  Square { x: @x + wind.dx, y: @y + wind.dy }
+}

@@ -1,0 +1,92 @@
+// The floating islands, and how a wind moves them.
+import ./grid { Square, Wind }
+
+// The sun is straight overhead, so `squares` is both where an island is and what it shades. An
+// island with no sail is a rock that no wind can move.
+pub data Island { squares: List<Square>, sail: Square? }
+
+// The islands are listed from the highest down, so no two hang at the same height.
+pub data Kingdom { islands: List<Island> }
+
+// Reads a plan whose top left corner is over (x, y). `#` is ground, and `S` is ground with the
+// sail.
+pub fn Island.new(x: Int, y: Int, plan: [Str]) -> Island {
+  var island = Island { squares: [], sail: none }
+  for down, line in plan {
+    for across, mark in line.bytes {
+      square = Square { x: x + across, y: y + down }
+      if mark is '#' | 'S' { island.squares.push(square) }
+      if mark == 'S' { island.sail = square }
+    }
+  }
+
+  island
+}
+
+pub fn Island.shifted(self, wind: Wind) -> Island {
+  Island {
+    squares: @squares.map(square => square.toward(wind)),
+    sail: @sail.map(square => square.toward(wind)),
+  }
+}
+
+pub fn Kingdom.is_on_map(self) -> Bool {
+  claim result == every island in @islands {
+    every square in island.squares { square.is_on_map() }
+  }
+
+  @islands.all(island => island.is_on_map())
+}
+
+pub fn Island.is_on_map(self) -> Bool { @squares.all(square => square.is_on_map()) }
+
+// Whether the island at `rank`, where 0 is the highest, has a sail that the sun reaches.
+pub fn Kingdom.catches_wind(self, rank: Int) -> Bool {
+  require 0 <= rank < @islands.size
+  claim result == has_sunlit_sail(self, rank)
+
+  sail = @islands[rank].sail else return false
+  not @islands[..rank].any(higher => higher.squares.has(sail))
+}
+
+// Where a wind would leave the islands, even if that's over the map's edge.
+pub fn Kingdom.blown(self, wind: Wind) -> Kingdom {
+  claim result.islands.size == @islands.size
+
+  // Only the shadows from before the wind count.
+  claim every rank, island in @islands {
+    if has_sunlit_sail(self, rank) {
+      is_one_square_on(island, result.islands[rank], wind)
+    } else {
+      result.islands[rank] == island
+    }
+  }
+
+  var islands = List<Island>()
+  for rank, island in @islands {
+    islands.push(if @catches_wind(rank) { island.shifted(wind) } else { island })
+  }
+
+  Kingdom { islands }
+}
+
+// Returns none if the wind would carry an island off the map. Such a wind can't be called at all,
+// since stopping just that island would leave a sunlit sail standing still.
+pub fn Kingdom.after(self, wind: Wind) -> Kingdom? {
+  claim (result is none) == not @blown(wind).is_on_map()
+  claim if result is some(next) { next == @blown(wind) and next.is_on_map() }
+
+  next = @blown(wind)
+  if next.is_on_map() { next } else { none }
+}
+
+spec fn has_sunlit_sail(kingdom: Kingdom, rank: Int) -> Bool {
+  sail = kingdom.islands.get(rank)?.sail else return false
+  every higher in 0..rank { not kingdom.islands[higher].squares.has(sail) }
+}
+
+spec fn is_one_square_on(before: Island, after: Island, wind: Wind) -> Bool {
+  after.squares.size == before.squares.size
+    and (every i, square in before.squares { after.squares[i] == square.toward(wind) })
+    and after.sail == before.sail.map(square => square.toward(wind))
+}
