@@ -2,6 +2,7 @@
 
 pub const columns = 9
 pub const rows = 7
+pub const field_count = columns * rows
 
 // x counts eastward and y southward, from the map's northwest corner.
 pub data Square { x: Int, y: Int }
@@ -20,4 +21,20 @@ pub fn Square.toward(self, wind: Wind) -> Square {
   claim (result.x - @x).abs() + (result.y - @y).abs() == 1
 
   Square { x: @x + wind.dx, y: @y + wind.dy }
+}
+
+// Fields are numbered row by row, from the northwest corner.
+pub fn square_of(field: Int) -> Square { Square { x: field % columns, y: field / columns } }
+
+pub fn Square.field(self) -> Int { @y * columns + @x }
+
+// Each square of the map has just one number, so a sum over the numbers counts each square once.
+pub proof fn fields_match_squares(field: Int, square: Square) {
+  claim if 0 <= field < field_count {
+    square_of(field).is_on_map() and square_of(field).field() == field
+  }
+
+  claim if square.is_on_map() {
+    0 <= square.field() < field_count and square_of(square.field()) == square
+  }
 }

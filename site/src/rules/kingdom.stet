@@ -40,6 +40,10 @@ pub fn Kingdom.is_on_map(self) -> Bool {
 
 pub fn Island.is_on_map(self) -> Bool { @squares.all(square => square.is_on_map()) }
 
+pub fn Kingdom.shades(self, square: Square) -> Bool {
+  @islands.any(island => island.squares.has(square))
+}
+
 // Whether the island at `rank`, where 0 is the highest, has a sail that the sun reaches.
 pub fn Kingdom.catches_wind(self, rank: Int) -> Bool {
   require 0 <= rank < @islands.size
