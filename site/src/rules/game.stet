@@ -1,0 +1,57 @@
+// One try at a puzzle.
+import ./flight { Flight }
+import ./grid { Wind }
+import ./kingdom { Kingdom }
+import ./puzzle { Puzzle }
+
+pub type Outcome = flying | paid | overdue
+
+pub type Game { pub readonly puzzle: Puzzle, pub readonly flight: Flight }
+  claim @flight.start() == @puzzle.solution.start()
+  claim @flight.winds.size <= @puzzle.days
+
+pub fn Game.new(puzzle: Puzzle) -> Game {
+  claim result.puzzle == puzzle and result.flight.winds.is_empty()
+
+  Game { puzzle, flight: Flight(puzzle.solution.start()) }
+}
+
+pub fn Game.kingdom(self) -> read Kingdom { @flight.end() }
+pub fn Game.bill(self) -> Int { @puzzle.land.bill(@kingdom()) }
+pub fn Game.days_used(self) -> Size { @flight.winds.size }
+pub fn Game.days_left(self) -> Int { @puzzle.days - @days_used() }
+
+// The bill is paid as soon as it fits, since there's no way to pass a day without a wind.
+pub fn Game.outcome(self) -> Outcome {
+  claim (result == :paid) == (@bill() <= @puzzle.treasury)
+  claim (result == :overdue) == (@bill() > @puzzle.treasury and @days_used() == @puzzle.days)
+
+  // Whoever gets to where the navigator got has won, even on the last day.
+  claim if @kingdom() == @puzzle.solution.end() { result == :paid }
+
+  if @bill() <= @puzzle.treasury { :paid } else if @days_left() == 0 { :overdue } else { :flying }
+}
+
+// The bill that a wind would lead to, or none if it would carry an island off the map.
+pub fn Game.forecast(self, wind: Wind) -> Int? { @puzzle.land.bill(try @kingdom().after(wind)) }
+
+// Returns false, and spends no day, if the wind can't be called.
+pub fn Game.call(edit self, wind: Wind) -> Bool {
+  claim result == ((old self).outcome() == :flying and (old self).kingdom().blown(wind).is_on_map())
+  claim if result { @kingdom() == (old self).kingdom().blown(wind) }
+  claim if result { @flight.winds == old @flight.winds + [wind] }
+  claim if result { (old self).forecast(wind) == @bill() }
+  claim if not result { identical(self, old self) }
+  claim @puzzle == old @puzzle
+
+  @outcome() == :flying and @flight.call(wind)
+}
+
+// Takes back every wind after the first `days`.
+pub fn Game.rewind_to(edit self, days: Size) {
+  require days <= @days_used()
+  claim @days_used() == days and @kingdom() == (old @flight.stops)[days]
+  claim @puzzle == old @puzzle
+
+  @flight.rewind_to(days)
+}
