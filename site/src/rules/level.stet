@@ -1,0 +1,8 @@
+import ./kingdom { Island, Kingdom }
+import ./land { Land }
+import ./puzzle { Puzzle }
+
+// A level has no treasury of its own. The page works one out by solving it.
+pub data Level { title: Text, advice: Text, days: Size, islands: List<Island>, land: Land }
+
+pub fn Level.puzzle(self) -> Puzzle { Puzzle(@land, Kingdom { islands: @islands }, @days) }
