@@ -1,0 +1,51 @@
+// Where the map's squares appear on the canvas. The land fills the lower part of the picture and
+// the islands keep to the sky above it, so that they never hide a field.
+import ../rules/grid { columns, rows }
+
+// How much narrower each row looks than the one in front of it.
+const foreshortening = 0.032
+
+pub data Point { x: F64 = 0.0, y: F64 = 0.0 }
+pub Point is vector
+
+pub fn Point.new(x: F64, y: F64) -> Point { Point { x, y } }
+
+// A level sheet of squares, seen in perspective from the south. All of these are in pixels:
+// `middle` and `front` place the middle of its south edge, `unit` is a square's width there, and
+// `depth` is how far up the canvas its north edge is.
+pub data Plane { middle: F64, front: F64, unit: F64, depth: F64 }
+
+fn shrinkage(y: F64) -> F64 { 1.0 / (1.0 + (F64(rows) - y) * foreshortening) }
+
+// The width in pixels of a square that's `y` rows from the north edge.
+pub fn Plane.unit_at(self, y: F64) -> F64 { @unit * shrinkage(y) }
+
+// Turns a position in squares into one in pixels.
+pub fn Plane.at(self, spot: Point) -> Point {
+  Point {
+    x: @middle + (spot.x - F64(columns) / 2.0) * @unit_at(spot.y),
+    y: @front - @depth * (1.0 - shrinkage(spot.y)) / (1.0 - shrinkage(0.0)),
+  }
+}
+
+// The corners of a square, clockwise from its northwest one.
+pub fn Plane.tile(self, corner: Point, inset: F64 = 0.0) -> List<Point> {
+  (near, far) = (inset, 1.0 - inset)
+  [Point(near, near), Point(far, near), Point(far, far), Point(near, far)].map(
+    offset => @at(corner + offset)
+  )
+}
+
+pub data Camera { width: F64, height: F64 }
+
+pub fn Camera.ground(self) -> Plane {
+  unit = min(@width / (F64(columns) + 0.3), @height * 0.118)
+  Plane {
+    middle: @width / 2.0,
+    front: @height - unit * 0.3,
+    unit,
+    depth: min(@height * 0.44, unit * 5.4),
+  }
+}
+
+pub fn Camera.horizon(self) -> F64 { @ground().at(Point(0.0, -0.7)).y }

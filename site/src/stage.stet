@@ -1,0 +1,47 @@
+// The canvases. The land is on one that's painted only when it changes.
+import browser
+import ./picture/brush { Pen }
+import ./picture/camera { Camera }
+import ./picture/fields
+import ./picture/scenery
+import ./play
+
+var camera: Camera? = none
+
+fn watch_size(element: HTMLElement) {
+  ResizeObserver(_ => {
+    (width, height) = (F64(element.client_width), F64(element.client_height))
+    @camera = if width > 0.0 and height > 0.0 { Camera { width, height } } else { none }
+  }).observe(element)
+}
+
+// Wipes a canvas, and gives it as many pixels as the screen has there.
+fn fresh_pen(canvas: HTMLCanvasElement, size: Camera) -> Pen? {
+  sharpness = min(window.device_pixel_ratio, 2.0)
+  width = (size.width * sharpness).to_int_clamped(1, 8192)
+  height = (size.height * sharpness).to_int_clamped(1, 8192)
+  if canvas.width != width { canvas.width = width }
+  if canvas.height != height { canvas.height = height }
+
+  pen = try canvas.get_context("2d")
+  pen.set_transform(F64(width) / size.width, 0, 0, F64(height) / size.height, 0, 0)
+  pen.clear_rect(0, 0, size.width, size.height)
+  pen
+}
+
+task paint_land {
+  restart on @camera, play.level
+
+  await next_draw()
+  size = @camera else return
+  canvas = document.element("canvas#land")
+  pen = fresh_pen(canvas, size) else return
+  scenery.draw(pen, size)
+  fields.draw(pen, size.ground(), play.level.land)
+}
+
+pub view Stage() {
+  <div class="stage" on.mount={watch_size(element)}>
+    <canvas id="land" aria-hidden="true"></canvas>
+  </div>
+}
