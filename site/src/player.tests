@@ -1,5 +1,5 @@
 // Steps that the page tests share.
-import test_tabs { BrowserTab, css, open_tab, wait }
+import test_tabs { BrowserTab, TestColor, css, open_tab, wait }
 import ./picture/camera { Camera, Point }
 
 pub fn open_game() -> BrowserTab {
@@ -13,4 +13,27 @@ pub fn open_game() -> BrowserTab {
 pub fn pixel_of(tab: BrowserTab, x: F64, y: F64) -> Point {
   box = tab.bounding_box(css(".stage"))
   Camera { width: box.width, height: box.height }.ground().at(Point(x, y))
+}
+
+// Reads the shadow back from the canvas, as the "x,y" of each field that's darkened exactly once.
+pub fn shaded_fields(tab: BrowserTab) -> Text {
+  fields_where(tab, 0.53, 0.17, color => color.a == 143)
+}
+
+// The fields that have a matching pixel at this place inside them, row by row.
+pub fn fields_where(
+  tab: BrowserTab,
+  across: F64,
+  down: F64,
+  matches: fn(TestColor) -> Bool,
+) -> Text {
+  var found = List<Text>()
+  for y in 0..7 {
+    for x in 0..9 {
+      pixel = pixel_of(tab, F64(x) + across, F64(y) + down)
+      if matches(tab.color_at(css("#kingdom"), pixel.x, pixel.y)) { found.push("{x},{y}") }
+    }
+  }
+
+  found.join(" ")
 }

@@ -3,7 +3,9 @@ import browser
 import ./picture/brush { Pen }
 import ./picture/camera { Camera }
 import ./picture/fields
+import ./picture/figure { figures_of }
 import ./picture/scenery
+import ./picture/shadows
 import ./play
 
 var camera: Camera? = none
@@ -40,8 +42,23 @@ task paint_land {
   fields.draw(pen, size.ground(), play.level.land)
 }
 
+fn animate(canvas: HTMLCanvasElement) {
+  loop {
+    _ = await Window.next_frame()
+    size = @camera else continue
+    pen = fresh_pen(canvas, size) else return
+    shadows.draw(pen, size.ground(), play.level.land, figures_of(play.game.kingdom()))
+  }
+}
+
 pub view Stage() {
   <div class="stage" on.mount={watch_size(element)}>
     <canvas id="land" aria-hidden="true"></canvas>
+    <canvas
+      id="kingdom"
+      role="img"
+      aria-label="The kingdom, and its shadow on the fields"
+      on.mount={await animate(element)}
+    ></canvas>
   </div>
 }

@@ -1,5 +1,5 @@
 import test_tabs { BrowserTab, css, wait }
-import ./player { open_game, pixel_of }
+import ./player { fields_where, open_game, pixel_of, shaded_fields }
 
 with test_tabs
 
@@ -19,4 +19,28 @@ test "the fields are painted where the map has them, at any size" {
     expect field_color(tab, 4, 5) == fields.color_of(:tulips)
     expect field_color(tab, 1, 5) == fields.color_of(:pasture)
   }
+}
+
+fn fields_with_coins(tab: BrowserTab) -> Text {
+  fields_where(tab, 0.83, 0.5, color => color.r > 240 and color.g > 190 and color.b < 150)
+}
+
+fn sunlit_sails(tab: BrowserTab) -> Text {
+  fields_where(
+    tab,
+    0.22,
+    0.5,
+    color => (color.r, color.g, color.b, color.a) == (255, 255, 255, 255),
+  )
+}
+
+fn shaded_sails(tab: BrowserTab) -> Text {
+  fields_where(tab, 0.22, 0.5, color => color.r < 30 and color.a == 255)
+}
+
+test "the shadow, the coins and the sails are drawn under the islands" {
+  tab = open_game()
+  expect shaded_fields(tab) == "1,3 2,3 3,3 4,3 1,4 2,4 3,4 4,4"
+  expect fields_with_coins(tab) == "1,3 2,3 3,3 4,3 1,4 2,4 3,4 4,4"
+  expect sunlit_sails(tab) == "1,3" and shaded_sails(tab) == "2,4"
 }

@@ -1,0 +1,96 @@
+// The kingdom's shadow on the land, which shows all that's needed to plan a move.
+import browser
+import ../rules/grid { Square, field_count, square_of }
+import ../rules/land { Land }
+import ./brush { Pen, corner_of, disc, line, polygon, stand, trace_shape }
+import ./camera { Plane, Point }
+import ./figure { Figure }
+import ./outline { Edge, edges }
+
+pub fn draw(pen: Pen, ground: Plane, land: Land, figures: [Figure]) {
+  draw_shade(pen, ground, figures)
+  for rank, figure in reverse figures { draw_border(pen, ground, figure, rank) }
+  draw_coins(pen, ground, land, figures)
+  for rank in reverse 0..figures.size { draw_sail_token(pen, ground, figures, rank) }
+}
+
+// All the shadows are filled as one shape. A field is billed once, so it's also darkened once.
+fn draw_shade(pen: Pen, ground: Plane, figures: [Figure]) {
+  pen.begin_path()
+  for figure in figures {
+    for square in figure.island.squares { trace_shape(pen, ground.tile(figure.corner(square))) }
+  }
+
+  pen.fill_style = "rgb(16 22 66 / 0.56)"
+  pen.fill()
+}
+
+fn draw_border(pen: Pen, ground: Plane, figure: Figure, rank: Int) {
+  trace_edges(
+    pen,
+    ground,
+    edges(figure.island.squares, inset: 0.03 + 0.055 * F64(rank)),
+    figure.lag,
+  )
+  pen.line_cap = :round
+  pen.line_width = max(ground.unit * 0.03, 1.5)
+  pen.stroke_style = figure.estate.color
+  pen.stroke()
+}
+
+fn trace_edges(pen: Pen, ground: Plane, border: [Edge], lag: Point) {
+  pen.begin_path()
+  for edge in border {
+    (from, to) = (ground.at(edge.from + lag), ground.at(edge.to + lag))
+    pen.move_to(from.x, from.y)
+    pen.line_to(to.x, to.y)
+  }
+}
+
+// A coin grows as the shadow creeps over its field.
+fn draw_coins(pen: Pen, ground: Plane, land: Land, figures: [Figure]) {
+  for field in 0..field_count {
+    square = square_of(field)
+    rate = land.crop_at(square).rate
+    var size = 0.0
+    for figure in figures { size = min(size + figure.cover(square), 1.0) }
+    if rate == 0 or size < 0.2 { continue }
+    stand(pen, ground, corner_of(square) + Point(0.71, 0.5), () => {
+      pen.scale(size, size)
+      coin(pen, "{rate}")
+    })
+  }
+}
+
+pub fn coin(pen: Pen, face: Str) {
+  disc(pen, "#9a6410", 0, 2, 17)
+  disc(pen, "#f7c33b", 0, 0, 17)
+  disc(pen, "#ffe28a", 0, 0, 13.5)
+  pen.fill_style = "#553305"
+  pen.font = "bold 23px system-ui, sans-serif"
+  pen.text_align = :center
+  pen.fill_text(face, 0, 8)
+}
+
+// A token is bright if its sail is sunlit, and dark if it's shaded. Those on one square fan out.
+fn draw_sail_token(pen: Pen, ground: Plane, figures: [Figure], rank: Int) {
+  figure = figures[rank]
+  sail = figure.island.sail else return
+  above = F64(figures[..rank].count(other => other.island.sail == sail))
+  (face, ink) = if figure.is_sunlit { ("#ffffff", "#27304f") } else { ("#161b38", "#8791b8") }
+  stand(pen, ground, figure.corner(sail) + Point(0.31 - 0.14 * above, 0.5 + 0.24 * above), () => {
+    if figure.is_sunlit { sunburst(pen) }
+    disc(pen, figure.estate.color, 0, 0, 20)
+    disc(pen, face, 0, 0, 15)
+    polygon(pen, ink, [Point(-3, -11), Point(9, 4), Point(-3, 4)])
+    line(pen, ink, 2.5, Point(-7, 7.5), Point(7, 7.5))
+  })
+}
+
+fn sunburst(pen: Pen) {
+  for ray in 0..12 {
+    angle = F64(ray * 30).to_radians()
+    outward = Point(angle.cos(), angle.sin())
+    line(pen, "#fff3b8", 3, outward * 22.0, outward * 26.0)
+  }
+}
