@@ -1,7 +1,24 @@
+import ./account { Account }
+import ./controls { Compass, Corrections, Herald }
+import ./keys
+import ./play
 import ./stage { Stage }
 
 view Page() {
-  <main class="game light">
-    <Stage/>
+  <main class="game light" on.keydown={keys.press(event)}>
+    <header class="masthead">
+      <h1>"The Shadow Tax"</h1>
+    </header>
+    <section class="brief">
+      <h2>{play.level.title}</h2>
+      <p>{play.level.advice}</p>
+    </section>
+    <div class="window"><Stage/></div>
+    <div class="desk">
+      <Account/>
+      <Compass/>
+      <Corrections/>
+      <Herald/>
+    </div>
   </main>
 }

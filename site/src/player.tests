@@ -37,3 +37,18 @@ pub fn fields_where(
 
   found.join(" ")
 }
+
+// Presses an arrow key for each of the letters N, E, S and W.
+pub fn blow(tab: BrowserTab, winds: Str) {
+  for letter in winds.bytes {
+    turn = "NESW".find(letter) else panic("not a wind")
+    tab.press(["up", "right", "down", "left"][turn])
+  }
+}
+
+// The bill, the treasury and the days left.
+pub fn account(tab: BrowserTab) -> List<Int> {
+  tab.texts(css(".account dd")).filter_map(figure => figure.to_int())
+}
+
+pub fn news(tab: BrowserTab) -> Text { tab.texts(css(".herald")).join("") }

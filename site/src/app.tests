@@ -1,0 +1,60 @@
+import test_tabs { css }
+import ./player { account, blow, news, open_game }
+
+with test_tabs
+
+// The Village stays over fields worth 18 coins, and the Castle adds 8, 2, 4 or 6.
+test "each wind spends a day, and leads to the bill that its button promised" {
+  tab = open_game()
+  expect account(tab) == [24, 0, 8]
+  expect tab.texts(css(".wind small")) == ["bill 26", "bill 20", "bill 22", "bill 24"]
+  tab.click("Blow east")
+  expect account(tab) == [20, 0, 7]
+  expect tab.count(css(".calendar i")) == 8 and tab.count(css(".calendar .spent")) == 1
+}
+
+test "each arrow key calls its own wind" {
+  tab = open_game()
+  for (wind, bill) in [("N", 26), ("E", 20), ("S", 22), ("W", 24)] {
+    blow(tab, wind)
+    expect account(tab) == [bill, 0, 7]
+    tab.press("z")
+  }
+}
+
+test "Undo takes back one wind and Restart all of them, and neither goes past the start" {
+  tab = open_game()
+  start = account(tab)
+  blow(tab, "EE")
+  second_day = account(tab)
+  blow(tab, "N")
+  tab.click("Undo")
+  expect account(tab) == second_day
+  tab.click("Restart")
+  expect tab.is_disabled("Undo") and tab.is_disabled("Restart")
+  tab.press("z")
+  tab.press("r")
+  expect account(tab) == start
+
+  // The keys still work, though the button that had the focus is now disabled.
+  blow(tab, "EE")
+  expect account(tab) == second_day
+}
+
+test "a wind toward the edge is explained, and costs nothing" {
+  tab = open_game()
+  blow(tab, "W")
+  before = account(tab)
+  expect tab.texts(css("#forecast-west")) == ["edge"]
+  tab.click("Blow west")
+  expect account(tab) == before
+  expect news(tab) == "Blowing west would carry an island off the map. No day was spent."
+  tab.press("z")
+  expect news(tab) == ""
+}
+
+test "the page fits a phone" {
+  tab = open_game()
+  tab.resize(340, 700)
+  expect not tab.overflows_horizontally(css("html"))
+}

@@ -1,0 +1,52 @@
+// The buttons that call the winds and take them back.
+import icons { Icon }
+import ./play
+import ./rules/grid { Wind }
+
+pub view Compass() {
+  <div class="compass" role="group" aria-label="Winds">
+    for wind in Wind.all { <WindButton wind={wind}/> }
+    <p>"Call a wind"</p>
+  </div>
+}
+
+// A wind that's blocked can still be pressed, so that the page can say why it won't blow.
+view WindButton(wind: Wind) {
+  live forecast = play.game.forecast(wind)
+
+  <button
+    class="wind to-{wind.name}"
+    class.blocked={@forecast is none}
+    aria-label="Blow {wind.name}"
+    aria-describedby="forecast-{wind.name}"
+    on.click={play.call(wind)}
+  >
+    <Icon name={icons.arrow_big_up}/>
+    <small id="forecast-{wind.name}">
+      if @forecast is some(bill) { "bill {bill}" } else { "edge" }
+    </small>
+  </button>
+}
+
+pub view Corrections() {
+  <div class="corrections">
+    <button disabled={play.game.days_used() == 0} on.click={play.undo()}>
+      <Icon name={icons.undo_2}/>"Undo"
+    </button>
+    <button disabled={play.game.days_used() == 0} on.click={play.start_over()}>
+      <Icon name={icons.rotate_ccw}/>"Restart"
+    </button>
+  </div>
+}
+
+pub view Herald() {
+  <p class="herald" role="status">{news()}</p>
+}
+
+fn news() -> Text {
+  if play.refused is some(wind) {
+    return "Blowing {wind.name} would carry an island off the map. No day was spent."
+  }
+
+  ""
+}
