@@ -1,6 +1,7 @@
 import ./account { Account }
 import ./controls { Compass, Corrections, Herald }
 import ./keys
+import ./ledger { Ledger }
 import ./play
 import ./stage { Stage }
 
@@ -19,6 +20,7 @@ view Page() {
       <Compass/>
       <Corrections/>
       <Herald/>
+      <Ledger/>
     </div>
   </main>
 }

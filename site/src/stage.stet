@@ -2,7 +2,7 @@
 import browser
 import ./picture/brush { Pen }
 import ./picture/camera { Camera }
-import ./picture/fields
+import ./picture/crops
 import ./picture/figure { figures_of }
 import ./picture/scenery
 import ./picture/shadows
@@ -39,7 +39,7 @@ task paint_land {
   canvas = document.element("canvas#land")
   pen = fresh_pen(canvas, size) else return
   scenery.draw(pen, size)
-  fields.draw(pen, size.ground(), play.level.land)
+  crops.draw(pen, size.ground(), play.level.land)
 }
 
 fn animate(canvas: HTMLCanvasElement) {

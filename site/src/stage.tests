@@ -15,9 +15,9 @@ test "the fields are painted where the map has them, at any size" {
   for (width, height) in [(1280, 800), (1000, 900)] {
     tab.resize(width, height)
     wait(400ms)
-    expect field_color(tab, 5, 1) == fields.color_of(:lake)
-    expect field_color(tab, 4, 5) == fields.color_of(:tulips)
-    expect field_color(tab, 1, 5) == fields.color_of(:pasture)
+    expect field_color(tab, 5, 1) == crops.color_of(:lake)
+    expect field_color(tab, 4, 5) == crops.color_of(:tulips)
+    expect field_color(tab, 1, 5) == crops.color_of(:pasture)
   }
 }
 

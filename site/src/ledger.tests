@@ -1,0 +1,11 @@
+import test_tabs { css }
+import ./player { blow, open_game }
+
+test "the ledger lists each shaded field once, and follows the wind" with test_tabs {
+  tab = open_game()
+  expect tab.texts(css(".ledger td")).join(" ")
+    == "Lake 0 0 0 Pasture 1 1 1 Wheat 2 4 8 Orchard 3 0 0 Tulips 5 3 15"
+  blow(tab, "EEEEN")
+  expect tab.texts(css(".ledger td")).join(" ")
+    == "Lake 0 2 0 Pasture 1 3 3 Wheat 2 0 0 Orchard 3 0 0 Tulips 5 0 0"
+}
