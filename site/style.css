@@ -12,6 +12,8 @@
   --helm-height: 9rem;
 }
 
+h2, h3 { font-family: var(--font-heading); }
+
 body { margin: 0; background: var(--parchment); }
 
 .game {

@@ -1,6 +1,6 @@
 // Steps that the page tests share.
 import test_tabs { BrowserTab, TestColor, css, open_tab, wait }
-import ./picture/camera { Camera, Point }
+import ./picture/camera { Camera, Plane, Point }
 
 pub fn open_game() -> BrowserTab {
   tab = open_tab("/")
@@ -9,10 +9,9 @@ pub fn open_game() -> BrowserTab {
   tab
 }
 
-// The pixel of the stage that shows a position on the map.
-pub fn pixel_of(tab: BrowserTab, x: F64, y: F64) -> Point {
+pub fn ground_of(tab: BrowserTab) -> Plane {
   box = tab.bounding_box(css(".stage"))
-  Camera { width: box.width, height: box.height }.ground().at(Point(x, y))
+  Camera { width: box.width, height: box.height }.ground()
 }
 
 // Reads the shadow back from the canvas, as the "x,y" of each field that's darkened exactly once.
@@ -27,10 +26,11 @@ pub fn fields_where(
   down: F64,
   matches: fn(TestColor) -> Bool,
 ) -> Text {
+  ground = ground_of(tab)
   var found = List<Text>()
   for y in 0..7 {
     for x in 0..9 {
-      pixel = pixel_of(tab, F64(x) + across, F64(y) + down)
+      pixel = ground.at(Point(F64(x) + across, F64(y) + down))
       if matches(tab.color_at(css("#kingdom"), pixel.x, pixel.y)) { found.push("{x},{y}") }
     }
   }

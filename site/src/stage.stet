@@ -3,9 +3,8 @@ import browser
 import ./picture/brush { Pen }
 import ./picture/camera { Camera }
 import ./picture/crops
-import ./picture/figure { figures_of }
+import ./picture/scene
 import ./picture/scenery
-import ./picture/shadows
 import ./play
 
 var camera: Camera? = none
@@ -44,10 +43,10 @@ task paint_land {
 
 fn animate(canvas: HTMLCanvasElement) {
   loop {
-    _ = await Window.next_frame()
+    now = await Window.next_frame()
     size = @camera else continue
     pen = fresh_pen(canvas, size) else return
-    shadows.draw(pen, size.ground(), play.level.land, figures_of(play.game.kingdom()))
+    scene.draw(pen, size, play.game, now / 1000.0)
   }
 }
 

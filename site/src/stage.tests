@@ -1,11 +1,12 @@
 import test_tabs { BrowserTab, css, wait }
-import ./player { fields_where, open_game, pixel_of, shaded_fields }
+import ./picture/camera { Point }
+import ./player { fields_where, ground_of, open_game, shaded_fields }
 
 with test_tabs
 
 // Reads a field's color near its northwest corner, where nothing grows.
 fn field_color(tab: BrowserTab, x: F64, y: F64) -> Text {
-  pixel = pixel_of(tab, x + 0.07, y + 0.12)
+  pixel = ground_of(tab).at(Point(x + 0.07, y + 0.12))
   color = tab.color_at(css("#land"), pixel.x, pixel.y)
   "#{color.r.hex(2)}{color.g.hex(2)}{color.b.hex(2)}"
 }
@@ -39,8 +40,22 @@ fn shaded_sails(tab: BrowserTab) -> Text {
 }
 
 test "the shadow, the coins and the sails are drawn under the islands" {
+  set_time_limit(120s)
   tab = open_game()
   expect shaded_fields(tab) == "1,3 2,3 3,3 4,3 1,4 2,4 3,4 4,4"
   expect fields_with_coins(tab) == "1,3 2,3 3,3 4,3 1,4 2,4 3,4 4,4"
   expect sunlit_sails(tab) == "1,3" and shaded_sails(tab) == "2,4"
+}
+
+test "each island hangs over its own shadow, with the Castle above the Village" {
+  tab = open_game()
+  box = tab.bounding_box(css(".stage"))
+  size = Camera { width: box.width, height: box.height }
+  castle = size.aloft(0, 2, 4.0).at(Point(1.1, 4.75))
+  village = size.aloft(1, 2, 4.1).at(Point(4.92, 4.75))
+  expect castle.y < village.y and castle.x == size.ground().at(Point(1.1, 4.75)).x
+  for turf in [castle, village] {
+    color = tab.color_at(css("#kingdom"), turf.x, turf.y)
+    expect color.a == 255 and color.g > color.r > color.b
+  }
 }

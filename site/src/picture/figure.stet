@@ -43,3 +43,10 @@ pub fn Figure.cover(self, field: Square) -> F64 {
 
   covered
 }
+
+pub fn Figure.middle(self) -> Point {
+  var total = Point {}
+  for square in @island.squares { total += @corner(square) + Point(0.5, 0.5) }
+
+  total / F64(@island.squares.size)
+}

@@ -14,13 +14,21 @@ pub fn draw(pen: Pen, ground: Plane, land: Land, figures: [Figure]) {
   for rank in reverse 0..figures.size { draw_sail_token(pen, ground, figures, rank) }
 }
 
-// All the shadows are filled as one shape. A field is billed once, so it's also darkened once.
-fn draw_shade(pen: Pen, ground: Plane, figures: [Figure]) {
+pub fn trace_figures(pen: Pen, plane: Plane, figures: [Figure]) {
   pen.begin_path()
   for figure in figures {
-    for square in figure.island.squares { trace_shape(pen, ground.tile(figure.corner(square))) }
+    for square in figure.island.squares { trace_shape(pen, plane.tile(figure.corner(square))) }
   }
+}
 
+// A field is billed once, so it's also darkened once. All the shadows are filled as one shape,
+// after any column of shade that crosses them has been rubbed out.
+fn draw_shade(pen: Pen, ground: Plane, figures: [Figure]) {
+  trace_figures(pen, ground, figures)
+  pen.global_composite_operation = :destination_out
+  pen.fill_style = "black"
+  pen.fill()
+  pen.global_composite_operation = :source_over
   pen.fill_style = "rgb(16 22 66 / 0.56)"
   pen.fill()
 }
