@@ -3,7 +3,7 @@ import browser
 import ./picture/brush { Pen }
 import ./picture/camera { Camera }
 import ./picture/crops
-import ./picture/scene
+import ./picture/scene { Scene }
 import ./picture/scenery
 import ./play
 
@@ -42,11 +42,21 @@ task paint_land {
 }
 
 fn animate(canvas: HTMLCanvasElement) {
+  var scene = Scene(play.game)
+  var last_frame = await Window.next_frame()
   loop {
     now = await Window.next_frame()
+    if Window.matches_media("(prefers-reduced-motion: reduce)") {
+      scene = Scene(play.game)
+    } else {
+      scene.follow(play.game)
+      scene.advance((now - last_frame) / 1000.0)
+    }
+
+    last_frame = now
     size = @camera else continue
     pen = fresh_pen(canvas, size) else return
-    scene.draw(pen, size, play.game, now / 1000.0)
+    scene.draw(pen, size)
   }
 }
 

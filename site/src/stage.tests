@@ -1,6 +1,6 @@
 import test_tabs { BrowserTab, css, wait }
 import ./picture/camera { Point }
-import ./player { fields_where, ground_of, open_game, shaded_fields }
+import ./player { blow, fields_where, ground_of, open_game, shaded_fields }
 
 with test_tabs
 
@@ -58,4 +58,25 @@ test "each island hangs over its own shadow, with the Castle above the Village" 
     color = tab.color_at(css("#kingdom"), turf.x, turf.y)
     expect color.a == 255 and color.g > color.r > color.b
   }
+}
+
+test "the picture catches up with quick winds, and a lake gets no coin" {
+  set_time_limit(120s)
+  tab = open_game()
+  blow(tab, "EEEEN")
+  wait(2s)
+  expect shaded_fields(tab) == "5,2 6,2 4,3 5,3 6,3"
+  expect fields_with_coins(tab) == "4,3 5,3 6,3"
+  expect sunlit_sails(tab) == "5,2 4,3"
+}
+
+test "with reduced motion, the shadow is in place by the next frame" {
+  set_time_limit(120s)
+  tab = open_game()
+  tab.set_reduced_motion(true)
+  tab.set_frame_rate(50)
+  wait(200ms)
+  blow(tab, "E")
+  wait(20ms)
+  expect shaded_fields(tab) == "2,3 3,3 4,3 2,4 3,4 4,4"
 }

@@ -1,15 +1,52 @@
-// Everything in the picture that moves.
+// Everything in the picture that moves. The game never waits for it: a wind takes effect at once,
+// and the scene catches up, so no key is lost however fast they come.
 import browser
 import ../rules/game { Game }
 import ./brush { Pen }
-import ./camera { Camera }
-import ./figure { figures_of }
+import ./camera { Camera, Point }
+import ./figure { Figure, figures_of }
 import ./islands
+import ./outline { heading }
 import ./shadows
+import ./weather
 
-pub fn draw(pen: Pen, camera: Camera, game: Game, seconds: F64) {
-  figures = figures_of(game.kingdom())
-  islands.draw_shafts(pen, camera, figures, seconds)
-  shadows.draw(pen, camera.ground(), game.puzzle.land, figures)
-  islands.draw(pen, camera, figures, seconds)
+// An island covers half of the way that's left in this many seconds.
+const glide_half_life = 0.07
+
+data Gust { heading: Point, began: F64 }
+
+pub type Scene { game: Game, figures: List<Figure>, seconds: F64 = 0.0, gust: Gust? = none }
+
+pub fn Scene.new(game: Game) -> Scene { Scene { game, figures: figures_of(game.kingdom()) } }
+
+// Sets the islands gliding from wherever they're drawn to where the game has them.
+pub fn Scene.follow(edit self, game: Game) {
+  if game == @game { return }
+
+  var figures = figures_of(game.kingdom())
+  if game.puzzle == @game.puzzle {
+    for rank, drawn in @figures { figures[rank].lag = drawn.middle() - figures[rank].middle() }
+    if game.days_used() > @game.days_used() {
+      @gust = game.flight.winds.last().map(wind => Gust { heading: heading(wind), began: @seconds })
+    }
+  }
+
+  @figures = figures
+  @game = game
+}
+
+pub fn Scene.advance(edit self, seconds: F64) {
+  @seconds += seconds
+  remaining = (-seconds / glide_half_life).exp2()
+  for edit figure in @figures { figure.lag = figure.lag * remaining }
+}
+
+pub fn Scene.draw(self, pen: Pen, camera: Camera) {
+  weather.draw_clouds(pen, camera, @seconds)
+  islands.draw_shafts(pen, camera, @figures, @seconds)
+  shadows.draw(pen, camera.ground(), @game.puzzle.land, @figures)
+  islands.draw(pen, camera, @figures, @seconds)
+  if @gust is some(gust) {
+    weather.draw_gust(pen, camera, gust.heading, @seconds - gust.began)
+  }
 }
