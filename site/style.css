@@ -46,7 +46,7 @@ body { margin: 0; background: var(--parchment); }
 
 @media (max-width: 760px) {
   :root { --helm-height: 6rem; }
-  .game { grid-template: "masthead" auto "brief" auto "window" auto "desk" 1fr / minmax(0, 1fr); }
+  .game { grid-template: "masthead" auto "brief" auto "window" auto "roster" auto "desk" 1fr / minmax(0, 1fr); }
   .brief { min-height: 0; padding-block: 0.4rem; }
   .window { position: relative; height: clamp(19rem, 100svh - 27rem, 110vw); }
   .desk { gap: 0.5rem; padding-top: 0.5rem; }

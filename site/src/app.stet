@@ -3,6 +3,7 @@ import ./controls { Compass, Corrections, Herald }
 import ./keys
 import ./ledger { Ledger }
 import ./play
+import ./roster { Roster }
 import ./stage { Stage }
 
 view Page() {
@@ -15,6 +16,7 @@ view Page() {
       <p>{play.level.advice}</p>
     </section>
     <div class="window"><Stage/></div>
+    <Roster/>
     <div class="desk">
       <Account/>
       <Compass/>

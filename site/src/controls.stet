@@ -1,5 +1,6 @@
 // The buttons that call the winds and take them back.
 import icons { Icon }
+import ./attention
 import ./play
 import ./rules/grid { Wind }
 
@@ -20,6 +21,8 @@ view WindButton(wind: Wind) {
     aria-label="Blow {wind.name}"
     aria-describedby="forecast-{wind.name}"
     on.click={play.call(wind)}
+    on.pointerenter={attention.consider(wind)}
+    on.pointerleave={attention.consider(none)}
   >
     <Icon name={icons.arrow_big_up}/>
     <small id="forecast-{wind.name}">

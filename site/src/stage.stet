@@ -1,5 +1,6 @@
 // The canvases. The land is on one that's painted only when it changes.
 import browser
+import ./attention
 import ./picture/brush { Pen }
 import ./picture/camera { Camera }
 import ./picture/crops
@@ -56,7 +57,7 @@ fn animate(canvas: HTMLCanvasElement) {
     last_frame = now
     size = @camera else continue
     pen = fresh_pen(canvas, size) else return
-    scene.draw(pen, size)
+    scene.draw(pen, size, attention.wind, attention.island)
   }
 }
 

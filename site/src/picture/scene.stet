@@ -2,6 +2,7 @@
 // and the scene catches up, so no key is lost however fast they come.
 import browser
 import ../rules/game { Game }
+import ../rules/grid { Wind }
 import ./brush { Pen }
 import ./camera { Camera, Point }
 import ./figure { Figure, figures_of }
@@ -41,10 +42,14 @@ pub fn Scene.advance(edit self, seconds: F64) {
   for edit figure in @figures { figure.lag = figure.lag * remaining }
 }
 
-pub fn Scene.draw(self, pen: Pen, camera: Camera) {
+pub fn Scene.draw(self, pen: Pen, camera: Camera, considered: Wind?, highlighted: Int?) {
   weather.draw_clouds(pen, camera, @seconds)
   islands.draw_shafts(pen, camera, @figures, @seconds)
-  shadows.draw(pen, camera.ground(), @game.puzzle.land, @figures)
+  shadows.draw(pen, camera.ground(), @game.puzzle.land, @figures, highlighted)
+  if considered is some(wind) and @game.kingdom().after(wind) is some(next) {
+    shadows.draw_forecast(pen, camera.ground(), next)
+  }
+
   islands.draw(pen, camera, @figures, @seconds)
   if @gust is some(gust) {
     weather.draw_gust(pen, camera, gust.heading, @seconds - gust.began)

@@ -1,14 +1,19 @@
 // The kingdom's shadow on the land, which shows all that's needed to plan a move.
 import browser
 import ../rules/grid { Square, field_count, square_of }
+import ../rules/kingdom { Kingdom }
 import ../rules/land { Land }
 import ./brush { Pen, corner_of, disc, line, polygon, stand, trace_shape }
 import ./camera { Plane, Point }
 import ./figure { Figure }
 import ./outline { Edge, edges }
 
-pub fn draw(pen: Pen, ground: Plane, land: Land, figures: [Figure]) {
+pub fn draw(pen: Pen, ground: Plane, land: Land, figures: [Figure], highlighted: Int?) {
   draw_shade(pen, ground, figures)
+  for rank, figure in figures {
+    if highlighted == rank { draw_highlight(pen, ground, figure) }
+  }
+
   for rank, figure in reverse figures { draw_border(pen, ground, figure, rank) }
   draw_coins(pen, ground, land, figures)
   for rank in reverse 0..figures.size { draw_sail_token(pen, ground, figures, rank) }
@@ -101,4 +106,26 @@ fn sunburst(pen: Pen) {
     outward = Point(angle.cos(), angle.sin())
     line(pen, "#fff3b8", 3, outward * 22.0, outward * 26.0)
   }
+}
+
+// Picks out one island's shadow from among the rest.
+fn draw_highlight(pen: Pen, ground: Plane, figure: Figure) {
+  trace_figures(pen, ground, [figure])
+  pen.fill_style = "{figure.estate.color}80"
+  pen.fill()
+}
+
+// A dotted line around where the whole shadow will be after the next wind.
+pub fn draw_forecast(pen: Pen, ground: Plane, next: Kingdom) {
+  shaded = List.filled_by(field_count, square_of).filter(square => next.shades(square))
+  trace_edges(pen, ground, edges(shaded), Point {})
+  pen.line_cap = :round
+  pen.set_line_dash([ground.unit * 0.06, ground.unit * 0.09])
+  for (color, width) in [("#232b4a", 0.065), ("#ffffff", 0.035)] {
+    pen.stroke_style = color
+    pen.line_width = ground.unit * width
+    pen.stroke()
+  }
+
+  pen.set_line_dash(List<F64>())
 }

@@ -1,0 +1,32 @@
+import test_tabs { BrowserTab, TestColor, css, wait }
+import ./picture/camera { Point }
+import ./player { ground_of, open_game }
+
+with test_tabs
+
+fn color_over(tab: BrowserTab, x: F64, y: F64) -> TestColor {
+  wait(400ms)
+  pixel = ground_of(tab).at(Point(x, y))
+  tab.color_at(css("#kingdom"), pixel.x, pixel.y)
+}
+
+test "pointing at a wind outlines the shadow that it would leave" {
+  tab = open_game()
+  tab.hover("Blow south")
+  expect color_over(tab, 3.0, 6.0).a == 255
+
+  // The Village's sail is shaded, so its part of the outline doesn't move.
+  expect color_over(tab, 5.0, 6.0).a == 0
+  tab.hover(css("h1"))
+  expect color_over(tab, 3.0, 6.0).a == 0
+}
+
+test "pressing an island's name picks out its shadow, until it's pressed again" {
+  tab = open_game()
+  for is_pinned in [true, false] {
+    tab.click(css(".roster button:last-child"))
+    tab.hover(css("h1"))
+    expect (color_over(tab, 4.3, 4.5).g > 120) == is_pinned
+    expect color_over(tab, 1.3, 4.5).g < 40
+  }
+}
