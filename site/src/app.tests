@@ -58,3 +58,17 @@ test "the page fits a phone" {
   tab.resize(340, 700)
   expect not tab.overflows_horizontally(css("html"))
 }
+
+test "a hint leads back from a dead end, and then lights the wind to call" {
+  tab = open_game()
+  blow(tab, "NN")
+  tab.click("Hint")
+  expect news(tab) == "The navigator can't pay from here in time. Undo 2 winds."
+  tab.click("Undo")
+  expect news(tab) == "The navigator can't pay from here in time. Undo 1 wind."
+  tab.click("Undo")
+  expect news(tab) == "The navigator says: blow east."
+  expect tab.attribute(css(".advised"), "aria-label") == "Blow east"
+  blow(tab, "E")
+  expect news(tab) == "" and tab.count(css(".advised")) == 0
+}

@@ -27,6 +27,7 @@
 
 .wind:hover { filter: brightness(1.08); }
 .wind:active { translate: 0 2px; box-shadow: none; }
+.wind.advised { background: var(--gold); box-shadow: 0 3px 0 #9a6410; color: var(--ink); }
 .wind.blocked { background: var(--rule); box-shadow: none; color: var(--faded-ink); }
 .wind small { color: inherit; font-size: 0.82rem; }
 .wind :global(svg) { width: 1.4rem; height: 1.4rem; fill: currentColor; rotate: var(--bearing); }

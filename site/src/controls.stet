@@ -18,6 +18,7 @@ view WindButton(wind: Wind) {
   <button
     class="wind to-{wind.name}"
     class.blocked={@forecast is none}
+    class.advised={play.notice == :hint(:blow(wind))}
     aria-label="Blow {wind.name}"
     aria-describedby="forecast-{wind.name}"
     on.click={play.call(wind)}
@@ -39,6 +40,9 @@ pub view Corrections() {
     <button disabled={play.game.days_used() == 0} on.click={play.start_over()}>
       <Icon name={icons.rotate_ccw}/>"Restart"
     </button>
+    <button disabled={play.outcome == :paid} on.click={play.ask_navigator()}>
+      <Icon name={icons.compass}/>"Hint"
+    </button>
   </div>
 }
 
@@ -47,9 +51,10 @@ pub view Herald() {
 }
 
 fn news() -> Text {
-  if play.refused is some(wind) {
-    return "Blowing {wind.name} would carry an island off the map. No day was spent."
+  match (play.notice else return "") {
+    :refused(wind) => "Blowing {wind.name} would carry an island off the map. No day was spent."
+    :hint(:blow(wind)) => "The navigator says: blow {wind.name}."
+    :hint(:take_back(winds)) =>
+      "The navigator can't pay from here in time. Undo {winds.with_noun("wind", "winds")}."
   }
-
-  ""
 }

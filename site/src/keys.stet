@@ -3,7 +3,7 @@ import widgets/shortcuts { Command }
 import ./play
 import ./rules/grid { Wind }
 
-pub type Order = blow(Wind) | undo | start_over
+pub type Order = blow(Wind) | undo | start_over | hint
 
 pub const commands: List<Command<Order>> = [
   Command { id: :blow(:north), label: "Blow north", keys: "up" },
@@ -12,6 +12,7 @@ pub const commands: List<Command<Order>> = [
   Command { id: :blow(:west), label: "Blow west", keys: "left" },
   Command { id: :undo, label: "Undo", keys: "z" },
   Command { id: :start_over, label: "Restart", keys: "r" },
+  Command { id: :hint, label: "Hint", keys: "h" },
 ]
 
 var listener = shortcuts.Listener()
@@ -25,5 +26,6 @@ pub fn press(event: KeyEvent) {
     :blow(wind) => play.call(wind)
     :undo => play.undo()
     :start_over => play.start_over()
+    :hint => play.ask_navigator()
   }
 }
