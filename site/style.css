@@ -9,7 +9,7 @@
   --rule: #e2d4b0;
   --gold: #f7c33b;
   --font-heading: "Iowan Old Style", "Palatino Linotype", Palatino, Georgia, "Liberation Serif", serif;
-  --helm-height: 9rem;
+  --helm-height: 10rem;
 }
 
 h2, h3 { font-family: var(--font-heading); }
@@ -39,6 +39,8 @@ body { margin: 0; background: var(--parchment); }
 .masthead h1 { flex: 1; margin: 0; font-size: 1.45rem; white-space: nowrap; }
 
 .brief { grid-area: brief; min-height: 6.6rem; padding: 0.6rem 1.1rem; }
+.brief header { display: flex; align-items: baseline; justify-content: space-between; }
+.brief small { color: var(--faded-ink); white-space: nowrap; }
 .brief h2 { margin: 0 0 0.15rem; font-size: 1.2rem; }
 .brief p { margin: 0; color: var(--faded-ink); font-size: 0.88rem; line-height: 1.4; }
 

@@ -5,6 +5,7 @@ import ./ledger { Ledger }
 import ./play
 import ./roster { Roster }
 import ./stage { Stage }
+import ./verdict { FinalDemand, Receipt }
 
 view Page() {
   <main class="game light" on.keydown={keys.press(event)}>
@@ -12,14 +13,18 @@ view Page() {
       <h1>"The Shadow Tax"</h1>
     </header>
     <section class="brief">
-      <h2>{play.level.title}</h2>
+      <header><h2>{play.level.title}</h2><small>{play.place.region()}</small></header>
       <p>{play.level.advice}</p>
     </section>
     <div class="window"><Stage/></div>
     <Roster/>
     <div class="desk">
       <Account/>
-      <Compass/>
+      match play.outcome {
+        :flying => <Compass/>
+        :paid => <Receipt/>
+        :overdue => <FinalDemand/>
+      }
       <Corrections/>
       <Herald/>
       <Ledger/>

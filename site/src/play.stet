@@ -1,18 +1,27 @@
 // The game that's being played.
-import ./rules/campaign { shires }
 import ./rules/game { Game }
 import ./rules/grid { Wind }
 import ./rules/hint { Hint, hint_for }
+import ./rules/place { Place }
 
 pub type Notice = refused(Wind) | hint(Hint)
 
-pub var level = shires[0]
-pub var game = Game(shires[0].puzzle())
+pub var place = Place.shire(0)
+pub live level = @place.level()
+pub var game = Game(@level.puzzle())
+pub var had_hint = false
 
 // It's about the present position, so it goes as soon as that changes.
 pub var notice: Notice? = none
 
 pub live outcome = @game.outcome()
+pub live crowns = @game.crowns(@had_hint)
+
+pub fn go_to(next: Place) {
+  @place = next
+  @game = Game(@level.puzzle())
+  start_over()
+}
 
 pub fn call(wind: Wind) {
   if @outcome != :flying { return }
@@ -29,10 +38,14 @@ pub fn undo() {
 }
 
 pub fn ask_navigator() {
-  if hint_for(@game) is some(hint) { @notice = :hint(hint) }
+  @notice = :hint(hint_for(@game) else return)
+  @had_hint = true
 }
 
-pub fn start_over() { rewind_to(0) }
+pub fn start_over() {
+  @had_hint = false
+  rewind_to(0)
+}
 
 fn rewind_to(days: Size) {
   @game.rewind_to(days)

@@ -51,7 +51,7 @@ pub fn Scene.draw(self, pen: Pen, camera: Camera, considered: Wind?, highlighted
   }
 
   islands.draw(pen, camera, @figures, @seconds)
-  if @gust is some(gust) {
-    weather.draw_gust(pen, camera, gust.heading, @seconds - gust.began)
-  }
+  gust = @gust else return
+  weather.draw_gust(pen, camera, gust.heading, @seconds - gust.began)
+  if @game.outcome() == :paid { weather.draw_fireworks(pen, camera, @seconds - gust.began) }
 }

@@ -1,7 +1,7 @@
-// Clouds and gusts, which are only for show.
+// Clouds, gusts and fireworks, which are only for show.
 import browser
 import math { pi }
-import ./brush { Pen, scatter, stamp }
+import ./brush { Pen, line, scatter, stamp }
 import ./camera { Camera, Point }
 
 const gust_seconds = 0.7
@@ -46,5 +46,33 @@ pub fn draw_gust(pen: Pen, camera: Camera, heading: Point, age: F64) {
       if streak % 3 == 0 { pen.arc(10, -9, 9, pi / 2.0, -pi, counterclockwise: true) }
       pen.stroke()
     })
+  }
+}
+
+// A few seconds of fireworks, for a bill that was paid `age` seconds ago.
+pub fn draw_fireworks(pen: Pen, camera: Camera, age: F64) {
+  for rocket in 0..14 {
+    progress = (age - F64(rocket) * 0.28) / 1.5
+    if not (0.0 < progress < 1.0) { continue }
+    x = camera.width * (0.1 + 0.8 * (F64(rocket) * 0.382 + 0.15).floor_mod(1.0))
+    y = camera.horizon() * (0.2 + 0.45 * scatter(rocket, 9))
+    color = ["#ffd23f", "#ff5d73", "#ffffff", "#a55cf0"][rocket % 4]
+    stamp(pen, Point(x, y), camera.ground().unit, () => draw_burst(pen, color, progress))
+  }
+}
+
+fn draw_burst(pen: Pen, color: Str, progress: F64) {
+  spread = 1.0 - (1.0 - progress).powi(4)
+  fall = 30.0 * progress * progress
+  for spark in 0..30 {
+    angle = F64(spark * 12).to_radians()
+    tip = Point(angle.cos(), angle.sin()) * spread * (95.0 - 24.0 * F64(spark % 3))
+    line(
+      pen,
+      color,
+      5.0 * (1.0 - progress),
+      tip * 0.85 + Point(0, fall * 0.8),
+      tip + Point(0, fall),
+    )
   }
 }

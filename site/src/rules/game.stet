@@ -4,6 +4,9 @@ import ./grid { Wind }
 import ./kingdom { Kingdom }
 import ./puzzle { Puzzle }
 
+pub const most_crowns = 3
+
+pub type Crowns = Int where 0 <= it <= most_crowns
 pub type Outcome = flying | paid | overdue
 
 pub type Game { pub readonly puzzle: Puzzle, pub readonly flight: Flight }
@@ -54,4 +57,13 @@ pub fn Game.rewind_to(edit self, days: Size) {
   claim @puzzle == old @puzzle
 
   @flight.rewind_to(days)
+}
+
+// There's a crown for paying, one for doing so as quickly as the navigator, and one for doing so
+// with no hints.
+pub fn Game.crowns(self, had_hint: Bool) -> Crowns {
+  claim (result > 0) == (@outcome() == :paid)
+
+  if @outcome() != :paid { return 0 }
+  1 + (if @days_used() <= @puzzle.par() { 1 } else { 0 }) + (if had_hint { 0 } else { 1 })
 }

@@ -53,6 +53,14 @@ pub fn Kingdom.catches_wind(self, rank: Int) -> Bool {
   not @islands[..rank].any(higher => higher.squares.has(sail))
 }
 
+pub fn Kingdom.flies_as_one(self) -> Bool {
+  for rank in 0..@islands.size {
+    if not @catches_wind(rank) { return false }
+  }
+
+  true
+}
+
 // Where a wind would leave the islands, even if that's over the map's edge.
 pub fn Kingdom.blown(self, wind: Wind) -> Kingdom {
   claim result.islands.size == @islands.size
