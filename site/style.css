@@ -53,3 +53,7 @@ body { margin: 0; background: var(--parchment); }
   .window { position: relative; height: clamp(19rem, 100svh - 27rem, 110vw); }
   .desk { gap: 0.5rem; padding-top: 0.5rem; }
 }
+
+dialog { background: var(--parchment); color: var(--ink); }
+dialog header { display: flex; gap: 1rem; align-items: center; }
+dialog h2 { flex: 1; margin: 0; font-size: 1.5rem; }

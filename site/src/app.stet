@@ -1,4 +1,6 @@
+import icons { Icon }
 import ./account { Account }
+import ./atlas { Atlas }
 import ./controls { Compass, Corrections, Herald }
 import ./keys
 import ./ledger { Ledger }
@@ -11,6 +13,7 @@ view Page() {
   <main class="game light" on.keydown={keys.press(event)}>
     <header class="masthead">
       <h1>"The Shadow Tax"</h1>
+      <button class="ghost small" on.click={atlas.open()}><Icon name={icons.map}/>"Atlas"</button>
     </header>
     <section class="brief">
       <header><h2>{play.level.title}</h2><small>{play.place.region()}</small></header>
@@ -29,5 +32,6 @@ view Page() {
       <Herald/>
       <Ledger/>
     </div>
+    if atlas.is_open { <Atlas/> }
   </main>
 }

@@ -3,13 +3,14 @@ import ./rules/game { Game }
 import ./rules/grid { Wind }
 import ./rules/hint { Hint, hint_for }
 import ./rules/place { Place }
+import ./saved { Bookmark }
 
 pub type Notice = refused(Wind) | hint(Hint)
 
-pub var place = Place.shire(0)
+pub var place = saved.bookmark.place
 pub live level = @place.level()
-pub var game = Game(@level.puzzle())
-pub var had_hint = false
+pub var game = Game.resume(@level.puzzle(), saved.bookmark.winds)
+pub var had_hint = saved.bookmark.had_hint
 
 // It's about the present position, so it goes as soon as that changes.
 pub var notice: Notice? = none
@@ -26,6 +27,7 @@ pub fn go_to(next: Place) {
 pub fn call(wind: Wind) {
   if @outcome != :flying { return }
   @notice = if @game.call(wind) { none } else { :refused(wind) }
+  save()
 }
 
 pub fn undo() {
@@ -40,6 +42,7 @@ pub fn undo() {
 pub fn ask_navigator() {
   @notice = :hint(hint_for(@game) else return)
   @had_hint = true
+  save()
 }
 
 pub fn start_over() {
@@ -50,4 +53,10 @@ pub fn start_over() {
 fn rewind_to(days: Size) {
   @game.rewind_to(days)
   @notice = none
+  save()
+}
+
+fn save() {
+  saved.set_bookmark(Bookmark { place: @place, winds: @game.flight.winds, had_hint: @had_hint })
+  if @crowns > 0 { saved.award(@place, @crowns) }
 }

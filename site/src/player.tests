@@ -1,5 +1,5 @@
 // Steps that the page tests share.
-import test_tabs { BrowserTab, TestColor, css, open_tab, wait }
+import test_tabs { BrowserTab, TestColor, css, open_tab, role, wait }
 import ./picture/camera { Camera, Plane, Point }
 
 pub fn open_game() -> BrowserTab {
@@ -52,3 +52,15 @@ pub fn account(tab: BrowserTab) -> List<Int> {
 }
 
 pub fn news(tab: BrowserTab) -> Text { tab.texts(css(".herald")).join("") }
+
+pub fn travel(tab: BrowserTab, label: Str) {
+  tab.click(role(:button, "Atlas"))
+  tab.click(css(".place strong", text: label))
+}
+
+pub fn total_crowns(tab: BrowserTab) -> Text {
+  tab.click(role(:button, "Atlas"))
+  total = tab.texts(css(".total")).join("")
+  tab.click("Close")
+  total
+}

@@ -1,5 +1,6 @@
 // How the game ended. This takes the compass's place, and leaves the picture in view.
 import icons { Icon }
+import ./atlas
 import ./crowns { CrownRow }
 import ./play
 
@@ -11,13 +12,16 @@ pub view Receipt() {
       if play.had_hint { "with a hint. " } else { "with no hints. " }
       "The navigator took {play.game.puzzle.par()}."
     </p>
-    if play.place.next_shire() is some(next) {
-      // A double click on the last wind would otherwise land here, and skip the receipt.
-      <button class="primary" autofocus on.click={if event.click_count < 2 { play.go_to(next) }}>
-        "Next shire"<Icon name={icons.arrow_right}/>
-      </button>
-    }
+    // A double click on the last wind would otherwise land here, and skip the receipt.
+    <button class="primary" autofocus on.click={if event.click_count < 2 { move_on() }}>
+      if play.place.next_shire() is none { "Choose where next" } else { "Next shire" }
+      <Icon name={icons.arrow_right}/>
+    </button>
   </section>
+}
+
+fn move_on() {
+  if play.place.next_shire() is some(next) { play.go_to(next) } else { atlas.open() }
 }
 
 pub view FinalDemand() {

@@ -19,6 +19,16 @@ pub fn Game.new(puzzle: Puzzle) -> Game {
   Game { puzzle, flight: Flight(puzzle.solution.start()) }
 }
 
+// Picks up a saved game. The winds may have been edited by hand, so it stops at any that's refused.
+pub fn Game.resume(puzzle: Puzzle, winds: [Wind]) -> Game {
+  var game = Game(puzzle)
+  for wind in winds {
+    if not game.call(wind) { break }
+  }
+
+  game
+}
+
 pub fn Game.kingdom(self) -> read Kingdom { @flight.end() }
 pub fn Game.bill(self) -> Int { @puzzle.land.bill(@kingdom()) }
 pub fn Game.days_used(self) -> Size { @flight.winds.size }

@@ -1,4 +1,5 @@
 // The squares of the map, and the four winds that cross it.
+import json { Json }
 
 pub const columns = 9
 pub const rows = 7
@@ -14,6 +15,8 @@ pub table Wind | dx: Int | dy: Int {
   south        | 0       | 1
   west         | -1      | 0
 }
+
+Wind is Json
 
 pub fn Square.is_on_map(self) -> Bool { 0 <= @x < columns and 0 <= @y < rows }
 

@@ -1,9 +1,13 @@
 // Everywhere that the kingdom can be sent.
+import json { Json }
 import ./campaign { shires }
 import ./level { Level }
 
 pub type ShireIndex = Int where 0 <= it < shires.size
 pub type Place = shire(ShireIndex)
+Place is Json
+
+pub const every_shire = List.filled_by(shires.size, index => Place.shire(index))
 
 pub fn Place.level(self) -> Level {
   match self {

@@ -1,0 +1,64 @@
+// The dialog in which to choose where to play.
+import widgets/dialog
+import ./crowns { CrownRow }
+import ./picture/crops { color_of }
+import ./play
+import ./rules/game { most_crowns }
+import ./rules/grid { columns, rows, square_of }
+import ./rules/land { Land }
+import ./rules/place { Place, every_shire }
+import ./saved
+
+pub var is_open = false
+
+pub fn open() { @is_open = true }
+
+fn choose(place: Place) {
+  // Choosing the place that's being played goes back to that game, and doesn't throw it away.
+  if place != play.place or play.outcome != :flying { play.go_to(place) }
+  @is_open = false
+}
+
+pub view Atlas() {
+  live won = every_shire.sum(shire => saved.best_at(shire))
+
+  <dialog.Dialog class="atlas" aria-label="Atlas" on.close={@is_open = false}>
+    <header>
+      <h2>"Atlas"</h2>
+      <p class="total">"{@won} of {every_shire.size * most_crowns} crowns"</p>
+      <button on.click={@is_open = false}>"Close"</button>
+    </header>
+    <div class="places">
+      for index, shire in every_shire key index {
+        <Card place={shire} label="{index + 1}. {shire.level().title}"/>
+      }
+    </div>
+  </dialog.Dialog>
+}
+
+view Card(place: Place, label: Str) {
+  <button class="plain place" aria-current={place == play.place} on.click={choose(place)}>
+    <Thumbnail land={place.level().land}/>
+    <strong>{label}</strong>
+    <CrownRow crowns={saved.best_at(place)}/>
+  </button>
+}
+
+view Thumbnail(land: Land) {
+  <svg
+    class="thumbnail"
+    viewBox="0 0 {columns} {rows}"
+    preserveAspectRatio="none"
+    aria-hidden="true"
+  >
+    for field, crop in land.crops key field {
+      <rect
+        x={square_of(field).x}
+        y={square_of(field).y}
+        width="0.94"
+        height="0.92"
+        fill={color_of(crop)}
+      />
+    }
+  </svg>
+}

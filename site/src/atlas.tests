@@ -1,0 +1,23 @@
+import test_tabs { css }
+import ./player { account, blow, open_game, travel }
+
+with test_tabs
+
+test "the last shire can be chosen and paid, and then leads back to the atlas" {
+  tab = open_game()
+  travel(tab, "12. The Great Audit")
+  expect account(tab) == [20, 3, 13]
+  blow(tab, "SWESWWENNWS")
+  tab.click("Choose where next")
+  expect tab.count(css(".place .won")) == 3 and tab.count(css("[aria-current=true] .won")) == 3
+}
+
+test "looking at the atlas doesn't disturb the game" {
+  tab = open_game()
+  blow(tab, "E")
+  tab.click("Atlas")
+  blow(tab, "E")
+  tab.press("escape")
+  travel(tab, "1. A Fair Wind")
+  expect account(tab) == [20, 0, 7]
+}

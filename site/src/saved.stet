@@ -1,0 +1,26 @@
+// What the browser remembers between visits.
+import json { Json }
+import storage
+import ./rules/game { Crowns }
+import ./rules/grid { Wind }
+import ./rules/place { Place }
+
+// Only the winds are saved, and not where they led, so a saved game can't break the rules.
+pub data Bookmark { place: Place = :shire(0), winds: List<Wind> = [], had_hint: Bool = false }
+Bookmark is Json
+
+data Honors { best: Map<Place, Crowns> = Map() }
+Honors is Json
+
+live bookmark_slot = storage.slot("shadow-tax.bookmark", Bookmark {})
+live honors = storage.slot("shadow-tax.honors", Honors {})
+
+pub live bookmark = @bookmark_slot.value
+
+pub fn set_bookmark(next: Bookmark) { @bookmark_slot.set(next) }
+
+pub fn best_at(place: Place) -> Crowns { @honors.value.best.get(place) else 0 }
+
+pub fn award(place: Place, crowns: Crowns) {
+  @honors.change(it => it.best[place] = max(crowns, it.best.get(place) else 0))
+}
