@@ -18,3 +18,6 @@
 .place[aria-current="true"] { border-color: var(--primary); }
 .place strong { flex: 1; font: bold 0.9rem/1.2 var(--font-heading); }
 .thumbnail { width: 100%; height: 4.6rem; border-radius: 5px; }
+
+.beyond { display: flex; flex-wrap: wrap; gap: 0.6rem; }
+.beyond button { flex: 1 0 14rem; min-height: 3rem; border: 2px solid var(--rule); background: #fffdf4; }

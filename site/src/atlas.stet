@@ -1,4 +1,6 @@
 // The dialog in which to choose where to play.
+import icons { Icon }
+import locale
 import widgets/dialog
 import ./crowns { CrownRow }
 import ./picture/crops { color_of }
@@ -20,6 +22,7 @@ fn choose(place: Place) {
 }
 
 pub view Atlas() {
+  var today = Place.daily(locale.local_date(Clock.now()) else panic("the clock is out of range"))
   live won = every_shire.sum(shire => saved.best_at(shire))
 
   <dialog.Dialog class="atlas" aria-label="Atlas" on.close={@is_open = false}>
@@ -32,6 +35,16 @@ pub view Atlas() {
       for index, shire in every_shire key index {
         <Card place={shire} label="{index + 1}. {shire.level().title}"/>
       }
+    </div>
+    <div class="beyond">
+      <button on.click={choose(@today)}>
+        <Icon name={icons.calendar}/>
+        <span>"Today's land"</span>
+        <CrownRow crowns={saved.best_at(@today)}/>
+      </button>
+      <button on.click={choose(:uncharted(Random.below(1_000_000_000)))}>
+        <Icon name={icons.dices}/><span>"Somewhere uncharted"</span>
+      </button>
     </div>
   </dialog.Dialog>
 }

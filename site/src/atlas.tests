@@ -1,4 +1,4 @@
-import test_tabs { css }
+import test_tabs { BrowserTab, css }
 import ./player { account, blow, open_game, travel }
 
 with test_tabs
@@ -20,4 +20,21 @@ test "looking at the atlas doesn't disturb the game" {
   tab.press("escape")
   travel(tab, "1. A Fair Wind")
   expect account(tab) == [20, 0, 7]
+}
+
+test "today's land is the same each time, and an uncharted one is new but outlasts a reload" {
+  tab = open_game()
+  today = visit(tab, "Today's land")
+  first = visit(tab, "Somewhere uncharted")
+  tab.reload()
+  expect tab.screen() == first and first != today
+  expect visit(tab, "Somewhere uncharted") != first
+  expect visit(tab, "Today's land") == today
+}
+
+// Returns all that the page shows once it's there.
+fn visit(tab: BrowserTab, label: Str) -> Text {
+  tab.click("Atlas")
+  tab.click(css(".beyond span", text: label))
+  tab.screen()
 }

@@ -117,8 +117,7 @@ fn draw_highlight(pen: Pen, ground: Plane, figure: Figure) {
 
 // A dotted line around where the whole shadow will be after the next wind.
 pub fn draw_forecast(pen: Pen, ground: Plane, next: Kingdom) {
-  shaded = List.filled_by(field_count, square_of).filter(square => next.shades(square))
-  trace_edges(pen, ground, edges(shaded), Point {})
+  trace_edges(pen, ground, edges(next.shadow()), Point {})
   pen.line_cap = :round
   pen.set_line_dash([ground.unit * 0.06, ground.unit * 0.09])
   for (color, width) in [("#232b4a", 0.065), ("#ffffff", 0.035)] {

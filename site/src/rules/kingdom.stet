@@ -1,5 +1,5 @@
 // The floating islands, and how a wind moves them.
-import ./grid { Square, Wind }
+import ./grid { Square, Wind, field_count, square_of }
 
 // The sun is straight overhead, so `squares` is both where an island is and what it shades. An
 // island with no sail is a rock that no wind can move.
@@ -42,6 +42,11 @@ pub fn Island.is_on_map(self) -> Bool { @squares.all(square => square.is_on_map(
 
 pub fn Kingdom.shades(self, square: Square) -> Bool {
   @islands.any(island => island.squares.has(square))
+}
+
+// The squares of the map that are shaded, each of them once.
+pub fn Kingdom.shadow(self) -> List<Square> {
+  List.filled_by(field_count, square_of).filter(square => @shades(square))
 }
 
 // Whether the island at `rank`, where 0 is the highest, has a sail that the sun reaches.

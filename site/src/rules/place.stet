@@ -1,10 +1,12 @@
 // Everywhere that the kingdom can be sent.
 import json { Json }
+import time { Date }
 import ./campaign { shires }
 import ./level { Level }
+import ./uncharted { discover }
 
 pub type ShireIndex = Int where 0 <= it < shires.size
-pub type Place = shire(ShireIndex)
+pub type Place = shire(ShireIndex) | daily(Date) | uncharted(seed: Int)
 Place is Json
 
 pub const every_shire = List.filled_by(shires.size, index => Place.shire(index))
@@ -12,16 +14,20 @@ pub const every_shire = List.filled_by(shires.size, index => Place.shire(index))
 pub fn Place.level(self) -> Level {
   match self {
     :shire(index) => shires[index]
+    :daily(date) => discover(date.day_number())
+    :uncharted(seed) => discover(seed)
   }
 }
 
 pub fn Place.region(self) -> Text {
   match self {
     :shire(index) => "Shire {index + 1} of {shires.size}"
+    :daily(date) => "Land of {date}"
+    :uncharted(_) => "Uncharted land"
   }
 }
 
 pub fn Place.next_shire(self) -> Place? {
-  :shire(index) = self
+  :shire(index) = self else return none
   :shire(try ShireIndex.of(index + 1))
 }
