@@ -2,6 +2,9 @@
   position: absolute;
   inset: 0;
   background: #a5d6ee;
+  cursor: grab;
+  touch-action: none;
+  user-select: none;
 }
 
 canvas {

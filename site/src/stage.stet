@@ -7,6 +7,7 @@ import ./picture/crops
 import ./picture/scene { Scene }
 import ./picture/scenery
 import ./play
+import ./swipe
 
 var camera: Camera? = none
 
@@ -62,7 +63,14 @@ fn animate(canvas: HTMLCanvasElement) {
 }
 
 pub view Stage() {
-  <div class="stage" on.mount={watch_size(element)}>
+  <div
+    class="stage"
+    on.mount={watch_size(element)}
+    on.pointerdown={swipe.press(event)}
+    on.pointermove={swipe.move(event)}
+    on.pointerup={swipe.lift(event)}
+    on.pointercancel={swipe.cancel(event)}
+  >
     <canvas id="land" aria-hidden="true"></canvas>
     <canvas
       id="kingdom"
