@@ -36,7 +36,8 @@ body { margin: 0; background: var(--parchment); }
   border-bottom: 3px double var(--rule);
 }
 
-.masthead h1 { flex: 1; margin: 0; font-size: 1.45rem; white-space: nowrap; }
+.masthead h1 { flex: 1; margin: 0; font-size: 1.3rem; }
+.masthead > button { padding-inline: 0.4rem; }
 
 .brief { grid-area: brief; min-height: 6.6rem; padding: 0.6rem 1.1rem; }
 .brief header { display: flex; align-items: baseline; justify-content: space-between; }

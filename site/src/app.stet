@@ -1,4 +1,5 @@
 import icons { Icon }
+import widgets/tooltips
 import ./account { Account }
 import ./atlas { Atlas }
 import ./controls { Compass, Corrections, Herald }
@@ -6,15 +7,13 @@ import ./keys
 import ./ledger { Ledger }
 import ./play
 import ./roster { Roster }
+import ./saved
 import ./stage { Stage }
 import ./verdict { FinalDemand, Receipt }
 
 view Page() {
   <main class="game light" on.keydown={keys.press(event)}>
-    <header class="masthead">
-      <h1>"The Shadow Tax"</h1>
-      <button class="ghost small" on.click={atlas.open()}><Icon name={icons.map}/>"Atlas"</button>
-    </header>
+    <Masthead/>
     <section class="brief">
       <header><h2>{play.level.title}</h2><small>{play.place.region()}</small></header>
       <p>{play.level.advice}</p>
@@ -33,5 +32,23 @@ view Page() {
       <Ledger/>
     </div>
     if atlas.is_open { <Atlas/> }
+    <tooltips.Tooltips/>
   </main>
+}
+
+view Masthead() {
+  live mute_label = if saved.is_muted { "Unmute" } else { "Mute" }
+
+  <header class="masthead">
+    <h1>"The Shadow Tax"</h1>
+    <button class="ghost small" on.click={atlas.open()}><Icon name={icons.map}/>"Atlas"</button>
+    <button
+      class="ghost small icon"
+      aria-label={@mute_label}
+      data-tip={@mute_label}
+      on.click={saved.toggle_mute()}
+    >
+      <Icon name={if saved.is_muted { icons.volume_x } else { icons.volume_2 }}/>
+    </button>
+  </header>
 }

@@ -4,6 +4,7 @@ import ./rules/grid { Wind }
 import ./rules/hint { Hint, hint_for }
 import ./rules/place { Place }
 import ./saved { Bookmark }
+import ./sound
 
 pub type Notice = refused(Wind) | hint(Hint)
 
@@ -26,8 +27,20 @@ pub fn go_to(next: Place) {
 
 pub fn call(wind: Wind) {
   if @outcome != :flying { return }
-  @notice = if @game.call(wind) { none } else { :refused(wind) }
+  bill_before = @game.bill()
+  if not @game.call(wind) {
+    @notice = :refused(wind)
+    sound.knock()
+    return
+  }
+
+  @notice = none
   save()
+  match @outcome {
+    :flying => sound.chimes(@game.bill() < bill_before)
+    :paid => sound.fanfare()
+    :overdue => sound.knell()
+  }
 }
 
 pub fn undo() {

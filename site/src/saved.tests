@@ -45,3 +45,11 @@ test "a damaged bookmark can't break the page or the rules" {
   tab.reload()
   expect account(tab) == [24, 0, 7]
 }
+
+test "muting is remembered" {
+  tab = open_game()
+  tab.click("Mute")
+  tab.reload()
+  tab.click("Unmute")
+  expect tab.is_visible("Mute")
+}
