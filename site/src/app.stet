@@ -3,6 +3,7 @@ import widgets/tooltips
 import ./account { Account }
 import ./atlas { Atlas }
 import ./controls { Compass, Corrections, Herald }
+import ./help { Help }
 import ./keys
 import ./ledger { Ledger }
 import ./play
@@ -37,6 +38,7 @@ view Page() {
 }
 
 view Masthead() {
+  var shows_help = false
   live mute_label = if saved.is_muted { "Unmute" } else { "Mute" }
 
   <header class="masthead">
@@ -50,5 +52,14 @@ view Masthead() {
     >
       <Icon name={if saved.is_muted { icons.volume_x } else { icons.volume_2 }}/>
     </button>
+    <button
+      class="ghost small icon"
+      aria-label="How to play"
+      data-tip="How to play"
+      on.click={@shows_help = true}
+    >
+      <Icon name={icons.circle_question_mark}/>
+    </button>
+    if @shows_help { <Help on.close={@shows_help = false}/> }
   </header>
 }

@@ -72,3 +72,18 @@ test "a hint leads back from a dead end, and then lights the wind to call" {
   blow(tab, "E")
   expect news(tab) == "" and tab.count(css(".advised")) == 0
 }
+
+test "the rules open and close, and the keys then work again" {
+  tab = open_game()
+  tab.click("How to play")
+  expect tab.is_visible("By order of the farmers")
+  tab.press("escape")
+  expect not tab.is_visible("By order of the farmers")
+  blow(tab, "E")
+  expect account(tab) == [20, 0, 7]
+}
+
+test "random clicks, keys and reloads break nothing" {
+  set_time_limit(120s)
+  open_game().run_random_steps(80)
+}
