@@ -2,8 +2,9 @@ import icons { Icon }
 import widgets/tooltips
 import ./account { Account }
 import ./atlas { Atlas }
-import ./controls { Compass, Corrections, Herald }
+import ./controls { Compass, Corrections }
 import ./help { Help }
+import ./herald { Herald }
 import ./keys
 import ./ledger { Ledger }
 import ./play

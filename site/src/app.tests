@@ -3,6 +3,8 @@ import ./player { account, blow, news, open_game }
 
 with test_tabs
 
+const village_is_shaded = "The Village's sail is in shadow, so the next wind will leave it behind."
+
 // The Village stays over fields worth 18 coins, and the Castle adds 8, 2, 4 or 6.
 test "each wind spends a day, and leads to the bill that its button promised" {
   tab = open_game()
@@ -50,7 +52,7 @@ test "a wind toward the edge is explained, and costs nothing" {
   expect account(tab) == before
   expect news(tab) == "Blowing west would carry an island off the map. No day was spent."
   tab.press("z")
-  expect news(tab) == ""
+  expect news(tab) == village_is_shaded
 }
 
 test "the page fits a phone" {
@@ -70,7 +72,7 @@ test "a hint leads back from a dead end, and then lights the wind to call" {
   expect news(tab) == "The navigator says: blow east."
   expect tab.attribute(css(".advised"), "aria-label") == "Blow east"
   blow(tab, "E")
-  expect news(tab) == "" and tab.count(css(".advised")) == 0
+  expect news(tab) == village_is_shaded and tab.count(css(".advised")) == 0
 }
 
 test "the rules open and close, and the keys then work again" {

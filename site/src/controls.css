@@ -40,8 +40,6 @@
 .corrections { display: flex; gap: 6px; }
 .corrections button { flex: 1; padding-inline: 0; border-color: var(--rule); touch-action: manipulation; }
 
-.herald { min-height: 2.8em; margin: 0; color: #8f3b1b; font-size: 0.86rem; line-height: 1.4; }
-
 @media (max-width: 760px) {
   .compass { grid-template: "west north east" "west south east" / 1fr 1fr 1fr; }
   .compass p { display: none; }

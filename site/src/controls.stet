@@ -45,22 +45,3 @@ pub view Corrections() {
     </button>
   </div>
 }
-
-pub view Herald() {
-  <p class="herald" role="status">{news()}</p>
-}
-
-// Says so when no wind can ever regroup the islands again.
-fn remark() -> Text {
-  if play.outcome != :flying or not play.game.kingdom().flies_as_one() { return "" }
-  "Every sail is in the sun, so the kingdom now flies as one. No wind can change its shape."
-}
-
-fn news() -> Text {
-  match (play.notice else return remark()) {
-    :refused(wind) => "Blowing {wind.name} would carry an island off the map. No day was spent."
-    :hint(:blow(wind)) => "The navigator says: blow {wind.name}."
-    :hint(:take_back(winds)) =>
-      "The navigator can't pay from here in time. Undo {winds.with_noun("wind", "winds")}."
-  }
-}

@@ -59,6 +59,8 @@ pub fn Kingdom.catches_wind(self, rank: Int) -> Bool {
 }
 
 pub fn Kingdom.flies_as_one(self) -> Bool {
+  claim result == every rank in 0..@islands.size { has_sunlit_sail(self, rank) }
+
   for rank in 0..@islands.size {
     if not @catches_wind(rank) { return false }
   }
@@ -78,6 +80,9 @@ pub fn Kingdom.blown(self, wind: Wind) -> Kingdom {
       result.islands[rank] == island
     }
   }
+
+  // The page tells the player that a kingdom that's all in the sun can never regroup.
+  claim if @flies_as_one() { result.flies_as_one() }
 
   var islands = List<Island>()
   for rank, island in @islands {
@@ -103,7 +108,22 @@ spec fn has_sunlit_sail(kingdom: Kingdom, rank: Int) -> Bool {
 }
 
 spec fn is_one_square_on(before: Island, after: Island, wind: Wind) -> Bool {
-  after.squares.size == before.squares.size
-    and (every i, square in before.squares { after.squares[i] == square.toward(wind) })
-    and after.sail == before.sail.map(square => square.toward(wind))
+  sail_follows = match (before.sail, after.sail) {
+    (some(from), some(to)) => is_step(from, to, wind)
+    (none, none) => true
+    else => false
+  }
+
+  sail_follows
+    and after.squares.size == before.squares.size
+    and every i, square in before.squares { is_step(square, after.squares[i], wind) }
+}
+
+spec fn is_step(from: Square, to: Square, wind: Wind) -> Bool {
+  match wind {
+    :north => to.x == from.x and to.y == from.y - 1
+    :east => to.x == from.x + 1 and to.y == from.y
+    :south => to.x == from.x and to.y == from.y + 1
+    :west => to.x == from.x - 1 and to.y == from.y
+  }
 }

@@ -1,0 +1,29 @@
+import test_tabs
+import ./player { blow, open_game, total_crowns, travel }
+
+with test_tabs
+
+test "the herald says who the next wind will leave behind" {
+  tab = open_game()
+  expect player.news(tab).starts_with("The Village's sail is in shadow")
+  travel(tab, "7. The Crag")
+  expect player.news(tab) == "The next wind will move everything but the Crag."
+  travel(tab, "12. The Great Audit")
+  expect player.news(tab).starts_with("2 sails are in shadow")
+}
+
+// These routes were found by hand or by a separate solver, and not by the page.
+test "the whole campaign can be played through, and ends in a toast" {
+  set_time_limit(180s)
+  tab = open_game()
+  routes = "EEEENN NEES SWNNE SWSES WSSEEE ESENEENN NWWSW NWWWNEE ENSEENES NWWSWNNE WNNWEENSWW"
+  for winds in routes.words() {
+    blow(tab, winds)
+    expect player.news(tab) == ""
+    tab.press("enter")
+  }
+
+  blow(tab, "SWESWWENNWS")
+  expect player.news(tab).starts_with("Every shire is paid.")
+  expect total_crowns(tab) == "36 of 36 crowns"
+}
