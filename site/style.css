@@ -14,9 +14,13 @@
 
 h2, h3 { font-family: var(--font-heading); }
 
+button:not([class]) { border: 1px solid var(--rule); background: #fffdf4; color: var(--ink); }
+button:not([class], :disabled):hover { border-color: var(--gold); }
+
 body { margin: 0; background: var(--parchment); }
 
 .game {
+  position: relative;
   display: grid;
   grid-template: "window masthead" auto "window brief" auto "window desk" 1fr / minmax(0, 1fr) 22rem;
   min-height: 100dvh;
@@ -47,12 +51,15 @@ body { margin: 0; background: var(--parchment); }
 
 .desk { grid-area: desk; display: flex; flex-direction: column; gap: 0.65rem; padding: 0 1.1rem 0.6rem; }
 
-@media (max-width: 760px) {
-  :root { --helm-height: 6rem; }
+@media (max-width: 760px), (orientation: portrait) {
+  :root { --helm-height: 3.4rem; }
   .game { grid-template: "masthead" auto "brief" auto "window" auto "roster" auto "desk" 1fr / minmax(0, 1fr); }
-  .brief { min-height: 0; padding-block: 0.4rem; }
-  .window { position: relative; height: clamp(19rem, 100svh - 27rem, 110vw); }
+  .brief { min-height: 5rem; padding-block: 0.4rem; }
+  .window { position: relative; height: clamp(21rem, 100svh - 22.5rem, 115vw); }
   .desk { gap: 0.5rem; padding-top: 0.5rem; }
+
+  /* The verdict needs the account's room, or it would push Undo off the screen. */
+  .desk:has(.verdict) .account { display: none; }
 }
 
 dialog { background: var(--parchment); color: var(--ink); }

@@ -10,7 +10,8 @@
   place-self: center;
   margin: 0;
   color: var(--faded-ink);
-  font: italic 0.9rem var(--font-heading);
+  font: italic 0.85rem/1.15 var(--font-heading);
+  text-align: center;
 }
 
 .wind {
@@ -38,9 +39,10 @@
 .to-west { grid-area: west; --bearing: 270deg; }
 
 .corrections { display: flex; gap: 6px; }
-.corrections button { flex: 1; padding-inline: 0; border-color: var(--rule); touch-action: manipulation; }
+.corrections button { flex: 1; padding-inline: 0; touch-action: manipulation; }
 
-@media (max-width: 760px) {
-  .compass { grid-template: "west north east" "west south east" / 1fr 1fr 1fr; }
+@media (max-width: 760px), (orientation: portrait) {
+  .compass { grid-template: "west north south east" / 1fr 1fr 1fr 1fr; }
   .compass p { display: none; }
+  .wind { flex-direction: column; gap: 0; }
 }

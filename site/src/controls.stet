@@ -7,7 +7,7 @@ import ./rules/grid { Wind }
 pub view Compass() {
   <div class="compass" role="group" aria-label="Winds">
     for wind in Wind.all { <WindButton wind={wind}/> }
-    <p>"Call a wind"</p>
+    <p>"Click, swipe or use arrow keys"</p>
   </div>
 }
 

@@ -20,9 +20,9 @@ pub view Roster() {
         "{figure.estate.label} "
         <small>
           if figure.is_sunlit {
-            <Icon name={icons.sun}/>"sails"
+            <Icon name={icons.sun}/><span>"sails"</span>
           } else {
-            <Icon name={icons.anchor}/>"stays"
+            <Icon name={icons.anchor}/><span>"stays"</span>
           }
         </small>
       </button>

@@ -1,10 +1,10 @@
 .verdict {
   display: flex;
   flex-direction: column;
-  gap: 0.4rem;
+  gap: 0.5rem;
   justify-content: center;
   min-height: var(--helm-height);
-  padding: 0.6rem 0.9rem;
+  padding: 0.45rem 0.9rem 0.6rem;
   border: 4px double var(--seal);
   border-radius: 12px;
   background: #fffdf4;

@@ -97,7 +97,11 @@ fn draw_shade(pen: Pen, plane: Plane, figure: Figure, higher: [Figure]) {
 
 fn draw_buildings(pen: Pen, plane: Plane, figure: Figure, seconds: F64) {
   (island, estate) = (figure.island, figure.estate)
-  site = island.squares.find_last_where(square => square != island.sail)
+
+  // The landmark goes where the sail won't hide it.
+  site = island.squares.find_last_where(
+    square => square != island.sail and square.toward(:south) != island.sail
+  )
   for i, square in island.squares {
     stand(pen, plane, figure.corner(square) + Point(0.5, 0.62), () => {
       if square == island.sail {

@@ -90,8 +90,11 @@ fn draw_sail_token(pen: Pen, ground: Plane, figures: [Figure], rank: Int) {
   figure = figures[rank]
   sail = figure.island.sail else return
   above = F64(figures[..rank].count(other => other.island.sail == sail))
+  below = F64(figures[rank + 1..].count(other => other.island.sail == sail))
   (face, ink) = if figure.is_sunlit { ("#ffffff", "#27304f") } else { ("#161b38", "#8791b8") }
-  stand(pen, ground, figure.corner(sail) + Point(0.31 - 0.14 * above, 0.5 + 0.24 * above), () => {
+  fan = Point(-0.08, 0.17) * (above - below) / max(above + below, 1.0).sqrt()
+  stand(pen, ground, figure.corner(sail) + Point(0.31, 0.5) + fan, () => {
+    if above + below > 0.0 { pen.scale(0.75, 0.75) }
     if figure.is_sunlit { sunburst(pen) }
     disc(pen, figure.estate.color, 0, 0, 20)
     disc(pen, face, 0, 0, 15)
@@ -119,8 +122,8 @@ fn draw_highlight(pen: Pen, ground: Plane, figure: Figure) {
 pub fn draw_forecast(pen: Pen, ground: Plane, next: Kingdom) {
   trace_edges(pen, ground, edges(next.shadow()), Point {})
   pen.line_cap = :round
-  pen.set_line_dash([ground.unit * 0.06, ground.unit * 0.09])
-  for (color, width) in [("#232b4a", 0.065), ("#ffffff", 0.035)] {
+  pen.set_line_dash([ground.unit * 0.03, ground.unit * 0.07])
+  for (color, width) in [("#232b4a", 0.045), ("#ffffff", 0.028)] {
     pen.stroke_style = color
     pen.line_width = ground.unit * width
     pen.stroke()

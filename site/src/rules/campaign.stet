@@ -6,7 +6,7 @@ import ./level { Level }
 pub const shires: List<Level> = [
   Level {
     title: "A Fair Wind",
-    advice: "Farmers charge for every field you shade, but lakes are free. Blow the kingdom east, then north onto the water.",
+    advice: "Farmers bill you for each field you shade, and your treasury is empty. Lakes are free, so blow the kingdom east, then north onto the water.",
     days: 8,
     islands: [Island(1, 3, ["S#", "##"]), Island(2, 3, [".##", "S##"])],
     land: Land("""
@@ -89,7 +89,7 @@ pub const shires: List<Level> = [
   },
   Level {
     title: "The Long Haul",
-    advice: "Get into shape first, and travel afterward.",
+    advice: "Send an island ahead, leave it waiting in the shade, and pick it up on the way past.",
     days: 10,
     islands: [
       Island(0, 3, [".##", "#S#", "..#"]),
