@@ -89,3 +89,11 @@ test "random clicks, keys and reloads break nothing" {
   set_time_limit(120s)
   open_game().run_random_steps(80)
 }
+
+test "a key that's held down spends only one day" {
+  tab = open_game()
+  tab.key_down("right")
+  tab.key_repeat("right")
+  tab.key_up("right")
+  expect account(tab) == [20, 0, 7]
+}

@@ -38,3 +38,10 @@ fn visit(tab: BrowserTab, label: Str) -> Text {
   tab.click(css(".beyond span", text: label))
   tab.screen()
 }
+
+test "each card shows its own shire's lakes" {
+  tab = open_game()
+  tab.click("Atlas")
+  lakes = [1, 2].map(n => tab.count(css(".place:nth-child({n}) [fill='{color_of(:lake)}']")))
+  expect lakes == [7, 6]
+}

@@ -1,6 +1,6 @@
 import test_tabs { BrowserTab, TestColor, css, wait }
 import ./picture/camera { Point }
-import ./player { ground_of, open_game }
+import ./player { blow, ground_of, open_game }
 
 with test_tabs
 
@@ -29,4 +29,13 @@ test "pressing an island's name picks out its shadow, until it's pressed again" 
     expect (color_over(tab, 4.3, 4.5).g > 120) == is_pinned
     expect color_over(tab, 1.3, 4.5).g < 40
   }
+}
+
+test "the outline goes when the wind under the pointer ends the game" {
+  tab = open_game()
+  blow(tab, "EEEEN")
+  tab.click("Blow north")
+
+  // One more north wind would put a corner of the shadow here.
+  expect color_over(tab, 7.0, 0.0).a < 100
 }

@@ -1,6 +1,6 @@
 import test_tabs { BrowserTab, css, wait }
 import ./picture/camera { Point }
-import ./player { blow, fields_where, ground_of, open_game, shaded_fields }
+import ./player { blow, fields_where, ground_of, open_game, shaded_fields, travel }
 
 with test_tabs
 
@@ -79,4 +79,12 @@ test "with reduced motion, the shadow is in place by the next frame" {
   blow(tab, "E")
   wait(20ms)
   expect shaded_fields(tab) == "2,3 3,3 4,3 2,4 3,4 4,4"
+}
+
+test "the land is painted afresh for another shire" {
+  tab = open_game()
+  travel(tab, "3. The Back Door")
+  wait(400ms)
+  expect field_color(tab, 1, 1) == crops.color_of(:lake)
+  expect field_color(tab, 5, 2) == crops.color_of(:tulips)
 }
