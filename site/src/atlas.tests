@@ -1,5 +1,5 @@
-import test_tabs { BrowserTab, css }
-import ./player { account, blow, open_game, travel }
+import test_tabs { BrowserTab, css, open_blank_tab, wait }
+import ./player { account, blow, open_game, total_crowns, travel }
 
 with test_tabs
 
@@ -30,6 +30,48 @@ test "today's land is the same each time, and an uncharted one is new but outlas
   expect tab.screen() == first and first != today
   expect visit(tab, "Somewhere uncharted") != first
   expect visit(tab, "Today's land") == today
+}
+
+// The clock starts at 09:00 UTC on March 1, which is 23:00 on February 28 in Honolulu.
+test "today's land and its crowns change at the player's own midnight" {
+  tab = open_blank_tab()
+  tab.set_time_zone("Pacific/Honolulu")
+  tab.visit("/")
+  tab.set_frame_rate(5)
+  _ = visit(tab, "Today's land")
+  expect heading(tab) == ["Cloverford", "Land of 2027-02-28"] and account(tab) == [11, 0, 9]
+  blow(tab, "SENNNEES")
+  expect crowns_for_today(tab) == 3
+
+  tab.hide()
+  wait(1h)
+  tab.show()
+  expect crowns_for_today(tab) == 0
+  _ = visit(tab, "Today's land")
+  expect heading(tab) == ["Pennyfen", "Land of 2027-03-01"] and account(tab) == [31, 1, 10]
+}
+
+test "the atlas shows the crowns won in today's land, apart from the shires'" {
+  tab = open_game()
+  blow(tab, "EEEENN")
+  expect crowns_for_today(tab) == 0
+  _ = visit(tab, "Today's land")
+  tab.click("Hint")
+  blow(tab, "SNWSNWWW")
+  expect crowns_for_today(tab) == 2
+
+  travel(tab, "2. Horseshoe Lake")
+  tab.reload()
+  expect crowns_for_today(tab) == 2 and total_crowns(tab) == "3 of 36 crowns"
+}
+
+fn heading(tab: BrowserTab) -> List<Text> { tab.texts(css(".brief header > *")) }
+
+fn crowns_for_today(tab: BrowserTab) -> Int {
+  tab.click("Atlas")
+  crowns = tab.count(css(".beyond .won"))
+  tab.click("Close")
+  crowns
 }
 
 // Returns all that the page shows once it's there.

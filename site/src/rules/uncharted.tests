@@ -1,4 +1,5 @@
 import ./game { Game }
+import ./puzzle { Puzzle }
 
 test "a new land starts in debt, takes some thought, and can be paid" {
   level = discover(each(0..40))
@@ -8,6 +9,12 @@ test "a new land starts in debt, takes some thought, and can be paid" {
   expect level.islands.all(island => island.sail is some(sail) and island.squares.has(sail))
   for wind in puzzle.solution.winds { expect game.call(wind) }
   expect game.outcome() == :paid
+}
+
+// The lake has one or two islets of pasture, which cost a coin each.
+test "the kingdom can be parked on its lake with two days to spare" {
+  level = discover(each(0..40))
+  expect Puzzle(level.land, Kingdom { islands: level.islands }, level.days - 2).treasury <= 2
 }
 
 expect discover(7) == discover(7) and discover(7) != discover(8)
