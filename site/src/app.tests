@@ -1,5 +1,5 @@
 import test_tabs { css }
-import ./player { account, blow, news, open_game }
+import ./player { account, blow, news, open_game, travel }
 
 with test_tabs
 
@@ -73,6 +73,18 @@ test "a hint leads back from a dead end, and then lights the wind to call" {
   expect tab.attribute(css(".advised"), "aria-label") == "Blow east"
   blow(tab, "E")
   expect news(tab) == village_is_shaded and tab.count(css(".advised")) == 0
+}
+
+test "calling the wind that each hint lights pays the longest shire" {
+  set_time_limit(120s)
+  tab = open_game()
+  travel(tab, "12. The Great Audit")
+  for _ in 0..11 {
+    tab.click("Hint")
+    tab.click(css(".advised"))
+  }
+
+  expect tab.texts(css(".verdict p")) == ["You took 11 days, with a hint. The navigator took 11."]
 }
 
 test "the rules open and close, and the keys then work again" {

@@ -1,5 +1,7 @@
+import ./campaign { shires }
 import ./puzzle { Puzzle }
 import ./samples { lowest_bill, pair, pond, random_kingdom, random_land }
+import ./uncharted { discover }
 
 test "a hint gives the next wind, or says how far back the mistake was" {
   var game = Game(Puzzle(pond, pair, 4))
@@ -22,5 +24,29 @@ test "after any winds, following the hints pays the bill" (seed: u16, winds: Lis
   }
 
   while hint_for(game) is some(:blow(wind)) { expect game.call(wind) }
+  expect game.outcome() == :paid
+}
+
+fn follow_hints(edit game: Game) {
+  if hint_for(game) is some(:take_back(count)) { game.rewind_to(game.days_used() - count) }
+  while hint_for(game) is some(:blow(wind)) { expect game.call(wind) }
+}
+
+test "the hints pay each shire and made-up land from its start, as quickly as the navigator" {
+  level = each(shires + List.filled_by(8, discover))
+  var game = Game(level.puzzle())
+  follow_hints(edit game)
+  expect game.outcome() == :paid and game.days_used() == game.puzzle.par()
+}
+
+test "the hints rescue each shire from tax day" {
+  var game = Game(each(shires).puzzle())
+  while game.outcome() == :flying {
+    dearest = Wind.all.min_by(wind => -(game.forecast(wind) else -1)) else panic("no winds")
+    expect game.call(dearest)
+  }
+
+  expect game.outcome() == :overdue
+  follow_hints(edit game)
   expect game.outcome() == :paid
 }
