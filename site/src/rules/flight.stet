@@ -24,6 +24,7 @@ pub fn Flight.call(edit self, wind: Wind) -> Bool {
   }
 
   claim if not result { identical(self, old self) }
+  claim if result { @stops == old @stops + [@end()] }
   claim @start() == (old self).start()
 
   next = @end().after(wind) else return false
@@ -36,8 +37,14 @@ pub fn Flight.call(edit self, wind: Wind) -> Bool {
 pub fn Flight.rewind_to(edit self, days: Size) {
   require days <= @winds.size
   claim @winds == (old @winds)[..days] and @end() == (old @stops)[days]
+  claim @stops == (old @stops)[..=days]
   claim @start() == (old self).start()
 
   @winds.truncate(days)
   @stops.truncate(days + 1)
+}
+
+pub proof fn same_winds_same_stops(part: Flight, whole: Flight) {
+  require part.start() == whole.start() and part.winds.is_prefix_of(whole.winds)
+  claim every day in 0..part.stops.size { part.stops[day] == whole.stops[day] }
 }

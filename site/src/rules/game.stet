@@ -1,5 +1,5 @@
 // One try at a puzzle.
-import ./flight { Flight }
+import ./flight { Flight, same_winds_same_stops }
 import ./grid { Wind }
 import ./kingdom { Kingdom }
 import ./puzzle { Puzzle }
@@ -12,6 +12,10 @@ pub type Outcome = flying | paid | overdue
 pub type Game { pub readonly puzzle: Puzzle, pub readonly flight: Flight }
   claim @flight.start() == @puzzle.solution.start()
   claim @flight.winds.size <= @puzzle.days
+  // No wind was called once the bill fitted.
+  claim every day in 0..@flight.winds.size {
+    @puzzle.land.bill(@flight.stops[day]) > @puzzle.treasury
+  }
 
 pub fn Game.new(puzzle: Puzzle) -> Game {
   claim result.puzzle == puzzle and result.flight.winds.is_empty()
@@ -21,12 +25,33 @@ pub fn Game.new(puzzle: Puzzle) -> Game {
 
 // Picks up a saved game. The winds may have been edited by hand, so it stops at any that's refused.
 pub fn Game.resume(puzzle: Puzzle, winds: [Wind]) -> Game {
+  claim result.puzzle == puzzle and result.flight.winds.is_prefix_of(winds)
+  claim if winds.get(result.days_used()) is some(next) {
+    result.outcome() != :flying or result.kingdom().after(next) is none
+  }
+
   var game = Game(puzzle)
-  for wind in winds {
+  for day, wind in winds {
+    invariant game.puzzle == puzzle and game.flight.winds == winds[..day]
+
     if not game.call(wind) { break }
   }
 
   game
+}
+
+// A game's winds are all that has to be saved, since they give back the whole of it.
+pub proof fn resumes_exactly(game: Game) {
+  claim Game.resume(game.puzzle, game.flight.winds) == game
+
+  same_winds_same_stops(Game.resume(game.puzzle, game.flight.winds).flight, game.flight)
+}
+
+// The treasury is never out of a player's reach. Calling the navigator's winds wins the game.
+pub proof fn can_be_won(puzzle: Puzzle) {
+  claim Game.resume(puzzle, puzzle.solution.winds).outcome() == :paid
+
+  same_winds_same_stops(Game.resume(puzzle, puzzle.solution.winds).flight, puzzle.solution)
 }
 
 pub fn Game.kingdom(self) -> read Kingdom { @flight.end() }
@@ -64,6 +89,7 @@ pub fn Game.call(edit self, wind: Wind) -> Bool {
 pub fn Game.rewind_to(edit self, days: Size) {
   require days <= @days_used()
   claim @days_used() == days and @kingdom() == (old @flight.stops)[days]
+  claim @flight.winds == (old @flight.winds)[..days]
   claim @puzzle == old @puzzle
 
   @flight.rewind_to(days)
@@ -73,6 +99,8 @@ pub fn Game.rewind_to(edit self, days: Size) {
 // with no hints.
 pub fn Game.crowns(self, had_hint: Bool) -> Crowns {
   claim (result > 0) == (@outcome() == :paid)
+  claim (result == 3) == (result > 0 and @days_used() <= @puzzle.par() and not had_hint)
+  claim (result == 1) == (result > 0 and @days_used() > @puzzle.par() and had_hint)
 
   if @outcome() != :paid { return 0 }
   1 + (if @days_used() <= @puzzle.par() { 1 } else { 0 }) + (if had_hint { 0 } else { 1 })

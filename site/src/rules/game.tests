@@ -30,3 +30,11 @@ test "the forecast gives each wind's bill" {
   game = Game(Puzzle(pond, pair, 3))
   expect Wind.all.filter_map(wind => game.forecast(wind)) == [2, 1, 2, 3]
 }
+
+test "a saved game resumes at its last wind, or just before the first that's refused" {
+  puzzle = Puzzle(pond, pair, 3)
+  expect Game.resume(puzzle, [:south, :east]).flight.winds == [:south, :east]
+  expect Game.resume(puzzle, [:north, :north, :east]).flight.winds == [:north]
+  expect Game.resume(puzzle, [:east, :east, :east]).flight.winds == [:east, :east]
+  expect Game.resume(puzzle, [:south, :south, :south, :south]).days_left() == 0
+}
