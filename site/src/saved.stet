@@ -2,12 +2,8 @@
 import json { Json }
 import storage
 import ./rules/game { Crowns }
-import ./rules/grid { Wind }
 import ./rules/place { Place }
-
-// Only the winds are saved, and not where they led, so a saved game can't break the rules.
-pub data Bookmark { place: Place = :shire(0), winds: List<Wind> = [], had_hint: Bool = false }
-Bookmark is Json
+import ./rules/visit { Bookmark }
 
 data Honors { best: Map<Place, Crowns> = Map() }
 Honors is Json

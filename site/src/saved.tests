@@ -1,4 +1,4 @@
-import test_tabs { wait }
+import test_tabs { css, wait }
 import ./player { account, blow, open_game, total_crowns, travel }
 
 with test_tabs
@@ -52,4 +52,14 @@ test "muting is remembered" {
   tab.reload()
   tab.click("Unmute")
   expect tab.is_visible("Mute")
+}
+
+test "a bookmark that an earlier release saved is still read" {
+  tab = open_game()
+  text = `{"place":{"uncharted":999999999},"winds":["east","south","north"],"had_hint":true}`
+  tab.store(:local, "shadow-tax.bookmark", text)
+  tab.reload()
+  expect tab.is_visible("Thistlemere")
+  blow(tab, "NNW")
+  expect tab.texts(css(".verdict p")) == ["You took 6 days, with a hint. The navigator took 6."]
 }

@@ -1,0 +1,84 @@
+// The game that the page holds, together with the place where it's being played.
+import json { Json }
+import ./game { Crowns, Game, resumes_exactly }
+import ./grid { Wind }
+import ./hint { Hint, hint_for }
+import ./level { Level }
+import ./place { Place }
+
+// Only the winds are saved, and not where they led, so a saved game can't break the rules.
+pub data Bookmark { place: Place = :shire(0), winds: List<Wind> = [], had_hint: Bool = false }
+Bookmark is Json
+
+// `level` is kept because a made-up one takes a search to find.
+pub type Visit {
+  pub readonly place: Place,
+  pub readonly level: Level,
+  pub readonly game: Game,
+  pub readonly had_hint: Bool,
+}
+  // The place that's named, the land that's drawn and the puzzle that's played all belong together.
+  claim @level == @place.level() and @game.puzzle == @level.puzzle()
+  claim every method { @place == old @place }
+  // Only starting over forgives a hint, and only a hint costs its crown.
+  claim every method except [start_over, take_hint] { @had_hint == old @had_hint }
+
+pub fn Visit.new(place: Place) -> Visit {
+  claim result.place == place and result.game.days_used() == 0 and not result.had_hint
+
+  Visit.resume(Bookmark { place })
+}
+
+pub fn Visit.resume(bookmark: Bookmark) -> Visit {
+  claim result.place == bookmark.place and result.had_hint == bookmark.had_hint
+  claim result.game == Game.resume(result.level.puzzle(), bookmark.winds)
+
+  level = bookmark.place.level()
+  game = Game.resume(level.puzzle(), bookmark.winds)
+  Visit { place: bookmark.place, level, game, had_hint: bookmark.had_hint }
+}
+
+pub fn Visit.bookmark(self) -> Bookmark {
+  Bookmark { place: @place, winds: @game.flight.winds, had_hint: @had_hint }
+}
+
+// A reload gives back the place, the position, every wind that can be undone, and the hint.
+pub proof fn bookmark_gives_it_back(visit: Visit) {
+  claim if Visit.resume(visit.bookmark()) returns resumed { resumed == visit }
+
+  resumes_exactly(visit.game)
+}
+
+pub fn Visit.crowns(self) -> Crowns { @game.crowns(@had_hint) }
+
+// Returns false, and spends no day, if the wind can't be called.
+pub fn Visit.call(edit self, wind: Wind) -> Bool {
+  claim result == ((old @game).outcome() == :flying and (old @game).forecast(wind) is not none)
+  claim if result { @game.flight.winds == old @game.flight.winds + [wind] }
+  claim if not result { identical(self, old self) }
+
+  @game.call(wind)
+}
+
+pub fn Visit.undo(edit self) {
+  require @game.days_used() > 0
+  claim @game.flight.winds == (old @game.flight.winds)[..old @game.days_used() - 1]
+
+  @game.rewind_to(@game.days_used() - 1)
+}
+
+pub fn Visit.start_over(edit self) {
+  claim @game.days_used() == 0 and not @had_hint
+
+  @game.rewind_to(0)
+  @had_hint = false
+}
+
+pub fn Visit.take_hint(edit self) -> Hint? {
+  claim result == hint_for(@game) and @game == old @game
+  claim @had_hint == (old @had_hint or result is not none)
+
+  hint = try hint_for(@game)
+  @had_hint = true
+  hint
+}
