@@ -13,6 +13,9 @@ import ./saved
 import ./stage { Stage }
 import ./verdict { FinalDemand, Receipt }
 
+// No handler can write over the saved crowns, except by handing a visit to `saved.keep`.
+claim never uses Storage.set except [saved.keep, saved.toggle_mute]
+
 view Page() {
   <main class="game light" on.keydown={keys.press(event)}>
     <Masthead/>

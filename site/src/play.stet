@@ -54,7 +54,7 @@ pub fn undo() {
 
 pub fn ask_navigator() {
   @notice = :hint(@visit.take_hint() else return)
-  save()
+  saved.keep(@visit)
 }
 
 pub fn start_over() {
@@ -64,10 +64,5 @@ pub fn start_over() {
 
 fn note_move() {
   @notice = none
-  save()
-}
-
-fn save() {
-  saved.set_bookmark(@visit.bookmark())
-  if @crowns > 0 { saved.award(@place, @crowns) }
+  saved.keep(@visit)
 }

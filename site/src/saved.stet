@@ -1,26 +1,24 @@
 // What the browser remembers between visits.
-import json { Json }
 import storage
 import ./rules/game { Crowns }
+import ./rules/honors { Honors }
 import ./rules/place { Place }
-import ./rules/visit { Bookmark }
-
-data Honors { best: Map<Place, Crowns> = Map() }
-Honors is Json
+import ./rules/visit { Bookmark, Visit }
 
 live bookmark_slot = storage.slot("shadow-tax.bookmark", Bookmark {})
-live honors = storage.slot("shadow-tax.honors", Honors {})
+live honors = storage.slot("shadow-tax.honors", Honors())
 live muted_slot = storage.slot("shadow-tax.muted", false)
 
 pub live is_muted = @muted_slot.value
 pub live bookmark = @bookmark_slot.value
 
-pub fn set_bookmark(next: Bookmark) { @bookmark_slot.set(next) }
+pub fn keep(visit: Visit) {
+  @bookmark_slot.set(visit.bookmark())
 
-pub fn best_at(place: Place) -> Crowns { @honors.value.best.get(place) else 0 }
-
-pub fn award(place: Place, crowns: Crowns) {
-  @honors.change(it => it.best[place] = max(crowns, it.best.get(place) else 0))
+  // This changes the newest saved value, so another tab's crowns are kept too.
+  if visit.crowns() > 0 { @honors.change(it => it.award(visit)) }
 }
+
+pub fn best_at(place: Place) -> Crowns { @honors.value.best_at(place) }
 
 pub fn toggle_mute() { @muted_slot.set(not @is_muted) }

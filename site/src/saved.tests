@@ -1,5 +1,10 @@
+import random
 import test_tabs { css, wait }
 import ./player { account, blow, open_game, total_crowns, travel }
+import ./rules/campaign { shires }
+import ./rules/game { Game }
+import ./rules/grid { Wind }
+import ./rules/hint { hint_for }
 
 with test_tabs
 
@@ -62,4 +67,67 @@ test "a bookmark that an earlier release saved is still read" {
   expect tab.is_visible("Thistlemere")
   blow(tab, "NNW")
   expect tab.texts(css(".verdict p")) == ["You took 6 days, with a hint. The navigator took 6."]
+}
+
+test "crowns that an earlier release saved are still read, and a new win leaves them alone" {
+  tab = open_game()
+  earlier = `[{"shire":11},2],[{"daily":"2027-03-01"},1],[{"uncharted":7},3]`
+  tab.store(:local, "shadow-tax.honors", `{"best":[` + earlier + "]}")
+  tab.reload()
+  blow(tab, "EEEENN")
+  expect tab.stored(:local, "shadow-tax.honors") == `{"best":[` + earlier + `,[{"shire":0},3]]}`
+  tab.click("Atlas")
+  expect tab.count(css(".place:last-child .won")) == 2 and tab.count(css(".beyond .won")) == 1
+}
+
+// Most winds are the ones that a hint would give, since random ones would hardly ever win.
+test "through any play and reloads, the page shows the game and the crowns of a plain model" {
+  set_time_limit(180s)
+  var rng = random.new(each(1, 2, 3))
+  tab = open_game()
+  var shire = 0, game = Game(shires[0].puzzle()), had_hint = false, best = [0, 0, 0]
+  for _ in 0..100 {
+    match rng.below(20) {
+      0 => {
+        shire = (shire + 1 + rng.below(2)) % 3
+        travel(tab, "{shire + 1}. {shires[shire].title}")
+        (game, had_hint) = (Game(shires[shire].puzzle()), false)
+      }
+      1 => {
+        tab.press("r")
+        game.rewind_to(0)
+        had_hint = false
+      }
+      2 => {
+        tab.press("h")
+        if game.outcome() != :paid { had_hint = true }
+      }
+      3 | 4 | 5 => tab.reload()
+      6 | 7 => {
+        tab.press("z")
+        game.rewind_to(max(game.days_used() - 1, 0))
+      }
+      else => {
+        is_advised = rng.below(8) > 0
+        wind = match hint_for(game) {
+          some(:blow(advised)) if is_advised => advised
+          else => rng.choice(Wind.all) else panic("no winds")
+        }
+
+        blow(tab, wind.name.upper_ascii()[..1])
+        _ = game.call(wind)
+      }
+    }
+
+    best[shire] = max(best[shire], game.crowns(had_hint))
+    expect tab.texts(css(".brief h2")) == [shires[shire].title]
+    expect account(tab) == [game.bill(), game.puzzle.treasury, game.days_left()]
+    expect tab.count(css(".verdict .won")) == game.crowns(had_hint)
+  }
+
+  expect best.sum() > 0  // Otherwise this walk would show nothing about crowns.
+  tab.click("Atlas")
+  for index, crowns in best {
+    expect tab.count(css(".place:nth-child({index + 1}) .won")) == crowns
+  }
 }
