@@ -1,6 +1,6 @@
 import test_tabs { BrowserTab, css, wait }
-import ./picture/camera { Point }
-import ./player { blow, fields_where, ground_of, open_game, shaded_fields, travel }
+import ./picture/camera { Plane, Point }
+import ./player { account, blow, fields_where, ground_of, open_game, shaded_fields, travel }
 
 with test_tabs
 
@@ -45,6 +45,44 @@ test "the shadow, the coins and the sails are drawn under the islands" {
   expect shaded_fields(tab) == "1,3 2,3 3,3 4,3 1,4 2,4 3,4 4,4"
   expect fields_with_coins(tab) == "1,3 2,3 3,3 4,3 1,4 2,4 3,4 4,4"
   expect sunlit_sails(tab) == "1,3" and shaded_sails(tab) == "2,4"
+}
+
+// Where the middle of the ink is along one line across a coin, from -8 to 8.
+fn ink_across(tab: BrowserTab, ground: Plane, field: Point, down: F64) -> F64 {
+  middle = ground.at(field + Point(0.71, 0.5))
+  unit = ground.unit_at(field.y + 0.5) / 100.0
+  inked = List.filled_by(17, i => F64(i - 8)).filter(across => {
+    tab.color_at(css("#kingdom"), middle.x + across * unit, middle.y + down * unit).r < 170
+  })
+
+  expect not inked.is_empty()
+  inked.sum() / F64(inked.size)
+}
+
+// The four numerals that a coin can have are told apart by which side their strokes are on, above
+// and below the middle. That doesn't depend on which sans-serif font the machine has.
+fn numeral_at(tab: BrowserTab, field: Point) -> Int {
+  ground = ground_of(tab)
+  (upper, lower) = (ink_across(tab, ground, field, -4.0), ink_across(tab, ground, field, 3.0))
+  match (upper < -2.5, upper > 2.5, lower > 2.5) {
+    (false, false, false) => 1
+    (false, true, false) => 2
+    (false, true, true) => 3
+    (true, false, true) => 5
+    else => panic("this isn't the numeral of any rate")
+  }
+}
+
+test "the numerals on the coins are the fields' rates, and add up to the bill" {
+  set_time_limit(120s)
+  tab = open_game()
+  tab.resize(1280, 800, pixel_ratio: 2.0)
+  travel(tab, "4. Three's a Crowd")
+  wait(400ms)
+  fields = [(3, 2), (4, 2), (5, 2), (3, 3), (4, 3), (3, 4), (5, 4), (2, 5)]
+  expect fields_with_coins(tab) == fields.map(((x, y)) => "{x},{y}").join(" ")
+  numerals = fields.map(((x, y)) => numeral_at(tab, Point(F64(x), F64(y))))
+  expect numerals == [3, 3, 5, 3, 3, 3, 2, 1] and numerals.sum() == account(tab)[0]
 }
 
 test "each island hangs over its own shadow, with the Castle above the Village" {

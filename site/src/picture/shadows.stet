@@ -1,10 +1,10 @@
 // The kingdom's shadow on the land, which shows all that's needed to plan a move.
 import browser
-import ../rules/grid { Square, field_count, square_of }
 import ../rules/kingdom { Kingdom }
 import ../rules/land { Land }
-import ./brush { Pen, corner_of, disc, line, polygon, stand, trace_shape }
+import ./brush { Pen, disc, line, polygon, stand, trace_shape }
 import ./camera { Plane, Point }
+import ./coins
 import ./figure { Figure }
 import ./outline { Edge, edges }
 
@@ -15,7 +15,7 @@ pub fn draw(pen: Pen, ground: Plane, land: Land, figures: [Figure], highlighted:
   }
 
   for rank, figure in reverse figures { draw_border(pen, ground, figure, rank) }
-  draw_coins(pen, ground, land, figures)
+  coins.draw(pen, ground, land, figures)
   for rank in reverse 0..figures.size { draw_sail_token(pen, ground, figures, rank) }
 }
 
@@ -58,31 +58,6 @@ fn trace_edges(pen: Pen, ground: Plane, border: [Edge], lag: Point) {
     pen.move_to(from.x, from.y)
     pen.line_to(to.x, to.y)
   }
-}
-
-// A coin grows as the shadow creeps over its field.
-fn draw_coins(pen: Pen, ground: Plane, land: Land, figures: [Figure]) {
-  for field in 0..field_count {
-    square = square_of(field)
-    rate = land.crop_at(square).rate
-    var size = 0.0
-    for figure in figures { size = min(size + figure.cover(square), 1.0) }
-    if rate == 0 or size < 0.2 { continue }
-    stand(pen, ground, corner_of(square) + Point(0.71, 0.5), () => {
-      pen.scale(size, size)
-      coin(pen, "{rate}")
-    })
-  }
-}
-
-pub fn coin(pen: Pen, face: Str) {
-  disc(pen, "#9a6410", 0, 2, 17)
-  disc(pen, "#f7c33b", 0, 0, 17)
-  disc(pen, "#ffe28a", 0, 0, 13.5)
-  pen.fill_style = "#553305"
-  pen.font = "bold 23px system-ui, sans-serif"
-  pen.text_align = :center
-  pen.fill_text(face, 0, 8)
 }
 
 // A token is bright if its sail is sunlit, and dark if it's shaded. Those on one square fan out.
