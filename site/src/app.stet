@@ -10,8 +10,15 @@ import ./ledger { Ledger }
 import ./play
 import ./roster { Roster }
 import ./saved
+import ./sound
+import ./speaker { Speaker, WebAudio }
 import ./stage { Stage }
 import ./verdict { FinalDemand, Receipt }
+
+with Speaker = WebAudio {}
+
+// Every sound goes by way of `sound.ring`, which obeys Mute.
+claim never uses speaker.synthesize except [sound.ring]
 
 // No handler can write over the saved crowns, except by handing a visit to `saved.keep`.
 claim never uses Storage.set except [saved.keep, saved.toggle_mute]

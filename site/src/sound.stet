@@ -1,15 +1,6 @@
 // Chimes and bells, which are synthesized as they're needed.
-import browser
 import ./saved
-
-// A browser allows sound only after a click or a key press, so this is made for the first one.
-var audio: AudioContext? = none
-
-fn speaker() -> AudioContext? {
-  if saved.is_muted { return none }
-  if @audio is none and window.supports("AudioContext") { @audio = AudioContext() }
-  @audio
-}
+import ./speaker { Note, Speaker }
 
 // The notes of a pentatonic scale, which sound well in any order.
 const scale: List<F64> = [392.0, 440.0, 523.25, 587.33, 659.25, 783.99, 880.0, 1046.5]
@@ -32,15 +23,7 @@ fn play_tune(notes: [Int], beat: F64, loudness: F64) {
 }
 
 fn ring(frequency: F64, delay: F64, loudness: F64, seconds: F64) {
-  context = speaker() else return
-  start = context.current_time + delay
-  tone = OscillatorNode(context, frequency: frequency, type: :triangle)
-  volume = GainNode(context)
-  volume.gain.set_value_at_time(0.0, start)
-  volume.gain.linear_ramp_to_value_at_time(loudness, start + 0.01)
-  volume.gain.exponential_ramp_to_value_at_time(0.0005, start + seconds)
-  tone.connect(volume)
-  volume.connect(context.destination)
-  tone.start(start)
-  tone.stop(start + seconds)
+  claim Speaker.ring.calls.size == if old saved.is_muted { 0 } else { 1 }
+
+  if not saved.is_muted { Speaker.ring(Note { frequency, delay, loudness, seconds }) }
 }
