@@ -102,6 +102,33 @@ pub fn Kingdom.after(self, wind: Wind) -> Kingdom? {
   if next.is_on_map() { next } else { none }
 }
 
+// Where the sails are. Islands keep their shapes, so that's enough to tell arrangements apart.
+pub fn Kingdom.sails(self) -> List<Square?> { @islands.map(island => island.sail) }
+
+// Whether these are the same islands, each carried somewhere by its sail.
+pub spec fn is_rearranged(before: Kingdom, after: Kingdom) -> Bool {
+  after.islands.size == before.islands.size
+    and every rank, island in before.islands { is_carried(island, after.islands[rank]) }
+}
+
+spec fn is_carried(before: Island, after: Island) -> Bool {
+  (some(from), some(to)) = (before.sail, after.sail) else return after == before
+  after.squares.size == before.squares.size and every i, square in before.squares {
+    after.squares[i].x - to.x == square.x - from.x
+      and after.squares[i].y - to.y == square.y - from.y
+  }
+}
+
+pub proof fn winds_only_rearrange(start: Kingdom, kingdom: Kingdom, wind: Wind, next: Kingdom) {
+  require is_rearranged(start, kingdom) and kingdom.after(wind) == next
+  claim is_rearranged(start, next)
+}
+
+pub proof fn sails_tell_apart(start: Kingdom, one: Kingdom, other: Kingdom) {
+  require is_rearranged(start, one) and is_rearranged(start, other)
+  claim if one.sails() == other.sails() { one == other }
+}
+
 spec fn has_sunlit_sail(kingdom: Kingdom, rank: Int) -> Bool {
   sail = kingdom.islands.get(rank)?.sail else return false
   every higher in 0..rank { not kingdom.islands[higher].squares.has(sail) }

@@ -2,6 +2,7 @@ import ./flight { Flight }
 import ./kingdom { Kingdom }
 import ./land { Land }
 import ./navigator
+import ./reach { can_pay, leads_to }
 
 // A puzzle carries the flight that solves it, so there's no way to make one that can't be paid.
 pub type Puzzle {
@@ -12,14 +13,22 @@ pub type Puzzle {
 }
   claim @solution.winds.size <= @days
   claim @land.bill(@solution.end()) == @treasury
+  // No series of winds ends in a lower bill by tax day, or pays this one sooner.
+  claim not can_pay(@land, @solution.start(), @days, @treasury - 1)
+  claim @solution.winds.is_empty()
+    or not can_pay(@land, @solution.start(), @solution.winds.size - 1, @treasury)
 
 // Flies the navigator's best route, and puts just enough in the treasury for where that ends.
 pub fn Puzzle.new(land: Land, start: Kingdom, days: Size) -> Puzzle {
   claim result.land == land and result.solution.start() == start and result.days == days
 
+  route = navigator.cheapest_route(land, start, days)
   var solution = Flight(start)
-  for wind in navigator.cheapest_route(land, start, days) {
-    if solution.winds.size == days or not solution.call(wind) { break }
+  for day, wind in route.winds {
+    invariant solution.start() == start and solution.winds.size == day
+    invariant leads_to(solution.end(), route.winds[day..], route.end)
+
+    _ = solution.call(wind)
   }
 
   Puzzle { land, days, treasury: land.bill(solution.end()), solution }
