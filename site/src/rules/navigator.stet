@@ -63,6 +63,30 @@ pub fn cheapest_route(land: Land, start: Kingdom, days: Size) -> Route {
   best
 }
 
+// The shortest route to a bill of at most `coins`, if there's one in time.
+pub fn quickest_route(land: Land, start: Kingdom, days: Size, coins: Int) -> Route? {
+  claim if result is some(route) {
+    route.winds.size <= days
+      and leads_to(start, route.winds, route.end)
+      and land.bill(route.end) <= coins
+  }
+
+  claim every fewer in 0..=days {
+    if can_pay(land, start, fewer, coins) { result is some(route) and route.winds.size <= fewer }
+  }
+
+  found = routes(start, days)
+  prove every fewer in 0..=days {
+    if can_pay(land, start, fewer, coins) {
+      any route in found { land.bill(route.end) <= coins and route.winds.size <= fewer }
+    }
+  } by {
+    misses_nothing(found, start, days, land, start, 0, fewer, coins)
+  }
+
+  found.first_where(route => land.bill(route.end) <= coins)
+}
+
 spec fn are_real(found: [Route], start: Kingdom, days: Int) -> Bool {
   every route in found {
     route.winds.size <= days

@@ -2,7 +2,7 @@ import ./flight { Flight }
 import ./kingdom { Kingdom }
 import ./land { Land }
 import ./navigator
-import ./reach { can_pay, leads_to }
+import ./reach { can_pay, leads_to, route_pays }
 
 // A puzzle carries the flight that solves it, so there's no way to make one that can't be paid.
 pub type Puzzle {
@@ -13,6 +13,7 @@ pub type Puzzle {
 }
   claim @solution.winds.size <= @days
   claim @land.bill(@solution.end()) == @treasury
+  claim can_pay(@land, @solution.start(), @days, @treasury)
   // No series of winds ends in a lower bill by tax day, or pays this one sooner.
   claim not can_pay(@land, @solution.start(), @days, @treasury - 1)
   claim @solution.winds.is_empty()
@@ -31,6 +32,7 @@ pub fn Puzzle.new(land: Land, start: Kingdom, days: Size) -> Puzzle {
     _ = solution.call(wind)
   }
 
+  proof route_pays(land, start, route.winds, route.end, days, land.bill(route.end))
   Puzzle { land, days, treasury: land.bill(solution.end()), solution }
 }
 
