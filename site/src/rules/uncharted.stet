@@ -24,8 +24,12 @@ const prefixes: List<Text> = [
 
 const suffixes: List<Text> = ["combe", "dale", "fen", "ford", "holt", "mere", "stead", "wick"]
 
-// The same seed always gives the same level.
+// The same seed has to give the same level in every release, since only the seed is saved.
 pub fn discover(seed: Int) -> Level {
+  spec start = Kingdom { islands: result.islands }
+  claim 8 <= result.days <= 10 and result.puzzle().par() >= 5
+  claim start.is_on_map() and result.land.bill(start) > result.puzzle().treasury
+
   var rng = random.new(seed)
   loop {
     level = draft(edit rng) else continue
