@@ -40,6 +40,15 @@ test "a hint costs a crown, until the shire is restarted" {
   expect crowns_won(tab) == 3
 }
 
+test "Restart also forgives a hint that was taken before the first wind" {
+  tab = open_game()
+  tab.click("Hint")
+  tab.click("Restart")
+  expect tab.is_disabled("Restart")
+  blow(tab, "EEEENN")
+  expect crowns_won(tab) == 3
+}
+
 test "tax day gives the shortfall and stops the winds, until one is undone" {
   tab = open_game()
   for winds in ["EEEENN", "NEES"] {
