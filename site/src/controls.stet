@@ -37,7 +37,10 @@ pub view Corrections() {
     <button disabled={play.game.days_used() == 0} on.click={play.undo()}>
       <Icon name={icons.undo_2}/>"Undo"
     </button>
-    <button disabled={play.game.days_used() == 0 and not play.had_hint} on.click={play.start_over()}>
+    <button
+      disabled={play.game.days_used() == 0 and not play.had_hint}
+      on.click={play.start_over()}
+    >
       <Icon name={icons.rotate_ccw}/>"Restart"
     </button>
     <button disabled={play.outcome == :paid} on.click={play.ask_navigator()}>

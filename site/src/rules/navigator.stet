@@ -15,6 +15,7 @@ pub fn routes(start: Kingdom, days: Size) -> List<Route> {
   var seen = Set.of([start.sails()])
   var next = 0
   while next < found.size and found[next].winds.size < days {
+    // The routes are found in order of length, so the first to reach an arrangement is a shortest.
     invariant are_real(found, start, days) and is_shortest_first(found)
     invariant is_searched_up_to(found, start, next) and is_drawn_from(seen, found)
 
