@@ -15,6 +15,12 @@ test "each wind spends a day, and leads to the bill that its button promised" {
   expect tab.count(css(".calendar i")) == 8 and tab.count(css(".calendar .spent")) == 1
 }
 
+test "a button promises a bill of nothing where the wind would park the kingdom on the lake" {
+  tab = open_game()
+  blow(tab, "EEEEN")
+  expect tab.texts(css("#forecast-north")) == ["bill 0"]
+}
+
 test "each arrow key calls its own wind" {
   tab = open_game()
   for (wind, bill) in [("N", 26), ("E", 20), ("S", 22), ("W", 24)] {
@@ -73,6 +79,14 @@ test "a hint leads back from a dead end, and then lights the wind to call" {
   expect tab.attribute(css(".advised"), "aria-label") == "Blow east"
   blow(tab, "E")
   expect news(tab) == village_is_shaded and tab.count(css(".advised")) == 0
+}
+
+test "a hint doesn't follow the player to another shire, whose own advice is shown" {
+  tab = open_game()
+  tab.click("Hint")
+  travel(tab, "2. Horseshoe Lake")
+  expect news(tab) == village_is_shaded and tab.count(css(".advised")) == 0
+  expect tab.has_text(css(".brief p"), "The Village is parked already.")
 }
 
 test "calling the wind that each hint lights pays the longest shire" {

@@ -22,6 +22,13 @@ test "looking at the atlas doesn't disturb the game" {
   expect account(tab) == [20, 0, 7]
 }
 
+test "choosing a shire that has just been paid starts it afresh" {
+  tab = open_game()
+  blow(tab, "EEEENN")
+  travel(tab, "1. A Fair Wind")
+  expect account(tab) == [24, 0, 8] and total_crowns(tab) == "3 of 36 crowns"
+}
+
 test "today's land is the same each time, and an uncharted one is new but outlasts a reload" {
   tab = open_game()
   today = visit(tab, "Today's land")

@@ -1,6 +1,6 @@
 import test_tabs { BrowserTab, TestColor, css, wait }
 import ./picture/camera { Point }
-import ./player { blow, ground_of, open_game }
+import ./player { blow, ground_of, open_game, travel }
 
 with test_tabs
 
@@ -29,6 +29,15 @@ test "pressing an island's name picks out its shadow, until it's pressed again" 
     expect (color_over(tab, 4.3, 4.5).g > 120) == is_pinned
     expect color_over(tab, 1.3, 4.5).g < 40
   }
+}
+
+test "an island stays picked out through a wind, but not in another shire" {
+  tab = open_game()
+  tab.click(css(".roster button:last-child"))
+  blow(tab, "E")
+  expect tab.count(css(".roster [aria-pressed=true]")) == 1
+  travel(tab, "2. Horseshoe Lake")
+  expect tab.count(css(".roster [aria-pressed=true]")) == 0
 }
 
 test "the outline goes when the wind under the pointer ends the game" {

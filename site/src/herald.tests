@@ -12,6 +12,14 @@ test "the herald says who the next wind will leave behind" {
   expect player.news(tab).starts_with("2 sails are in shadow")
 }
 
+test "one crown in each shire is enough for the toast" {
+  tab = open_game()
+  crowns = List.filled_by(11, index => `[{"shire":` + "{index + 1}" + "},1]").join(",")
+  tab.store(:local, "shadow-tax.honors", `{"best":[` + crowns + "]}")
+  blow(tab, "EEEENN")
+  expect player.news(tab).starts_with("Every shire is paid.")
+}
+
 // These routes were found by hand or by a separate solver, and not by the page.
 test "the whole campaign can be played through, and ends in a toast" {
   set_time_limit(180s)

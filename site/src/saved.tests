@@ -51,12 +51,16 @@ test "a damaged bookmark can't break the page or the rules" {
   expect account(tab) == [24, 0, 7]
 }
 
-test "muting is remembered" {
+test "muting is remembered, and leaves the crowns alone" {
   tab = open_game()
+  blow(tab, "EEEENN")
   tab.click("Mute")
   tab.reload()
   tab.click("Unmute")
   expect tab.is_visible("Mute")
+  tab.click("Restart")
+  tab.click("Mute")
+  expect total_crowns(tab) == "3 of 36 crowns"
 }
 
 test "a bookmark that an earlier release saved is still read" {
@@ -123,6 +127,7 @@ test "through any play and reloads, the page shows the game and the crowns of a 
     expect tab.texts(css(".brief h2")) == [shires[shire].title]
     expect account(tab) == [game.bill(), game.puzzle.treasury, game.days_left()]
     expect tab.count(css(".verdict .won")) == game.crowns(had_hint)
+    expect tab.count(css(".bill.fits")) == if game.outcome() == :paid { 1 } else { 0 }
   }
 
   expect best.sum() > 0  // Otherwise this walk would show nothing about crowns.

@@ -26,7 +26,14 @@ test "a detour costs a crown, and paying on tax day itself still counts" {
   tab = open_game()
   blow(tab, "EEEEENNW")
   expect tab.texts(css(".verdict p")) == ["You took 8 days, with no hints. The navigator took 6."]
-  expect crowns_won(tab) == 2
+  expect crowns_won(tab) == 2 and tab.name_of(css(".verdict .crowns")) == "2 of 3 crowns"
+}
+
+test "a hint and a detour together leave just the crown for paying" {
+  tab = open_game()
+  tab.click("Hint")
+  blow(tab, "EEEEENNW")
+  expect crowns_won(tab) == 1
 }
 
 test "a hint costs a crown, until the shire is restarted" {
@@ -58,7 +65,7 @@ test "tax day gives the shortfall and stops the winds, until one is undone" {
 
   // This ends north of the lake, over four pastures and a field of tulips.
   blow(tab, "SWNNNEE")
-  expect tab.is_visible("It's tax day")
+  expect tab.is_visible("It's tax day") and tab.count(css(".bill.fits")) == 0
   blow(tab, "S")
   expect account(tab) == [9, 2, 0]
   expect tab.has_text(css(".verdict"), "is 7 coins short")

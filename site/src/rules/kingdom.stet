@@ -46,6 +46,10 @@ pub fn Kingdom.shades(self, square: Square) -> Bool {
 
 // The squares of the map that are shaded, each of them once.
 pub fn Kingdom.shadow(self) -> List<Square> {
+  claim every square: Square {
+    result.has(square) == (square.is_on_map() and @shades(square))
+  }
+
   List.filled_by(field_count, square_of).filter(square => @shades(square))
 }
 
