@@ -16,18 +16,28 @@ It's written in Stet, whose pages are experimental, and has only been tried in C
 These are proved, for every call that returns.
 
 - **Which islands move is decided from the shadows before the wind.** An island whose sail had no higher island over it moves, whole, by exactly one square the wind's way. Every other island stays where it is. Once every sail is sunlit, every sail stays so.
-- **Each shaded field is billed exactly once, in whole coins.** The bill is the sum of the rates of the fields that have any island over them, and the charges for the five crops add up to it. A kingdom that shades no new field is never billed more, however many islands it has.
-- **Every treasury is enough for an arrangement that the page has reached.** No level has a treasury written in it. A puzzle holds a flight of legal winds from its start, no longer than the days allowed, and its treasury is exactly the bill where that flight ends. A player who gets there has won.
+- **Each shaded field is billed exactly once, in whole coins.** The bill is the sum of the rates of the fields that have any island over them, and the charges for the five crops add up to it. A kingdom that shades no new field is never billed more, however many islands it has. The rates themselves are only tested.
+- **Every treasury is enough for an arrangement that the page has reached.** No level has a treasury written in it. A puzzle holds a flight of legal winds from its start, no longer than the days allowed, and its treasury is exactly the bill where that flight ends. A player who calls those winds wins.
+- **Nobody can beat the navigator.** No series of winds ends in a lower bill by tax day, or pays this one in fewer days.
+- **There's a hint until the bill is paid, and it's right.** If the bill can still be paid in time, the hint is the first wind of a shortest way to pay. If not, it's the fewest winds to undo before there's a way.
 - A game is won just when the bill fits, and never runs past tax day. A wind is refused only if the game is over or an island would leave the map, and then nothing changes. Otherwise it leads to the bill that was forecast.
+- A win earns a crown, another for being as quick as the navigator, and another for taking no hint.
+- **The game that the page holds is the puzzle of its place.** The place, its level and the game are one value, and no handler can make them disagree. That the views show that value is only tested.
+- **A game's bookmark gives it back exactly,** with its place, its position, the winds to undo and whether a hint was taken. One that was edited by hand is followed up to the first wind that's refused. Saving it after each change, and reading it from the browser, are only tested.
+- **Recording a game never takes a crown away.** It keeps the better result at that game's place, and leaves every other place alone. Only `saved.keep` and `saved.toggle_mute` can write to the browser's storage. That those two keep the saved crowns is only tested.
+- Each coin is inscribed with its field's rate. Which fields get one, and so that they add up to the bill, is only tested.
+- No note starts while the page is muted, and there's no other way for it to make a sound. That the button sets and remembers this is only tested.
+- A made-up land allows 8 to 10 days, starts on the map and in debt, and takes at least five winds. The generator checks each draft as it runs, and draws another until one passes.
 
 These are only tested.
 
-- The navigator finds the lowest bill, by the shortest route. It's compared with trying every series of winds. Were it wrong, a treasury would be too generous, but still payable.
-- Following the hints pays the bill, and they ask for no more undoing than is needed.
-- Each shire starts in debt, and so do forty of the made-up lands. Reading the maps and the islands' plans, the crops' rates and the number of crowns for a win are tested by examples.
-- All that the page shows and saves. Tests read back the figures, the ledger, and the pixels of fields, shadows, coins and sails, and play the whole campaign by keyboard.
+- The searches finish: the navigator's, the hints' and the generator's. The hints are followed to the end in every shire, from its start and from tax day, and in eight made-up lands. The navigator is also compared with trying every series of winds.
+- **A date or a seed always gives the same land,** which saved games and crowns depend on. The tests pin 31 dates, 30 seeds and the twelve shires by fingerprint, and two more lands field by field. Today's land changes at the player's own midnight.
+- Each shire starts in debt. In forty made-up lands, the lake can be reached with two days to spare. Reading the maps and the islands' plans is tested by examples.
+- All that the page shows and saves. Tests read back the figures, the ledger, the crowns, the pixels of fields, shadows and sails, and the numerals on the coins. They play the whole campaign by keyboard, read what an earlier release saved, and compare the page with a model through random play and reloads.
+- Which tune each event rings. Nobody has listened to them, and the artwork was checked only by eye.
 
-The artwork and the numerals on the coins were checked by eye. The tests run the code for the sounds, but nobody has listened to them.
+The browser can still lose crowns: if its storage is full or cleared, if it's killed just after a win, or if two tabs save within a few milliseconds. If the saved crowns can't be read, the page starts with none, and the old text is kept under `shadow-tax.honors.unread`.
 
 ## Where the brief was silent
 
@@ -35,16 +45,19 @@ The artwork and the numerals on the coins were checked by eye. The tests run the
 - A wind that would carry an island off the map can't be called, and costs no day. Stopping just that island would leave a sunlit sail standing still.
 - The bill is paid as soon as it fits. Undo is free, even on tax day.
 - The treasury is the lowest bill that can be reached in time, and each shire allows two days more than that takes.
+- A made-up land allows two days more than the flight that its lake was dug for. In about one in twenty, the navigator uses one or both to find a still lower bill, so the player has fewer to spare. Changing that would change lands that people have saved.
 - Three shires have the Crag, an island with no sail. It's billed and casts shade like any other.
 - A hint costs a crown for that try only, so Restart forgives it.
+- Mute stops new notes. A tune that has begun plays out, in under two seconds.
 
 ## The code
 
 | In site/src | What it has |
 |-|-|
-| rules/ | The rules and their claims, the navigator and the levels, with no vars or views |
+| rules/ | The rules and their claims, the navigator, the levels, and the values that are played and saved, with no vars or views |
 | picture/ | The drawing, which reads a game and never changes it |
 | play.stet, saved.stet | The game in progress, and what's kept between visits |
+| app.stet | The page, and the claims that cover every handler |
 | The rest | The views, the keys, swipes and sound |
 
 It uses Stet's look, icons, dialog, shortcuts, tooltips, extra/data_table and extra/gestures. It leaves out extra/undo, since a flight already records every position and the proofs are about that record. It also leaves out toasts, since a hint or a refusal has to stay until the position changes, and go the moment that it does.
