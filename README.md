@@ -24,9 +24,9 @@ These are proved, for every call that returns.
 - A win earns a crown, another for being as quick as the navigator, and another for taking no hint.
 - **The game that the page holds is the puzzle of its place.** The place, its level and the game are one value, and no handler can make them disagree. That the views show that value is only tested.
 - **A game's bookmark gives it back exactly,** with its place, its position, the winds to undo and whether a hint was taken. One that was edited by hand is followed up to the first wind that's refused. Saving it after each change, and reading it from the browser, are only tested.
-- **Recording a game never takes a crown away.** It keeps the better result at that game's place, and leaves every other place alone. Only `saved.keep` and `saved.toggle_mute` can write to the browser's storage. That those two keep the saved crowns is only tested.
+- **Recording a game never takes a crown away.** It keeps the better result at that game's place, and leaves every other place alone. Only saved.stet may use the browser's storage, and only its `keep` and `toggle_mute` write a slot. That those two keep the saved crowns is only tested.
 - Each coin is inscribed with its field's rate. Which fields get one, and so that they add up to the bill, is only tested.
-- No note starts while the page is muted, and there's no other way for it to make a sound. That the button sets and remembers this is only tested.
+- No note starts while the page is muted, and only speaker.stet may use the browser's audio. That the button sets and remembers this is only tested.
 - A made-up land allows 8 to 10 days, starts on the map and in debt, and takes at least five winds. The generator checks each draft as it runs, and draws another until one passes.
 
 These are only tested.
@@ -45,7 +45,7 @@ The browser can still lose crowns: if its storage is full or cleared, if it's ki
 - A wind that would carry an island off the map can't be called, and costs no day. Stopping just that island would leave a sunlit sail standing still.
 - The bill is paid as soon as it fits. Undo is free, even on tax day.
 - The treasury is the lowest bill that can be reached in time, and each shire allows two days more than that takes.
-- A made-up land allows two days more than the flight that its lake was dug for. In about one in twenty, the navigator uses one or both to find a still lower bill, so the player has fewer to spare. Changing that would change lands that people have saved.
+- A made-up land allows two days more than the flight that its lake was dug for. In about one in ten, the navigator uses one or both to find a still lower bill, so the player has fewer to spare. Changing that would change lands that people have saved.
 - Three shires have the Crag, an island with no sail. It's billed and casts shade like any other.
 - A hint costs a crown for that try only, so Restart forgives it.
 - Mute stops new notes. A tune that has begun plays out, in under two seconds.
