@@ -22,6 +22,16 @@ test "looking at the atlas doesn't disturb the game" {
   expect account(tab) == [20, 0, 7]
 }
 
+test "looking at the atlas on tax day leaves the winds there to undo" {
+  tab = open_game()
+  blow(tab, "EEEENSNS")
+  travel(tab, "1. A Fair Wind")
+  expect tab.is_visible("It's tax day")
+  tab.click("Undo")
+  blow(tab, "N")
+  expect tab.is_visible("Paid in full!")
+}
+
 test "choosing a shire that has just been paid starts it afresh" {
   tab = open_game()
   blow(tab, "EEEENN")
