@@ -16,8 +16,7 @@ pub var is_open = false
 pub fn open() { @is_open = true }
 
 fn choose(place: Place) {
-  // Choosing the place that's being played goes back to that game, and doesn't throw it away.
-  if place != play.place or play.outcome != :flying { play.go_to(place) }
+  play.go_to(place)
   @is_open = false
 }
 

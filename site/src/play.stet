@@ -20,8 +20,10 @@ pub live had_hint = @visit.had_hint
 pub live outcome = @game.outcome()
 pub live crowns = @visit.crowns()
 
-pub fn go_to(next: Place) {
-  @visit = Visit(next)
+pub fn go_to(chosen: Place) {
+  next = @visit.after_choosing(chosen)
+  if next == @visit { return }
+  @visit = next
   note_move()
 }
 

@@ -49,6 +49,18 @@ pub proof fn bookmark_gives_it_back(visit: Visit) {
   resumes_exactly(visit.game)
 }
 
+// Choosing the place that's being played goes back to that game, unless it has been won.
+pub fn Visit.after_choosing(self, place: Place) -> Visit {
+  claim result.place == place
+  claim if place == @place and @game.bill() > @game.puzzle.treasury {
+    result == self
+  } else {
+    result.game.days_used() == 0 and not result.had_hint
+  }
+
+  if place == @place and @game.outcome() == :flying { self } else { Visit(place) }
+}
+
 pub fn Visit.crowns(self) -> Crowns { @game.crowns(@had_hint) }
 
 // Returns false, and spends no day, if the wind can't be called.
