@@ -58,7 +58,7 @@ pub fn Visit.after_choosing(self, place: Place) -> Visit {
     result.game.days_used() == 0 and not result.had_hint
   }
 
-  if place == @place and @game.outcome() == :flying { self } else { Visit(place) }
+  if place == @place and @game.outcome() != :paid { self } else { Visit(place) }
 }
 
 pub fn Visit.crowns(self) -> Crowns { @game.crowns(@had_hint) }
