@@ -39,6 +39,14 @@ test "two tabs play their own games, and both keep their crowns" {
   expect total_crowns(first) == "6 of 36 crowns" and total_crowns(second) == "6 of 36 crowns"
 }
 
+test "a tab that's reloaded keeps its own game, though another has played since" {
+  (first, second) = (open_game(), open_game())
+  blow(first, "E")
+  travel(second, "2. Horseshoe Lake")
+  first.reload()
+  expect first.is_visible("A Fair Wind") and account(first) == [20, 0, 7]
+}
+
 test "a damaged bookmark can't break the page or the rules" {
   tab = open_game()
   tab.store(:local, "shadow-tax.bookmark", `{"place":{"shire":99}}`)
