@@ -1,5 +1,5 @@
 import random
-import test_tabs { css, wait }
+import test_tabs { BrowserTab, css, wait }
 import ./player { account, blow, open_game, total_crowns, travel }
 import ./rules/campaign { shires }
 import ./rules/game { Game }
@@ -45,6 +45,38 @@ test "a tab that's reloaded keeps its own game, though another has played since"
   travel(second, "2. Horseshoe Lake")
   first.reload()
   expect first.is_visible("A Fair Wind") and account(first) == [20, 0, 7]
+}
+
+// All that tells one game from another on the page.
+fn game_in(tab: BrowserTab) -> List<Text> {
+  tab.texts(css(".brief, .account, .wind, .corrections"))
+}
+
+test "whatever the other tabs do, a reload changes no game, and a new tab takes up the latest" {
+  set_time_limit(180s)
+  var rng = random.new(each(1, 2))
+  var tabs: List<BrowserTab> = [open_game()]
+  for round in 0..6 {
+    tab = tabs[rng.below(tabs.size)]
+    shire = rng.below(shires.size)
+    travel(tab, "{shire + 1}. {shires[shire].title}")
+    for _ in 0..2 {
+      tab.press(rng.choice(["up", "right", "down", "left"]) else panic("no keys"))
+    }
+
+    latest = game_in(tab)
+
+    for reloaded in tabs {
+      before = game_in(reloaded)
+      reloaded.reload()
+      expect game_in(reloaded) == before
+    }
+
+    if round < 2 {
+      tabs.push(open_game())
+      expect game_in(tabs[round + 1]) == latest
+    }
+  }
 }
 
 test "a damaged bookmark can't break the page or the rules" {
