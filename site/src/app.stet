@@ -21,7 +21,7 @@ with Speaker = WebAudio {}
 claim never uses speaker.synthesize except [sound.ring]
 
 // No handler can write over the saved crowns, except by handing a visit to `saved.keep`.
-claim never uses Storage.set except [saved.keep, saved.toggle_mute]
+claim never uses Storage.set except [saved.keep, saved.keep_in_tab, saved.toggle_mute]
 
 view Page() {
   <main class="game light" on.keydown={keys.press(event)}>

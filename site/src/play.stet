@@ -20,6 +20,9 @@ pub live had_hint = @visit.had_hint
 pub live outcome = @game.outcome()
 pub live crowns = @visit.crowns()
 
+// The game is this tab's from the start, even if another tab plays before this one does.
+task take_up_game { saved.keep_in_tab(@visit) }
+
 pub fn go_to(chosen: Place) {
   next = @visit.after_choosing(chosen)
   if next == @visit { return }

@@ -5,15 +5,20 @@ import ./rules/honors { Honors }
 import ./rules/place { Place }
 import ./rules/visit { Bookmark, Visit }
 
-live bookmark_slot = storage.slot("shadow-tax.bookmark", Bookmark {})
+// A reload goes back to this tab's own game, and a new tab takes up the latest that any has played.
+live own_bookmark = storage.slot("shadow-tax.tab-bookmark", Bookmark {}, area: :session)
+live latest_bookmark = storage.slot("shadow-tax.bookmark", Bookmark {})
 live honors = storage.slot("shadow-tax.honors", Honors())
 live muted_slot = storage.slot("shadow-tax.muted", false)
 
 pub live is_muted = @muted_slot.value
-pub live bookmark = @bookmark_slot.value
+pub live bookmark = @own_bookmark.found else @latest_bookmark.value
+
+pub fn keep_in_tab(visit: Visit) { @own_bookmark.set(visit.bookmark()) }
 
 pub fn keep(visit: Visit) {
-  @bookmark_slot.set(visit.bookmark())
+  keep_in_tab(visit)
+  @latest_bookmark.set(visit.bookmark())
 
   // This changes the newest saved value, so another tab's crowns are kept too.
   if visit.crowns() > 0 { @honors.change(it => it.award(visit)) }

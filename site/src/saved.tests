@@ -1,5 +1,5 @@
 import random
-import test_tabs { BrowserTab, css, wait }
+import test_tabs { BrowserTab, TabStorageArea, css, open_blank_tab, wait }
 import ./player { account, blow, open_game, total_crowns, travel }
 import ./rules/campaign { shires }
 import ./rules/game { Game }
@@ -80,15 +80,23 @@ test "whatever the other tabs do, a reload changes no game, and a new tab takes 
 }
 
 test "a damaged bookmark can't break the page or the rules" {
-  tab = open_game()
-  tab.store(:local, "shadow-tax.bookmark", `{"place":{"shire":99}}`)
-  tab.reload()
-  expect account(tab) == [24, 0, 8]
+  (area, key) = each(
+    (TabStorageArea.local, "shadow-tax.bookmark"),
+    (TabStorageArea.session, "shadow-tax.tab-bookmark"),
+  )
+  expect account(open_with(area, key, `{"place":{"shire":99}}`)) == [24, 0, 8]
 
   // The second west wind would cross the edge.
-  tab.store(:local, "shadow-tax.bookmark", `{"place":{"shire":0},"winds":["west","west","east"]}`)
-  tab.reload()
-  expect account(tab) == [24, 0, 7]
+  text = `{"place":{"shire":0},"winds":["west","west","east"]}`
+  expect account(open_with(area, key, text)) == [24, 0, 7]
+}
+
+fn open_with(area: TabStorageArea, key: Str, text: Str) -> BrowserTab {
+  tab = open_blank_tab()
+  tab.store(area, key, text)
+  tab.visit("/")
+  tab.set_frame_rate(5)
+  tab
 }
 
 test "muting is remembered, and leaves the crowns alone" {
@@ -104,10 +112,8 @@ test "muting is remembered, and leaves the crowns alone" {
 }
 
 test "a bookmark that an earlier release saved is still read" {
-  tab = open_game()
   text = `{"place":{"uncharted":999999999},"winds":["east","south","north"],"had_hint":true}`
-  tab.store(:local, "shadow-tax.bookmark", text)
-  tab.reload()
+  tab = open_with(:local, "shadow-tax.bookmark", text)
   expect tab.is_visible("Thistlemere")
   blow(tab, "NNW")
   expect tab.texts(css(".verdict p")) == ["You took 6 days, with a hint. The navigator took 6."]
