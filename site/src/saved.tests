@@ -39,6 +39,24 @@ test "two tabs play their own games, and both keep their crowns" {
   expect total_crowns(first) == "6 of 36 crowns" and total_crowns(second) == "6 of 36 crowns"
 }
 
+// A browser writes its texts to disk up to a minute late, so one that's killed comes back without.
+test "a crown outlasts a browser that's killed just after the win" {
+  tab = open_game()
+  blow(tab, "EEEENN")
+  wait(1s)
+  for key in tab.stored_keys(:local) { tab.store(:local, key, none, is_heard: false) }
+  tab.close()
+  expect total_crowns(open_game()) == "3 of 36 crowns"
+}
+
+test "a crown that can't be read, such as a later release's, takes no others with it" {
+  tab = open_game()
+  blow(tab, "EEEENN")
+  tab.store(:local, "shadow-tax.honors", `{"best":[[{"shire":0},3],[{"shire":12},3]]}`)
+  tab.reload()
+  expect total_crowns(tab) == "3 of 36 crowns"
+}
+
 test "a tab that's reloaded keeps its own game, though another has played since" {
   (first, second) = (open_game(), open_game())
   blow(first, "E")
