@@ -1,5 +1,5 @@
 import random
-import test_tabs { BrowserTab, TabStorageArea, css, open_blank_tab, wait }
+import test_tabs { BrowserTab, TabStorageArea, becomes_true, css, open_blank_tab, wait }
 import ./player { account, blow, open_game, total_crowns, travel }
 import ./rules/campaign { shires }
 import ./rules/game { Game }
@@ -55,6 +55,38 @@ test "a crown that can't be read, such as a later release's, takes no others wit
   tab.store(:local, "shadow-tax.honors", `{"best":[[{"shire":0},3],[{"shire":12},3]]}`)
   tab.reload()
   expect total_crowns(tab) == "3 of 36 crowns"
+}
+
+// Going back to an older text is what a kill does, and what a tab does that saves at the same
+// moment.
+test "whatever befalls the browser's texts, each shire keeps the most crowns that were won there" {
+  set_time_limit(180s)
+  var rng = random.new(each(1, 2))
+  tabs = [open_game(), open_game()]
+  var best = [0, 0, 0]
+  for turn in 0..6 {
+    (tab, shire, takes_hint) = (tabs[turn % 2], rng.below(3), rng.chance(0.5))
+    older = Map.of(tab.stored_keys(:local), key => (key, tab.stored(:local, key)))
+    travel(tab, "{shire + 1}. {shires[shire].title}")
+    if takes_hint { tab.press("h") }
+    blow(tab, ["EEEENN", "NEES", "SWNNE"][shire])
+    best[shire] = max(best[shire], if takes_hint { 2 } else { 3 })
+
+    is_garbled = rng.chance(0.3)
+    for key in tab.stored_keys(:local) {
+      tab.store(:local, key, if is_garbled { "?" } else { older.get(key) else none })
+    }
+
+    for open_tab in tabs {
+      expect becomes_true(2s, () => total_crowns(open_tab) == "{best.sum()} of 36 crowns")
+    }
+  }
+
+  later = open_game()
+  later.click("Atlas")
+  for index, crowns in best {
+    expect later.count(css(".place:nth-child({index + 1}) .won")) == crowns
+  }
 }
 
 test "a tab that's reloaded keeps its own game, though another has played since" {
