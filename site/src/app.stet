@@ -20,8 +20,13 @@ with Speaker = WebAudio {}
 // Every sound goes by way of `sound.ring`, which obeys Mute.
 claim never uses speaker.synthesize except [sound.ring]
 
-// No handler can write over the saved crowns, except by handing a visit to `saved.keep`.
-claim never uses Storage.set except [saved.keep, saved.keep_in_tab, saved.toggle_mute]
+// Only these write a slot. The wins are files, which their records write in the background.
+claim never uses Storage.set except [
+  saved.keep,
+  saved.keep_in_tab,
+  saved.toggle_mute,
+  Storage.set_file,
+]
 
 view Page() {
   <main class="game light" on.keydown={keys.press(event)}>

@@ -1,15 +1,22 @@
 // What the browser remembers between visits.
 import storage
 import ./rules/game { Crowns }
-import ./rules/honors { Honors }
+import ./rules/honors { Honors, Win, win_of }
 import ./rules/place { Place }
 import ./rules/visit { Bookmark, Visit }
 
 // A reload goes back to this tab's own game, and a new tab takes up the latest that any has played.
 live own_bookmark = storage.slot("shadow-tax.tab-bookmark", Bookmark {}, area: :session)
 live latest_bookmark = storage.slot("shadow-tax.bookmark", Bookmark {})
-live honors = storage.slot("shadow-tax.honors", Honors())
 live muted_slot = storage.slot("shadow-tax.muted", false)
+
+// Unlike a slot, a record outlasts a crash, and isn't lost with others or to another tab's save.
+live wins = storage.records<Win>("shadow-tax.wins")
+
+// Earlier releases kept the crowns here. It's only read.
+live earlier_honors = storage.slot("shadow-tax.honors", Honors())
+
+live honors = @earlier_honors.value.with_wins(@wins.all.values())
 
 pub live is_muted = @muted_slot.value
 pub live bookmark = @own_bookmark.found else @latest_bookmark.value
@@ -19,11 +26,9 @@ pub fn keep_in_tab(visit: Visit) { @own_bookmark.set(visit.bookmark()) }
 pub fn keep(visit: Visit) {
   keep_in_tab(visit)
   @latest_bookmark.set(visit.bookmark())
-
-  // This changes the newest saved value, so another tab's crowns are kept too.
-  if visit.crowns() > 0 { @honors.change(it => it.award(visit)) }
+  if win_of(visit) is some(win) { @wins.set(win.key(), win) }
 }
 
-pub fn best_at(place: Place) -> Crowns { @honors.value.best_at(place) }
+pub fn best_at(place: Place) -> Crowns { @honors.best_at(place) }
 
 pub fn toggle_mute() { @muted_slot.set(not @is_muted) }

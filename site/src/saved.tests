@@ -53,8 +53,24 @@ test "a crown that can't be read, such as a later release's, takes no others wit
   tab = open_game()
   blow(tab, "EEEENN")
   tab.store(:local, "shadow-tax.honors", `{"best":[[{"shire":0},3],[{"shire":12},3]]}`)
+  for win in [`{"place":{"shire":12},"crowns":3}`, `{"place":{"shire":11},"crowns":2}`] {
+    tab.store_file("shadow-tax.wins/{win}", win.bytes)
+  }
+
   tab.reload()
+  expect total_crowns(tab) == "5 of 36 crowns"
+}
+
+test "a crown that's won while storage is full is saved with the next" {
+  tab = open_game()
+  tab.set_storage_full(true)
+  blow(tab, "EEEENN")
   expect total_crowns(tab) == "3 of 36 crowns"
+  tab.set_storage_full(false)
+  tab.click("Next shire")
+  blow(tab, "NEES")
+  tab.reload()
+  expect total_crowns(tab) == "6 of 36 crowns"
 }
 
 // Going back to an older text is what a kill does, and what a tab does that saves at the same
@@ -175,7 +191,8 @@ test "crowns that an earlier release saved are still read, and a new win leaves 
   tab.store(:local, "shadow-tax.honors", `{"best":[` + earlier + "]}")
   tab.reload()
   blow(tab, "EEEENN")
-  expect tab.stored(:local, "shadow-tax.honors") == `{"best":[` + earlier + `,[{"shire":0},3]]}`
+  expect tab.stored(:local, "shadow-tax.honors") == `{"best":[` + earlier + "]}"
+  expect total_crowns(tab) == "5 of 36 crowns"
   tab.click("Atlas")
   expect tab.count(css(".place:last-child .won")) == 2 and tab.count(css(".beyond .won")) == 1
 }

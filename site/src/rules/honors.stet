@@ -4,12 +4,27 @@ import ./game { Crowns }
 import ./place { Place }
 import ./visit { Visit }
 
-pub type Honors { best: Map<Place, Crowns> = Map() }
-  // Crowns once won are never lost.
-  claim every method {
-    every place: Place { @best_at(place) >= (old self).best_at(place) }
+// A new one takes a whole visit, so that crowns can only come from a game that was won there.
+pub type Win { pub readonly place: Place, pub readonly crowns: Crowns }
+pub Win is Json
+
+pub fn win_of(visit: Visit) -> Win? {
+  claim (result is none) == (visit.game.outcome() != :paid)
+  claim if result is some(win) {
+    win.place == visit.place and win.crowns == visit.game.crowns(visit.had_hint)
   }
 
+  if visit.crowns() > 0 { Win { place: visit.place, crowns: visit.crowns() } } else { none }
+}
+
+// What it's saved under. No other win has the same, so saving one never replaces another.
+pub fn Win.key(self) -> Text { json.encode(self) }
+
+test "a win's key tells it from every other" (win: Win) {
+  expect json.try_decode<Win>(win.key()) == win
+}
+
+pub type Honors { best: Map<Place, Crowns> = Map() }
 pub Honors is Json
 
 pub fn Honors.new() -> Honors {
@@ -20,13 +35,19 @@ pub fn Honors.new() -> Honors {
 
 pub fn Honors.best_at(self, place: Place) -> Crowns { @best.get(place) else 0 }
 
-// It takes a whole visit, so that crowns can only come from a game that was won at that place.
-pub fn Honors.award(edit self, visit: Visit) {
-  claim @best_at(visit.place)
-    == max((old self).best_at(visit.place), visit.game.crowns(visit.had_hint))
-  claim every other: Place {
-    if other != visit.place { @best_at(other) == (old self).best_at(other) }
+// Each place has the best of what it had and of the wins there, whatever order they're in.
+pub fn Honors.with_wins(self, wins: [Win]) -> Honors {
+  claim every win in wins { result.best_at(win.place) >= win.crowns }
+  claim every place: Place { result.best_at(place) >= @best_at(place) }
+  claim every place: Place {
+    result.best_at(place) == @best_at(place)
+      or any win in wins { win.place == place and win.crowns == result.best_at(place) }
   }
 
-  if visit.crowns() > @best_at(visit.place) { @best[visit.place] = visit.crowns() }
+  var best = copy @best
+  for win in wins {
+    if win.crowns > (best.get(win.place) else 0) { best[win.place] = win.crowns }
+  }
+
+  Honors { best }
 }
