@@ -51,10 +51,7 @@ test "today's land is the same each time, and an uncharted one is new but outlas
 
 // The clock starts at 09:00 UTC on March 1, which is 23:00 on February 28 in Honolulu.
 test "today's land and its crowns change at the player's own midnight" {
-  tab = open_blank_tab()
-  tab.set_time_zone("Pacific/Honolulu")
-  tab.visit("/")
-  tab.set_frame_rate(5)
+  tab = open_in("Pacific/Honolulu")
   _ = visit(tab, "Today's land")
   expect heading(tab) == ["Cloverford", "Land of 2027-02-28"] and account(tab) == [11, 0, 9]
   blow(tab, "SENNNEES")
@@ -66,6 +63,16 @@ test "today's land and its crowns change at the player's own midnight" {
   expect crowns_for_today(tab) == 0
   _ = visit(tab, "Today's land")
   expect heading(tab) == ["Pennyfen", "Land of 2027-03-01"] and account(tab) == [31, 1, 10]
+}
+
+test "an atlas that's left open past midnight leads to the new day's land" {
+  tab = open_in("Pacific/Honolulu")
+  tab.click("Atlas")
+  tab.hide()
+  wait(1h)
+  tab.show()
+  tab.click(css(".beyond span", text: "Today's land"))
+  expect heading(tab) == ["Pennyfen", "Land of 2027-03-01"]
 }
 
 test "the atlas shows the crowns won in today's land, apart from the shires'" {
@@ -80,6 +87,14 @@ test "the atlas shows the crowns won in today's land, apart from the shires'" {
   travel(tab, "2. Horseshoe Lake")
   tab.reload()
   expect crowns_for_today(tab) == 2 and total_crowns(tab) == "3 of 36 crowns"
+}
+
+fn open_in(time_zone: Str) -> BrowserTab {
+  tab = open_blank_tab()
+  tab.set_time_zone(time_zone)
+  tab.visit("/")
+  tab.set_frame_rate(5)
+  tab
 }
 
 fn heading(tab: BrowserTab) -> List<Text> { tab.texts(css(".brief header > *")) }
