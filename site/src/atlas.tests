@@ -75,6 +75,28 @@ test "an atlas that's left open past midnight leads to the new day's land" {
   expect heading(tab) == ["Pennyfen", "Land of 2027-03-01"]
 }
 
+// These zones reach midnight one, two and three hours after the clock starts.
+test "an open atlas follows the player's calendar, however long ago it was opened" {
+  set_time_limit(120s)
+  (zone, hours, yesterday, today) = each(
+    ("Pacific/Honolulu", 1, "2027-02-28", "2027-03-01"),
+    ("Pacific/Auckland", 2, "2027-03-01", "2027-03-02"),
+    ("Asia/Kamchatka", 3, "2027-03-01", "2027-03-02"),
+  )
+  tab = open_in(zone)
+  crowns = `{"best":[[{"daily":"` + yesterday + `"},1],[{"daily":"` + today + `"},2]]}`
+  tab.store(:local, "shadow-tax.honors", crowns)
+  tab.click("Atlas")
+  tab.hide()
+  wait(1h * hours - 1m)
+  expect tab.count(css(".beyond .won")) == 1
+  wait(2m)
+  tab.show()
+  expect tab.count(css(".beyond .won")) == 2
+  tab.click(css(".beyond span", text: "Today's land"))
+  expect heading(tab)[1] == "Land of {today}"
+}
+
 test "the atlas shows the crowns won in today's land, apart from the shires'" {
   tab = open_game()
   blow(tab, "EEEENN")
