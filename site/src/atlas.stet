@@ -20,9 +20,21 @@ fn choose(place: Place) {
   @is_open = false
 }
 
+fn todays_land() -> Place {
+  :daily(locale.local_date(Clock.now()) else panic("the clock is out of range"))
+}
+
 pub view Atlas() {
-  var today = Place.daily(locale.local_date(Clock.now()) else panic("the clock is out of range"))
+  // This is only for the crowns, and may be a minute behind. A press reads the clock itself.
+  var today = todays_land()
   live won = every_shire.sum(shire => saved.best_at(shire))
+
+  task follow_calendar {
+    loop {
+      await sleep(1m)
+      @today = todays_land()
+    }
+  }
 
   <dialog.Dialog class="atlas" aria-label="Atlas" on.close={@is_open = false}>
     <header>
@@ -36,7 +48,7 @@ pub view Atlas() {
       }
     </div>
     <div class="beyond">
-      <button on.click={choose(@today)}>
+      <button on.click={choose(todays_land())}>
         <Icon name={icons.calendar}/>
         <span>"Today's land"</span>
         <CrownRow crowns={saved.best_at(@today)}/>
