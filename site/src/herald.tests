@@ -1,4 +1,4 @@
-import test_tabs
+import test_tabs { BrowserTab, css }
 import ./player { blow, open_game, total_crowns, travel }
 
 with test_tabs
@@ -10,6 +10,21 @@ test "the herald says who the next wind will leave behind" {
   expect player.news(tab) == "The next wind will move everything but the Crag."
   travel(tab, "12. The Great Audit")
   expect player.news(tab).starts_with("2 sails are in shadow")
+}
+
+const dead_end = "The navigator can't pay from here in time. Undo 2 winds."
+
+fn is_in_sight(tab: BrowserTab, target: Str, window_height: Int) -> Bool {
+  box = tab.bounding_box(target)
+  box.y >= 0.0 and box.y + box.height <= F64(window_height)
+}
+
+test "a hint can be seen on a small phone, which has to scroll to its button" {
+  tab = open_game()
+  tab.resize(375, 553)
+  blow(tab, "NN")
+  tab.click("Hint")
+  expect is_in_sight(tab, css("p", text: dead_end), 553)
 }
 
 test "one crown in each shire is enough for the toast" {
