@@ -1,4 +1,4 @@
-import test_tabs { BrowserTab, css }
+import test_tabs { BrowserTab, css, wait }
 import ./player { blow, open_game, total_crowns, travel }
 
 with test_tabs
@@ -25,6 +25,24 @@ test "a hint can be seen on a small phone, which has to scroll to its button" {
   blow(tab, "NN")
   tab.click("Hint")
   expect is_in_sight(tab, css("p", text: dead_end), 553)
+}
+
+test "a notice is in sight and clear of Undo, on any screen and however far it's scrolled" {
+  set_time_limit(120s)
+  (width, height) = each((320, 480), (390, 800), (667, 375), (844, 390), (1280, 480), (1280, 600))
+  tab = open_game()
+  tab.resize(width, height)
+  blow(tab, "NN")
+  tab.press("h")
+  notice = css("p", text: dead_end)
+  for _ in 0..5 {
+    expect is_in_sight(tab, notice, height)
+    expect not tab.bounding_box(notice).overlaps(tab.bounding_box("Undo"))
+    tab.scroll_by(css(".game"), 0, 150)
+    wait(400ms)
+  }
+
+  expect is_in_sight(tab, css(".ledger tr:last-child td:last-child"), height)
 }
 
 test "one crown in each shire is enough for the toast" {
