@@ -1,16 +1,20 @@
-.herald { min-height: 2.8em; margin: 0; color: var(--faded-ink); font-size: 0.86rem; line-height: 1.4; }
+.herald { min-height: 2.8em; color: var(--faded-ink); font-size: 0.86rem; line-height: 1.4; }
 .urgent { color: #8f3b1b; font-weight: bold; }
+p { margin: 0; }
 
-/* Its usual place may be off a phone's screen, so a notice covers the shire's advice instead. */
-@media (max-width: 760px), (orientation: portrait) {
-  .urgent {
-    position: absolute;
-    grid-area: brief;
-    inset: 0;
-    display: grid;
-    place-items: center;
-    padding-inline: 1.1rem;
+/* Its usual place may be off a small screen, so a notice takes the place of the shire's advice, and
+   slides down its rail as the page scrolls. */
+@media (max-width: 760px), (orientation: portrait), (max-height: 36rem) {
+  .urgent .rail { position: absolute; grid-area: brief / brief / desk; inset: 0; z-index: 2; pointer-events: none; }
+
+  .urgent p {
+    position: sticky;
+    top: 0;
+    padding: 0.5rem 1.1rem;
     background: #ffe9a8;
     text-align: center;
+    pointer-events: auto;
   }
+
+  :global(.game:has(.urgent) .brief) { opacity: 0; }
 }

@@ -5,7 +5,9 @@ import ./rules/place { every_shire }
 import ./saved
 
 pub view Herald() {
-  <p class="herald" class.urgent={play.notice is not none} role="status">{news()}</p>
+  <div class="herald" class.urgent={play.notice is not none} role="status">
+    <div class="rail"><p>{news()}</p></div>
+  </div>
 }
 
 fn news() -> Text {
