@@ -21,6 +21,23 @@ test "pointing at a wind outlines the shadow that it would leave" {
   expect color_over(tab, 3.0, 6.0).a == 0
 }
 
+fn tab_to(tab: BrowserTab, target: Str) {
+  for _ in 0..30 {
+    tab.press("tab")
+    if tab.is_focused(target) { return }
+  }
+
+  panic("Tab doesn't reach it")
+}
+
+test "tabbing to a wind outlines its shadow too, until the focus moves on" {
+  tab = open_game()
+  tab_to(tab, "Blow south")
+  expect color_over(tab, 3.0, 6.0).a == 255
+  tab_to(tab, "Hint")
+  expect color_over(tab, 3.0, 6.0).a == 0
+}
+
 test "pressing an island's name picks out its shadow, until it's pressed again" {
   tab = open_game()
   for is_pinned in [true, false] {
