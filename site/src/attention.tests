@@ -1,6 +1,7 @@
 import test_tabs { BrowserTab, TestColor, css, wait }
 import ./picture/camera { Point }
 import ./player { blow, ground_of, open_game, travel }
+import ./rules/grid { Wind }
 
 with test_tabs
 
@@ -36,6 +37,36 @@ test "tabbing to a wind outlines its shadow too, until the focus moves on" {
   expect color_over(tab, 3.0, 6.0).a == 255
   tab_to(tab, "Hint")
   expect color_over(tab, 3.0, 6.0).a == 0
+}
+
+// How the picture looks at the corners of the fields round the first shire's shadow.
+fn marks(tab: BrowserTab) -> List<TestColor> {
+  wait(400ms)
+  ground = ground_of(tab)
+  [(1, 2), (3, 2), (0, 4), (3, 4), (4, 4), (5, 4), (1, 6), (3, 6)].flat_map(((x, y)) => {
+    [0.0, 0.3].map(inward => {
+      pixel = ground.at(Point(F64(x) + inward, F64(y) + inward))
+      tab.color_at(css("#kingdom"), pixel.x, pixel.y)
+    })
+  })
+}
+
+test "whatever pointing at a control marks on the land, the keyboard can mark too" {
+  set_time_limit(120s)
+  tab = open_game()
+  tab.set_reduced_motion(true)
+  plain = marks(tab)
+  winds = Wind.all.map(wind => css(".to-{wind.name}"))
+  islands = [css(".roster button:first-of-type"), css(".roster button:last-of-type")]
+  for control in winds + islands {
+    tab.hover(control)
+    pointed = marks(tab)
+    tab.hover(css("h1"))
+    tab_to(tab, control)
+    if islands.has(control) { tab.press("enter") }
+    expect pointed != plain and marks(tab) == pointed
+    tab.reload()
+  }
 }
 
 test "pressing an island's name picks out its shadow, until it's pressed again" {
