@@ -39,6 +39,16 @@ test "tabbing to a wind outlines its shadow too, until the focus moves on" {
   expect color_over(tab, 3.0, 6.0).a == 0
 }
 
+test "a click or a tap on a wind leaves no outline behind" {
+  tab = open_game()
+  if each(true, false) { tab.tap("Blow east") } else { tab.click("Blow east") }
+  tab.hover(css("h1"))
+  wait(1s)
+  expect color_over(tab, 5.0, 3.0).a < 255
+  tab.hover("Blow east")
+  expect color_over(tab, 5.0, 3.0).a == 255
+}
+
 // How the picture looks at the corners of the fields round the first shire's shadow.
 fn marks(tab: BrowserTab) -> List<TestColor> {
   wait(400ms)

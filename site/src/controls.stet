@@ -24,6 +24,8 @@ view WindButton(wind: Wind) {
     on.click={play.call(wind)}
     on.pointerenter={attention.consider(wind)}
     on.pointerleave={attention.consider(none)}
+    on.focus={if is_focus_by_keyboard() { attention.focus(wind) }}
+    on.blur={attention.focus(none)}
   >
     <Icon name={icons.arrow_big_up}/>
     <small id="forecast-{wind.name}">
@@ -31,6 +33,9 @@ view WindButton(wind: Wind) {
     </small>
   </button>
 }
+
+// A click or a tap leaves the focus on its button too, and that shouldn't leave an outline behind.
+fn is_focus_by_keyboard() -> Bool { not Window.find(":focus-visible", "id").is_empty() }
 
 pub view Corrections() {
   <div class="corrections">
