@@ -126,3 +126,10 @@ test "the land is painted afresh for another shire" {
   expect field_color(tab, 1, 1) == crops.color_of(:lake)
   expect field_color(tab, 5, 2) == crops.color_of(:tulips)
 }
+
+test "both canvases are sharp after the window moves to a finer screen" {
+  tab = open_game()
+  tab.resize(1280, 800, pixel_ratio: 2.0)
+  wait(400ms)
+  for canvas in ["#land", "#kingdom"] { expect tab.attribute(css(canvas), "width") == "1856" }
+}
