@@ -11,6 +11,11 @@ import ./swipe
 
 var camera: Camera? = none
 
+// The land has to be painted again when either of these changes. A browser wipes a canvas when its
+// GPU is reset, for example.
+var pixel_ratio = 1.0
+var times_wiped = 0
+
 fn watch_size(element: HTMLElement) {
   ResizeObserver(_ => {
     (width, height) = (F64(element.client_width), F64(element.client_height))
@@ -33,7 +38,7 @@ fn fresh_pen(canvas: HTMLCanvasElement, size: Camera) -> Pen? {
 }
 
 task paint_land {
-  restart on @camera, play.level
+  restart on @camera, @pixel_ratio, @times_wiped, play.level
 
   await next_draw()
   size = @camera else return
@@ -56,6 +61,7 @@ fn animate(canvas: HTMLCanvasElement) {
     }
 
     last_frame = now
+    @pixel_ratio = window.device_pixel_ratio
     size = @camera else continue
     pen = fresh_pen(canvas, size) else return
     scene.draw(pen, size, attention.wind, attention.island)
@@ -71,7 +77,11 @@ pub view Stage() {
     on.pointerup={swipe.lift(event)}
     on.pointercancel={swipe.cancel(event)}
   >
-    <canvas id="land" aria-hidden="true"></canvas>
+    <canvas
+      id="land"
+      aria-hidden="true"
+      on.mount={element.on_contextrestored(_ => @times_wiped += 1)}
+    ></canvas>
     <canvas
       id="kingdom"
       role="img"
