@@ -9,6 +9,8 @@ import ./keys
 import ./ledger { Ledger }
 import ./play
 import ./roster { Roster }
+import ./rules/hint
+import ./rules/visit
 import ./saved
 import ./sound
 import ./speaker { Speaker, WebAudio }
@@ -19,6 +21,9 @@ with Speaker = WebAudio {}
 
 // Every sound goes by way of `sound.ring`, which obeys Mute.
 claim never uses speaker.synthesize except [sound.ring]
+
+// The page can't ask the navigator without the visit knowing that a hint was taken.
+claim never uses hint.hint_for except [visit.Visit.take_hint]
 
 // Only these write a slot. The wins are files, which their records write in the background.
 claim never uses Storage.set except [

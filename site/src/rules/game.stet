@@ -19,6 +19,7 @@ pub type Game { pub readonly puzzle: Puzzle, pub readonly flight: Flight }
 
 pub fn Game.new(puzzle: Puzzle) -> Game {
   claim result.puzzle == puzzle and result.flight.winds.is_empty()
+  claim result.days_left() == puzzle.days
 
   Game { puzzle, flight: Flight(puzzle.solution.start()) }
 }
@@ -78,6 +79,7 @@ pub fn Game.call(edit self, wind: Wind) -> Bool {
   claim result == ((old self).outcome() == :flying and (old self).kingdom().blown(wind).is_on_map())
   claim if result { @kingdom() == (old self).kingdom().blown(wind) }
   claim if result { @flight.winds == old @flight.winds + [wind] }
+  claim if result { @days_left() == (old self).days_left() - 1 }
   claim if result { (old self).forecast(wind) == @bill() }
   claim if not result { identical(self, old self) }
   claim @puzzle == old @puzzle

@@ -32,6 +32,11 @@ pub fn Land.new(map: Str) -> Land {
 pub fn Land.crop_at(self, square: Square) -> Crop {
   require square.is_on_map()
 
+  // It's the crop that the bill charges for there.
+  claim every field in 0..field_count {
+    if square_of(field) == square { result == @crops[field] }
+  }
+
   @crops[square.field()]
 }
 

@@ -14,6 +14,7 @@ pub type Puzzle {
   claim @solution.winds.size <= @days
   claim @land.bill(@solution.end()) == @treasury
   claim can_pay(@land, @solution.start(), @days, @treasury)
+  claim can_pay(@land, @solution.start(), @solution.winds.size, @treasury)
   // No series of winds ends in a lower bill by tax day, or pays this one sooner.
   claim not can_pay(@land, @solution.start(), @days, @treasury - 1)
   claim @solution.winds.is_empty()
@@ -33,8 +34,15 @@ pub fn Puzzle.new(land: Land, start: Kingdom, days: Size) -> Puzzle {
   }
 
   proof route_pays(land, start, route.winds, route.end, days, land.bill(route.end))
+  proof route_pays(land, start, route.winds, route.end, route.winds.size, land.bill(route.end))
   Puzzle { land, days, treasury: land.bill(solution.end()), solution }
 }
 
 // How many winds the navigator needed.
-pub fn Puzzle.par(self) -> Int { @solution.winds.size }
+pub fn Puzzle.par(self) -> Int {
+  // The bill can be paid in that many days, and in no fewer.
+  claim can_pay(@land, @solution.start(), result, @treasury)
+  claim result == 0 or not can_pay(@land, @solution.start(), result - 1, @treasury)
+
+  @solution.winds.size
+}
