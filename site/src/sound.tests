@@ -1,4 +1,4 @@
-import test_tabs { BrowserTab }
+import test_tabs { BrowserTab, css }
 import ./player { blow, open_game }
 
 with test_tabs, Speaker = Unplugged {}
@@ -43,4 +43,16 @@ test "Mute silences every sound, even after a reload, until Unmute" {
 
   tab.click("Unmute")
   expect tune_of(tab, "E") == [523, 659, 783]
+}
+
+// The outer wave is the icon's only arc with a radius of 9.
+fn shows_waves(tab: BrowserTab, label: Str) -> Bool {
+  (tab.attribute(css("[aria-label={label}] path"), "d") else panic("no icon")).contains("a9 9 ")
+}
+
+test "the speaker on the button has waves only while the sound is on" {
+  tab = open_game()
+  expect shows_waves(tab, "Mute")
+  tab.click("Mute")
+  expect not shows_waves(tab, "Unmute")
 }
