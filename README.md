@@ -2,14 +2,23 @@
 
 A puzzle on a 2D canvas. Farmers charge a floating kingdom for every field that it shades. Each day you call a wind, which moves every island whose sail is in the sun and leaves the others behind. Stack the islands and park them so that the bill fits the treasury by tax day.
 
-Call a wind with the buttons, the arrow keys or a swipe. Z undoes one, R restarts, and H asks the navigator for a hint. The atlas has twelve shires, a new land each day, and as many uncharted ones as you like. The browser remembers your crowns and the game in progress.
+Call a wind with the buttons, the arrow keys or a swipe. Z undoes one, R restarts, and H asks the navigator for a hint. The atlas has twelve shires, a new land each day, and as many uncharted ones as you like. The browser remembers your crowns, and each tab its game in progress.
 
 It's written in Stet, whose pages are experimental, and has only been tried in Chromium.
 
     stet run --watch    # serves the page, and needs Node 22.15 or later
-    stet test           # the page tests need Chromium
+    stet test --scripts # the page tests need Chromium, and the script Python
     stet prove
     stet release        # writes the site to site/dist
+
+## Open questions for the owner
+
+The brief settles none of these, so each is left as it was built.
+
+- **Should a game that's left unfinished be kept?** Going to another place drops it without asking, and so does closing its tab once another has played. An uncharted land, or an earlier day's, can't be found again. Restart can't be undone either. The alternative is a bookmark for each place, with a list of them in the atlas.
+- **Should Restart forgive a hint?** It does, so a player can follow the hints to the end, restart, repeat the winds and take three crowns. The alternative is that a hint costs that place's crown for good.
+- **Should every made-up land have two days to spare?** Each allows two more than the flight that its lake was dug for, but the navigator may use them to find a lower bill. Of 2,000 daily lands, 88 left one day and 93 left none, so that any win there earns the crown for speed. All can be paid. Mending it takes a new kind of place, since saved games and crowns refer to the present ones.
+- **Should Mute cut off a tune?** It stops new notes, and one that has begun plays out, in under two seconds.
 
 ## The rules that it keeps
 
@@ -21,11 +30,12 @@ These are proved, for every call that returns.
 - **Nobody can beat the navigator.** No series of winds ends in a lower bill by tax day, or pays this one in fewer days.
 - **There's a hint until the bill is paid, and it's right.** If the bill can still be paid in time, the hint is the first wind of a shortest way to pay. If not, it's the fewest winds to undo before there's a way.
 - A game is won just when the bill fits, and never runs past tax day. A wind is refused only if the game is over or an island would leave the map, and then nothing changes. Otherwise it leads to the bill that was forecast.
-- A win earns a crown, another for being as quick as the navigator, and another for taking no hint.
-- **The game that the page holds is the puzzle of its place.** The place, its level and the game are one value, and no handler can make them disagree. That the views show that value is only tested.
-- **A game's bookmark gives it back exactly,** with its place, its position, the winds to undo and whether a hint was taken. One that was edited by hand is followed up to the first wind that's refused. Saving it after each change, and reading it from the browser, are only tested.
-- **Recording a game never takes a crown away.** It keeps the better result at that game's place, and leaves every other place alone. Only saved.stet may use the browser's storage, and only its `keep` and `toggle_mute` write a slot. That those two keep the saved crowns is only tested.
-- Each coin is inscribed with its field's rate. Which fields get one, and so that they add up to the bill, is only tested.
+- A win earns a crown, another for being as quick as the navigator, and another for taking no hint. The page can only get a hint in the way that counts it.
+- **The game that the page holds is the puzzle of its place.** The place, its level and the game are one value, and no handler can make them disagree. That the views show that value, and which level each place has, are only tested.
+- Choosing the place that's being played goes back to that game, even on tax day, unless it has been won. That the atlas passes on the choice is only tested.
+- **A game's bookmark gives it back exactly,** with its place, its position, the winds to undo and whether a hint was taken. One that was edited by hand is followed up to the first wind that's refused. Saving it after each change, and reading it from the browser, are only tested. A reload reads the tab's own, and a new tab the latest.
+- **A win never takes a crown away.** It has the place and the crowns of a game that was paid, and each place counts the best of its wins, in any order. Only saved.stet may use the browser's storage, and only three of its functions write a slot. That each win is saved under a key of its own, and is never changed or removed, is only tested.
+- Each coin is inscribed with the rate that its field is billed at. Which fields get one, and so that they add up to the bill, is only tested.
 - No note starts while the page is muted, and only speaker.stet may use the browser's audio. That the button sets and remembers this is only tested.
 - A made-up land allows 8 to 10 days, starts on the map and in debt, and takes at least five winds. The generator checks each draft as it runs, and draws another until one passes.
 
@@ -34,10 +44,12 @@ These are only tested.
 - The searches finish: the navigator's, the hints' and the generator's. The hints are followed to the end in every shire, from its start and from tax day, and in eight made-up lands. The navigator is also compared with trying every series of winds.
 - **A date or a seed always gives the same land,** which saved games and crowns depend on. The tests pin 31 dates, 30 seeds and the twelve shires by fingerprint, and two more lands field by field. Today's land changes at the player's own midnight.
 - Each shire starts in debt. In forty made-up lands, the lake can be reached with two days to spare. Reading the maps and the islands' plans is tested by examples.
-- All that the page shows and saves. Tests read back the figures, the ledger, the crowns, the pixels of fields, shadows and sails, and the numerals on the coins. They play the whole campaign by keyboard, read what an earlier release saved, and compare the page with a model through random play and reloads.
+- All that the page shows and saves. Tests read back the figures, the ledger, the crowns, the pixels of fields, shadows and sails, and the numerals on the coins. They play the whole campaign by keyboard, read what an earlier release saved, and compare the page with a model through random play and reloads, in one tab and in several.
+- Crowns outlast the loss of the browser's latest texts, as in a crash, and one that can't be read takes no others with it.
+- A hint or a refusal stays in sight on a small screen, the keyboard can mark on the land whatever the pointer can, and the picture comes back if the browser wipes it.
 - Which tune each event rings. Nobody has listened to them, and the artwork was checked only by eye.
 
-The browser can still lose crowns: if its storage is full or cleared, if it's killed just after a win, or if two tabs save within a few milliseconds. If the saved crowns can't be read, the page starts with none, and the old text is kept under `shadow-tax.honors.unread`.
+The browser can still lose crowns if its storage is cleared, or is full until the page is closed. If it's killed, it can lose the last minute of the game in progress. Crowns from earlier releases are in one text, `shadow-tax.honors`, which is only read, and counts for nothing if it's damaged. A rollback to such a release shows only those, and loses none of the rest.
 
 ## Where the brief was silent
 
@@ -45,10 +57,7 @@ The browser can still lose crowns: if its storage is full or cleared, if it's ki
 - A wind that would carry an island off the map can't be called, and costs no day. Stopping just that island would leave a sunlit sail standing still.
 - The bill is paid as soon as it fits. Undo is free, even on tax day.
 - The treasury is the lowest bill that can be reached in time, and each shire allows two days more than that takes.
-- A made-up land allows two days more than the flight that its lake was dug for. In about one in ten, the navigator uses one or both to find a still lower bill, so the player has fewer to spare. Changing that would change lands that people have saved.
 - Three shires have the Crag, an island with no sail. It's billed and casts shade like any other.
-- A hint costs a crown for that try only, so Restart forgives it.
-- Mute stops new notes. A tune that has begun plays out, in under two seconds.
 
 ## The code
 
