@@ -58,6 +58,11 @@ pub fn travel(tab: BrowserTab, label: Str) {
   tab.click(css(".place strong", text: label))
 }
 
+pub fn travel_today(tab: BrowserTab) {
+  tab.click(role(:button, "Atlas"))
+  tab.click(css(".beyond span", text: "Today's land"))
+}
+
 pub fn total_crowns(tab: BrowserTab) -> Text {
   tab.click(role(:button, "Atlas"))
   total = tab.texts(css(".total")).join("")
