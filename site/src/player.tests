@@ -1,11 +1,20 @@
 // Steps that the page tests share.
-import test_tabs { BrowserTab, TestColor, css, open_tab, role, wait }
+import test_tabs { BrowserTab, TabStorageArea, TestColor, css, open_blank_tab, open_tab, role, wait }
 import ./picture/camera { Camera, Plane, Point }
 
 pub fn open_game() -> BrowserTab {
   tab = open_tab("/")
   tab.set_frame_rate(5)
   wait(400ms)
+  tab
+}
+
+// Opens the page in a browser that has this text stored.
+pub fn open_with(area: TabStorageArea, key: Str, text: Str) -> BrowserTab {
+  tab = open_blank_tab()
+  tab.store(area, key, text)
+  tab.visit("/")
+  tab.set_frame_rate(5)
   tab
 }
 

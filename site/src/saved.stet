@@ -24,6 +24,9 @@ pub live bookmark = @own_bookmark.found else @latest_bookmark.value
 pub fn keep_in_tab(visit: Visit) { @own_bookmark.set(visit.bookmark()) }
 
 pub fn keep(visit: Visit) {
+  // A win's file is never removed.
+  claim before Storage.set_file(_, file) { file is not none }
+
   keep_in_tab(visit)
   @latest_bookmark.set(visit.bookmark())
   if win_of(visit) is some(win) { @wins.set(win.key(), win) }

@@ -1,6 +1,6 @@
 import random
-import test_tabs { BrowserTab, TabStorageArea, becomes_true, css, open_blank_tab, wait }
-import ./player { account, blow, open_game, total_crowns, travel }
+import test_tabs { BrowserTab, TabStorageArea, becomes_true, css, wait }
+import ./player { account, blow, open_game, open_with, total_crowns, travel }
 import ./rules/campaign { shires }
 import ./rules/game { Game }
 import ./rules/grid { Wind }
@@ -155,14 +155,6 @@ test "a damaged bookmark can't break the page or the rules" {
   // The second west wind would cross the edge.
   text = `{"place":{"shire":0},"winds":["west","west","east"]}`
   expect account(open_with(area, key, text)) == [24, 0, 7]
-}
-
-fn open_with(area: TabStorageArea, key: Str, text: Str) -> BrowserTab {
-  tab = open_blank_tab()
-  tab.store(area, key, text)
-  tab.visit("/")
-  tab.set_frame_rate(5)
-  tab
 }
 
 test "muting is remembered, and leaves the crowns alone" {

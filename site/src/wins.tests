@@ -1,5 +1,5 @@
 import test_tabs { css }
-import ./player { blow, open_game, travel, travel_today }
+import ./player { blow, open_game, open_with, travel, travel_today }
 
 with test_tabs
 
@@ -12,4 +12,31 @@ test "a win in a shire leaves the crowns of today's land" {
   tab.reload()
   tab.click("Atlas")
   expect tab.count(css(".beyond .won")) == 3 and tab.count(css(".place:nth-child(2) .won")) == 3
+}
+
+// Each kind of place has wins here that are better and worse than any that the test will add.
+test "no play in any kind of place changes or removes a saved win of any kind" {
+  set_time_limit(120s)
+  places = [
+    `{"shire":0}`, `{"shire":7}`, `{"daily":"2027-03-01"}`, `{"daily":"2026-12-31"}`,
+    `{"uncharted":999999999}`, `{"uncharted":7}`,
+  ]
+  earlier = places.flat_map(place => [1, 3].map(n => `{"place":` + place + `,"crowns":` + "{n}}"))
+  tab = open_with(:local, "shadow-tax.bookmark", `{"place":{"uncharted":999999999}}`)
+  for win in earlier { tab.store_file("shadow-tax.wins/{win}", win.bytes) }
+
+  for turn, winds in ["ESNNNW", "SNWSNWWW", "EEEENN"] {
+    if turn == 1 { travel_today(tab) }
+    if turn == 2 { travel(tab, "1. A Fair Wind") }
+    tab.press("h")
+    blow(tab, winds)
+    expect tab.count(css(".verdict .won")) == 2
+    tab.press("z")
+    tab.press("r")
+  }
+
+  tab.reload()
+  for win in earlier {
+    expect tab.stored_file("shadow-tax.wins/{win}")?.text() == win
+  }
 }
