@@ -34,7 +34,8 @@ These are proved, for every call that returns.
 - **The game that the page holds is the puzzle of its place.** The place, its level and the game are one value, and no handler can make them disagree. That the views show that value, and which level each place has, are only tested.
 - Choosing the place that's being played goes back to that game, even on tax day, unless it has been won. That the atlas passes on the choice is only tested.
 - **A game's bookmark gives it back exactly,** with its place, its position, the winds to undo and whether a hint was taken. One that was edited by hand is followed up to the first wind that's refused. Saving it after each change, and reading it from the browser, are only tested. A reload reads the tab's own, and a new tab the latest.
-- **A win never takes a crown away.** It has the place and the crowns of a game that was paid, and each place counts the best of its wins, in any order. Only saved.stet may use the browser's storage, and only three of its functions write a slot. That each win is saved under a key of its own, and is never changed or removed, is only tested.
+- **A win never takes a crown away.** It has the place and the crowns of a game that was paid, and each place counts the best of its wins, in any order.
+- **A saved win is never changed or removed.** The compiler lets only one function write a file, and that one is proved to remove none, and to put in each just its own name, which is the whole win. Left to tests: that a win does get saved, that different wins have different names, and that the page reads them all back and goes on showing them.
 - Each coin is inscribed with the rate that its field is billed at. Which fields get one, and so that they add up to the bill, is only tested.
 - No note starts while the page is muted, and only speaker.stet may use the browser's audio. That the button sets and remembers this is only tested.
 - A made-up land allows 8 to 10 days, starts on the map and in debt, and takes at least five winds. The generator checks each draft as it runs, and draws another until one passes.
@@ -65,7 +66,7 @@ The browser can still lose crowns if its storage is cleared, or is full until th
 |-|-|
 | rules/ | The rules and their claims, the navigator, the levels, and the values that are played and saved, with no vars or views |
 | picture/ | The drawing, which reads a game and never changes it |
-| play.stet, saved.stet | The game in progress, and what's kept between visits |
+| play.stet, saved.stet, wins.stet | The game in progress, and what's kept between visits |
 | app.stet | The page, and the claims that cover every handler |
 | The rest | The views, the keys, swipes and sound |
 

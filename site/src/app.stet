@@ -16,6 +16,7 @@ import ./sound
 import ./speaker { Speaker, WebAudio }
 import ./stage { Stage }
 import ./verdict { FinalDemand, Receipt }
+import ./wins
 
 with Speaker = WebAudio {}
 
@@ -25,13 +26,11 @@ claim never uses speaker.synthesize except [sound.ring]
 // The page can't ask the navigator without the visit knowing that a hint was taken.
 claim never uses hint.hint_for except [visit.Visit.take_hint]
 
-// Only these write a slot. The wins are files, which their records write in the background.
-claim never uses Storage.set except [
-  saved.keep,
-  saved.keep_in_tab,
-  saved.toggle_mute,
-  Storage.set_file,
-]
+// Only these write to the browser's storage.
+claim never uses Storage.set except [saved.keep, saved.keep_in_tab, saved.toggle_mute, wins.write]
+
+// The wins are files, and the one function that writes a file is proved to change or remove none.
+claim never uses Storage.set_file except [wins.write]
 
 view Page() {
   <main class="game light" on.keydown={keys.press(event)}>

@@ -1,5 +1,7 @@
 // Steps that the page tests share.
-import test_tabs { BrowserTab, TabStorageArea, TestColor, css, open_blank_tab, open_tab, role, wait }
+import test_tabs {
+  BrowserTab, TabStorageArea, TestColor, css, open_blank_tab, open_tab, role, wait,
+}
 import ./picture/camera { Camera, Plane, Point }
 
 pub fn open_game() -> BrowserTab {

@@ -1,22 +1,20 @@
 // What the browser remembers between visits.
 import storage
 import ./rules/game { Crowns }
-import ./rules/honors { Honors, Win, win_of }
+import ./rules/honors { Honors, win_of }
 import ./rules/place { Place }
 import ./rules/visit { Bookmark, Visit }
+import ./wins
 
 // A reload goes back to this tab's own game, and a new tab takes up the latest that any has played.
 live own_bookmark = storage.slot("shadow-tax.tab-bookmark", Bookmark {}, area: :session)
 live latest_bookmark = storage.slot("shadow-tax.bookmark", Bookmark {})
 live muted_slot = storage.slot("shadow-tax.muted", false)
 
-// Unlike a slot, a record outlasts a crash, and isn't lost with others or to another tab's save.
-live wins = storage.records<Win>("shadow-tax.wins")
-
 // Earlier releases kept the crowns here. It's only read.
 live earlier_honors = storage.slot("shadow-tax.honors", Honors())
 
-live honors = @earlier_honors.value.with_wins(@wins.all.values())
+live honors = @earlier_honors.value.with_wins(wins.all.keys())
 
 pub live is_muted = @muted_slot.value
 pub live bookmark = @own_bookmark.found else @latest_bookmark.value
@@ -24,12 +22,9 @@ pub live bookmark = @own_bookmark.found else @latest_bookmark.value
 pub fn keep_in_tab(visit: Visit) { @own_bookmark.set(visit.bookmark()) }
 
 pub fn keep(visit: Visit) {
-  // A win's file is never removed.
-  claim before Storage.set_file(_, file) { file is not none }
-
   keep_in_tab(visit)
   @latest_bookmark.set(visit.bookmark())
-  if win_of(visit) is some(win) { @wins.set(win.key(), win) }
+  if win_of(visit) is some(win) { wins.add(win) }
 }
 
 pub fn best_at(place: Place) -> Crowns { @honors.best_at(place) }

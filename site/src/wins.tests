@@ -9,9 +9,11 @@ test "a win in a shire leaves the crowns of today's land" {
   blow(tab, "SNWSNWWW")
   travel(tab, "2. Horseshoe Lake")
   blow(tab, "NEES")
-  tab.reload()
-  tab.click("Atlas")
-  expect tab.count(css(".beyond .won")) == 3 and tab.count(css(".place:nth-child(2) .won")) == 3
+  for _ in ["before a reload", "after one"] {
+    tab.click("Atlas")
+    expect tab.count(css(".beyond .won")) == 3 and tab.count(css(".place:nth-child(2) .won")) == 3
+    tab.reload()
+  }
 }
 
 // Each kind of place has wins here that are better and worse than any that the test will add.
@@ -39,4 +41,15 @@ test "no play in any kind of place changes or removes a saved win of any kind" {
   for win in earlier {
     expect tab.stored_file("shadow-tax.wins/{win}")?.text() == win
   }
+}
+
+test "a win that can't be saved is reported, and the browser asks before the page is left" {
+  tab = open_game()
+  blow(tab, "EEEEN")
+  is_full = each(true, false)
+  tab.set_storage_full(is_full)
+  blow(tab, "N")
+  expect tab.has_text(css("body"), "Your crowns couldn't be saved on this device.") == is_full
+  tab.reload()
+  expect tab.browser_messages().has("Leave site?") == is_full
 }

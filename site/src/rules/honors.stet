@@ -6,7 +6,7 @@ import ./visit { Visit }
 
 // A new one takes a whole visit, so that crowns can only come from a game that was won there.
 pub type Win { pub readonly place: Place, pub readonly crowns: Crowns }
-pub Win is Json
+pub Win is Json { is_saved = true }
 
 pub fn win_of(visit: Visit) -> Win? {
   claim (result is none) == (visit.game.outcome() != :paid)
