@@ -11,14 +11,11 @@ It's written in Stet, whose pages are experimental, and has only been tried in C
     stet prove
     stet release        # writes the site to site/dist
 
-## Open questions for the owner
+## What the owner has settled
 
-The brief settles none of these, so each is left as it was built.
-
-- **Should a game that's left unfinished be kept?** Going to another place drops it without asking, and so does closing its tab once another has played. An uncharted land, or an earlier day's, can't be found again. Restart can't be undone either. The alternative is a bookmark for each place, with a list of them in the atlas.
-- **Should Restart forgive a hint?** It does, so a player can follow the hints to the end, restart, repeat the winds and take three crowns. The alternative is that a hint costs that place's crown for good.
-- **Should every made-up land have two days to spare?** Each allows two more than the flight that its lake was dug for, but the navigator may use them to find a lower bill. Of 2,000 daily lands, 88 left one day and 93 left none, so that any win there earns the crown for speed. All can be paid. Mending it takes a new kind of place, since saved games and crowns refer to the present ones.
-- **Should Mute cut off a tune?** It stops new notes, and one that has begun plays out, in under two seconds.
+- Restart is final, and forgives a hint.
+- Every date and seed keeps the land that it has, even with fewer than two spare days.
+- A tune that has begun plays out after Mute.
 
 ## The rules that it keeps
 
