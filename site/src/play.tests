@@ -1,5 +1,10 @@
-import test_tabs { css }
+import random { Rng }
+import test_tabs { BrowserTab, css }
 import ./player { account, blow, open_game, travel }
+import ./rules/campaign { shires }
+import ./rules/game { Game }
+import ./rules/grid { Wind }
+import ./rules/hint { hint_for }
 
 with test_tabs
 
@@ -37,4 +42,80 @@ test "a reload gives a tab its own game, and coming back gives the one last chan
   travel(first, "2. Horseshoe Lake")
   travel(first, "1. A Fair Wind")
   expect account(first) == [18, 0, 6]
+}
+
+// A plain model, with no storage. Each tab has a game, and so has each shire.
+data Attempt { shire: Int, game: Game, had_hint: Bool = false }
+
+fn fresh(shire: Int) -> Attempt { Attempt { shire, game: Game(shires[shire].puzzle()) } }
+
+fn after_key(before: Attempt, key: Str) -> Attempt {
+  var attempt = copy before
+  match key {
+    "r" => attempt = fresh(attempt.shire)
+    "z" => attempt.game.rewind_to(max(attempt.game.days_used() - 1, 0))
+    "h" => if attempt.game.outcome() != :paid { attempt.had_hint = true }
+    else => _ = attempt.game.call(Wind.all[arrows.find(key) else panic("not a key")])
+  }
+
+  attempt
+}
+
+const arrows: List<Str> = ["up", "right", "down", "left"]
+
+// Many winds are the ones that a hint would give, since random ones would hardly ever win.
+fn draw_key(edit rng: Rng, game: Game) -> Text {
+  if rng.chance(0.6) and hint_for(game) is some(:blow(wind)) { return arrows[Int(wind)] }
+  rng.choice(arrows + ["r", "z", "h"]) else panic("no keys")
+}
+
+fn expect_to_show(tab: BrowserTab, attempt: Attempt) {
+  played = attempt.game
+  expect tab.texts(css(".brief h2")) == [shires[attempt.shire].title]
+  expect account(tab) == [played.bill(), played.puzzle.treasury, played.days_left()]
+  expect tab.count(css(".verdict .won")) == played.crowns(attempt.had_hint)
+  expect tab.is_disabled("Restart") == (attempt == fresh(attempt.shire))
+}
+
+test "through any play, travel, reloads and new tabs, a place keeps the game last changed there" {
+  set_time_limit(240s)
+  var rng = random.new(each(1, 2, 3))
+  var tabs: List<BrowserTab> = [open_game(), open_game()]
+  var own: List<Attempt> = [fresh(0), fresh(0)]
+  var kept = List.filled_by(3, fresh)
+  var latest = fresh(0), taken_up = 0
+  for _ in 0..40 {
+    who = rng.below(2)
+    before = copy own[who]
+    match rng.below(12) {
+      0..=3 => {
+        shire = rng.below(3)
+        travel(tabs[who], "{shire + 1}. {shires[shire].title}")
+        if shire != before.shire or before.game.outcome() == :paid {
+          own[who] = kept[shire]
+          latest = kept[shire]
+          if latest != fresh(shire) { taken_up += 1 }
+        }
+      }
+      4 => tabs[who].reload()
+      5 => {
+        tabs[who].close()
+        tabs[who] = open_game()
+        own[who] = latest
+      }
+      else => for _ in 0..=rng.below(3) {
+        key = draw_key(edit rng, own[who].game)
+        tabs[who].press(key)
+        after = after_key(own[who], key)
+        if after == own[who] { continue }
+        own[who] = after
+        latest = after
+        kept[after.shire] = if after.game.outcome() == :paid { fresh(after.shire) } else { after }
+      }
+    }
+
+    expect_to_show(tabs[who], own[who])
+  }
+
+  expect taken_up > 0  // Otherwise this walk would show nothing about kept games.
 }
