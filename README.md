@@ -2,7 +2,7 @@
 
 A puzzle on a 2D canvas. Farmers charge a floating kingdom for every field that it shades. Each day you call a wind, which moves every island whose sail is in the sun and leaves the others behind. Stack the islands and park them so that the bill fits the treasury by tax day.
 
-Call a wind with the buttons, the arrow keys or a swipe. Z undoes one, R restarts, and H asks the navigator for a hint. The atlas has twelve shires, a new land each day, and as many uncharted ones as you like. The browser remembers your crowns, and each tab its game in progress.
+Call a wind with the buttons, the arrow keys or a swipe. Z undoes one, R restarts, and H asks the navigator for a hint. The atlas has twelve shires, a new land each day, and as many uncharted ones as you like. The browser remembers your crowns, the unfinished game of each place, and the game that each tab is playing.
 
 It's written in Stet, whose pages are experimental, and has only been tried in Chromium.
 
@@ -29,7 +29,8 @@ These are proved, for every call that returns.
 - A game is won just when the bill fits, and never runs past tax day. A wind is refused only if the game is over or an island would leave the map, and then nothing changes. Otherwise it leads to the bill that was forecast.
 - A win earns a crown, another for being as quick as the navigator, and another for taking no hint. The page can only get a hint in the way that counts it.
 - **The game that the page holds is the puzzle of its place.** The place, its level and the game are one value, and no handler can make them disagree. That the views show that value, and which level each place has, are only tested.
-- Choosing the place that's being played goes back to that game, even on tax day, unless it has been won. That the atlas passes on the choice is only tested.
+- **An unfinished game comes back exactly as it was left.** A game is unfinished if it has a wind or a hint and isn't paid, even on tax day. A change leaves its place with just that game if it's unfinished, or else with a fresh one, and alters no other place. Going there takes that game up, and writes over none. That the page notes every change and nothing else, and that the saved text is read back in every tab, are only tested.
+- Choosing the place that's being played goes back to the tab's own game, even on tax day, unless it has been won. That the atlas passes on the choice is only tested.
 - **A game's bookmark gives it back exactly,** with its place, its position, the winds to undo and whether a hint was taken. One that was edited by hand is followed up to the first wind that's refused. Saving it after each change, and reading it from the browser, are only tested. A reload reads the tab's own, and a new tab the latest.
 - **A win never takes a crown away.** It has the place and the crowns of a game that was paid, and each place counts the best of its wins, in any order.
 - **A saved win is never changed or removed.** The compiler lets only one function write a file, and that one is proved to remove none, and to put in each just its own name, which is the whole win. Left to tests: that a win does get saved, that different wins have different names, and that the page reads them all back and goes on showing them.
@@ -63,7 +64,7 @@ The browser can still lose crowns if its storage is cleared, or is full until th
 |-|-|
 | rules/ | The rules and their claims, the navigator, the levels, and the values that are played and saved, with no vars or views |
 | picture/ | The drawing, which reads a game and never changes it |
-| play.stet, saved.stet, wins.stet | The game in progress, and what's kept between visits |
+| play.stet, saved.stet, games.stet, wins.stet | The game in progress, and what's kept between visits |
 | app.stet | The page, and the claims that cover every handler |
 | The rest | The views, the keys, swipes and sound |
 

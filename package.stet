@@ -5,7 +5,7 @@ limits site
   may connect to self
   // So that Mute, which is proved to silence the speaker, silences everything.
   only site/src/speaker may use Media
-  // So that nothing else can write over the saved crowns.
-  only site/src/saved, site/src/wins may use Storage
+  // So that nothing else can write over the saved games and crowns.
+  only site/src/games, site/src/saved, site/src/wins may use Storage
 
 ui site/

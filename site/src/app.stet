@@ -3,6 +3,7 @@ import widgets/tooltips
 import ./account { Account }
 import ./atlas { Atlas }
 import ./controls { Compass, Corrections }
+import ./games
 import ./help { Help }
 import ./herald { Herald }
 import ./keys
@@ -27,7 +28,13 @@ claim never uses speaker.synthesize except [sound.ring]
 claim never uses hint.hint_for except [visit.Visit.take_hint]
 
 // Only these write to the browser's storage.
-claim never uses Storage.set except [saved.keep, saved.keep_in_tab, saved.toggle_mute, wins.write]
+claim never uses Storage.set except [
+  games.write,
+  saved.keep_as_latest,
+  saved.keep_in_tab,
+  saved.toggle_mute,
+  wins.write,
+]
 
 // The wins are files, and the one function that writes a file is proved to change or remove none.
 claim never uses Storage.set_file except [wins.write]

@@ -1,4 +1,5 @@
 // The game that's being played.
+import ./games
 import ./rules/grid { Wind }
 import ./rules/hint { Hint }
 import ./rules/place { Place }
@@ -24,10 +25,14 @@ pub live crowns = @visit.crowns()
 task take_up_game { saved.keep_in_tab(@visit) }
 
 pub fn go_to(chosen: Place) {
-  next = @visit.after_choosing(chosen)
+  // Leaving a game, or taking one up, doesn't count as changing it.
+  claim never uses games.write
+
+  next = @visit.after_choosing(games.bookmark_at(chosen))
   if next == @visit { return }
   @visit = next
-  note_move()
+  @notice = none
+  saved.keep_as_latest(@visit)
 }
 
 pub fn call(wind: Wind) {
@@ -58,11 +63,14 @@ pub fn undo() {
 }
 
 pub fn ask_navigator() {
+  is_first = not @had_hint
   @notice = :hint(@visit.take_hint() else return)
-  saved.keep(@visit)
+  if is_first { saved.keep(@visit) }
 }
 
 pub fn start_over() {
+  @notice = none
+  if not @visit.bookmark().is_begun() { return }
   @visit.start_over()
   note_move()
 }

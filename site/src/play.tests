@@ -119,3 +119,22 @@ test "through any play, travel, reloads and new tabs, a place keeps the game las
 
   expect taken_up > 0  // Otherwise this walk would show nothing about kept games.
 }
+
+test "a tab that only looks at its own game doesn't put it in place of a later one" {
+  set_time_limit(120s)
+  (idle, older) = (open_game(), open_game())
+  older.press("h")
+  blow(open_game(), "EE")
+
+  // A second hint, a refused Undo and a Restart at the start change nothing.
+  for key in ["h", "z"] { older.press(key) }
+  idle.press("r")
+  for tab in [idle, older] {
+    travel(tab, "1. A Fair Wind")
+    tab.reload()
+    expect account(tab) == [24, 0, 8]
+    travel(tab, "2. Horseshoe Lake")
+    travel(tab, "1. A Fair Wind")
+    expect account(tab) == [18, 0, 6]
+  }
+}

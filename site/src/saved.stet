@@ -1,5 +1,6 @@
 // What the browser remembers between visits.
 import storage
+import ./games
 import ./rules/game { Crowns }
 import ./rules/honors { Honors, win_of }
 import ./rules/place { Place }
@@ -21,9 +22,15 @@ pub live bookmark = @own_bookmark.found else @latest_bookmark.value
 
 pub fn keep_in_tab(visit: Visit) { @own_bookmark.set(visit.bookmark()) }
 
-pub fn keep(visit: Visit) {
+pub fn keep_as_latest(visit: Visit) {
   keep_in_tab(visit)
   @latest_bookmark.set(visit.bookmark())
+}
+
+// This is only for a game that has just changed, since it replaces the one that its place kept.
+pub fn keep(visit: Visit) {
+  keep_as_latest(visit)
+  games.keep(visit)
   if win_of(visit) is some(win) { wins.add(win) }
 }
 

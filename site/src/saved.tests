@@ -195,12 +195,15 @@ test "through any play and reloads, the page shows the game and the crowns of a 
   var rng = random.new(each(1, 2, 3))
   tab = open_game()
   var shire = 0, game = Game(shires[0].puzzle()), had_hint = false, best = [0, 0, 0]
+  var left = List.filled_by(3, index => (Game(shires[index].puzzle()), false))
   for _ in 0..100 {
     match rng.below(20) {
       0 => {
+        is_paid = game.outcome() == :paid
+        left[shire] = if is_paid { (Game(game.puzzle), false) } else { (game, had_hint) }
         shire = (shire + 1 + rng.below(2)) % 3
         travel(tab, "{shire + 1}. {shires[shire].title}")
-        (game, had_hint) = (Game(shires[shire].puzzle()), false)
+        (game, had_hint) = left[shire]
       }
       1 => {
         tab.press("r")

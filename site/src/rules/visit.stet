@@ -10,6 +10,12 @@ import ./place { Place }
 pub data Bookmark { place: Place = :shire(0), winds: List<Wind> = [], had_hint: Bool = false }
 Bookmark is Json
 
+pub fn Bookmark.is_begun(self) -> Bool {
+  claim result == (self != Bookmark { place: @place })
+
+  not @winds.is_empty() or @had_hint
+}
+
 // `level` is kept because a made-up one takes a search to find.
 pub type Visit {
   pub readonly place: Place,
@@ -23,15 +29,10 @@ pub type Visit {
   // Only starting over forgives a hint, and only a hint costs its crown.
   claim every method except [start_over, take_hint] { @had_hint == old @had_hint }
 
-pub fn Visit.new(place: Place) -> Visit {
-  claim result.place == place and result.game.days_used() == 0 and not result.had_hint
-
-  Visit.resume(Bookmark { place })
-}
-
 pub fn Visit.resume(bookmark: Bookmark) -> Visit {
   claim result.place == bookmark.place and result.had_hint == bookmark.had_hint
   claim result.game == Game.resume(result.level.puzzle(), bookmark.winds)
+  claim if bookmark.winds.is_empty() { result.game.days_used() == 0 }
 
   level = bookmark.place.level()
   game = Game.resume(level.puzzle(), bookmark.winds)
@@ -49,16 +50,17 @@ pub proof fn bookmark_gives_it_back(visit: Visit) {
   resumes_exactly(visit.game)
 }
 
-// Choosing the place that's being played goes back to that game, unless it has been won.
-pub fn Visit.after_choosing(self, place: Place) -> Visit {
-  claim result.place == place
-  claim if place == @place and @game.bill() > @game.puzzle.treasury {
+// Choosing a place takes up the game that it has `kept`. But the place that's being played goes
+// back to this game, unless it has been won.
+pub fn Visit.after_choosing(self, kept: Bookmark) -> Visit {
+  claim result.place == kept.place
+  claim if kept.place == @place and @game.bill() > @game.puzzle.treasury {
     result == self
   } else {
-    result.game.days_used() == 0 and not result.had_hint
+    result == Visit.resume(kept)
   }
 
-  if place == @place and @game.outcome() != :paid { self } else { Visit(place) }
+  if kept.place == @place and @game.outcome() != :paid { self } else { Visit.resume(kept) }
 }
 
 pub fn Visit.crowns(self) -> Crowns { @game.crowns(@had_hint) }

@@ -1,0 +1,64 @@
+// The game that the browser keeps for each place. Each is a text of its own, so one that's damaged,
+// or saved by another tab, can't disturb the rest.
+import calls { CallError }
+import json
+import storage
+import ./rules/place { Place }
+import ./rules/shelf { Entry, Shelf }
+import ./rules/visit { Bookmark, Visit }
+
+const prefix = "shadow-tax.game/"
+
+pub var shelf = Shelf()
+var unsaved = Set<Place>()
+
+live other_tabs = storage.watch(prefix, on.outside_change: read_all())
+
+task read_at_start { read_all() }
+
+fn key_of(place: Place) -> Text { prefix + json.encode(place) }
+
+fn read_all() {
+  for key in Storage.keys(:local) {
+    if key.starts_with(prefix) { read(key) }
+  }
+}
+
+fn read(key: Str) {
+  text = Storage.get(:local, key) else return
+  @shelf.take_in(json.try_decode<Entry>(text) else return)
+}
+
+// This and `keep` read the place again, since a tab that was frozen has missed what others saved.
+pub fn bookmark_at(place: Place) -> Bookmark {
+  read(key_of(place))
+  @shelf.bookmark_at(place)
+}
+
+pub fn keep(visit: Visit) {
+  read(key_of(visit.place))
+  @shelf.keep(visit)
+  save(visit.place)
+}
+
+// A game that can't be saved now stays on this tab's shelf, and is tried again with the next.
+action save(changed: Place) {
+  @unsaved.add(changed)
+  for place in @unsaved {
+    read(key_of(place))
+    if write(@shelf.entries.get(place) else panic("no entry")) { @unsaved.swap_remove(place) }
+  }
+
+  if not @unsaved.is_empty() {
+    fail CallError { kind: :failed, message: "Your game couldn't be saved on this device." }
+  }
+}
+
+fn write(entry: Entry) -> Bool {
+  // No place's text is removed, or replaced by another place's.
+  claim before Storage.set(_, key, text) {
+    key == key_of(entry.bookmark.place) and text is not none
+  }
+
+  Storage.set(:local, key_of(entry.bookmark.place), json.encode(entry))
+}

@@ -1,0 +1,48 @@
+import test_tabs { css }
+import ./player { account, blow, open_game, travel }
+
+with test_tabs
+
+const first_key = `shadow-tax.game/{"shire":0}`
+
+test "a game that can't be read takes no others with it" {
+  tab = open_game()
+  blow(tab, "E")
+  travel(tab, "2. Horseshoe Lake")
+  blow(tab, "N")
+  travel(tab, "3. The Back Door")
+  tab.store(:local, first_key, each("?", `{"bookmark":{"place":{"shire":12}},"turn":9}`))
+  tab.reload()
+  travel(tab, "1. A Fair Wind")
+  expect account(tab) == [24, 0, 8]
+  travel(tab, "2. Horseshoe Lake")
+  expect account(tab) == [7, 0, 5]
+}
+
+test "a tab that was frozen takes up the game that another saved meanwhile" {
+  tab = open_game()
+  blow(tab, "E")
+  travel(tab, "2. Horseshoe Lake")
+  later = `{"bookmark":{"place":{"shire":0},"winds":["east","east"]},"turn":2}`
+  tab.store(:local, first_key, later, is_heard: false)
+  travel(tab, "1. A Fair Wind")
+  expect account(tab) == [18, 0, 6]
+}
+
+test "while storage is full the tab keeps a game, says so, and saves it with the next" {
+  tab = open_game()
+  blow(tab, "E")
+  tab.set_storage_full(true)
+  blow(tab, "E")
+  expect tab.has_text(css("body"), "Your game couldn't be saved on this device.")
+  travel(tab, "2. Horseshoe Lake")
+  travel(tab, "1. A Fair Wind")
+  expect account(tab) == [18, 0, 6]
+
+  tab.set_storage_full(false)
+  travel(tab, "2. Horseshoe Lake")
+  blow(tab, "N")
+  tab.reload()
+  travel(tab, "1. A Fair Wind")
+  expect account(tab) == [18, 0, 6]
+}

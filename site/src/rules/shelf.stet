@@ -1,0 +1,77 @@
+// The game that each place keeps.
+import json { Json }
+import ./place { Place }
+import ./visit { Bookmark, Visit, bookmark_gives_it_back }
+
+// The last change at a place. A later change, wherever it is, has a higher `turn`. The title and
+// the days left are here so that the atlas needn't search for each made-up land.
+pub data Entry { bookmark: Bookmark, turn: Int, title: Text = "", days_left: Int = 0 }
+pub Entry is Json { is_saved = true }
+
+// A place whose game is over still has an entry, so that an older copy can't bring the game back.
+pub type Shelf { pub readonly entries: Map<Place, Entry> }
+  claim every place, entry in @entries { entry.bookmark.place == place }
+
+pub fn Shelf.new() -> Shelf { Shelf { entries: Map() } }
+
+// The game that a visit to the place takes up.
+pub fn Shelf.bookmark_at(self, place: Place) -> Bookmark {
+  claim result.place == place
+
+  @entries.get(place)?.bookmark else Bookmark { place }
+}
+
+// Notes a change to a game. Its place keeps it if it's unfinished, and otherwise starts afresh.
+pub fn Shelf.keep(edit self, visit: Visit) {
+  spec is_unfinished = (visit.game.days_used() > 0 or visit.had_hint)
+    and visit.game.bill() > visit.game.puzzle.treasury
+  claim @bookmark_at(visit.place)
+    == if is_unfinished { visit.bookmark() } else { Bookmark { place: visit.place } }
+  claim @entries.get(visit.place) is some(entry)
+    and entry.title == visit.level.title
+    and entry.days_left == visit.game.days_left()
+    and every _, earlier in old @entries { earlier.turn < entry.turn }
+  claim differ_only_at(old self, self, visit.place)
+
+  is_paid = visit.game.outcome() == :paid
+  @entries[visit.place] = Entry {
+    bookmark: if is_paid { Bookmark { place: visit.place } } else { visit.bookmark() },
+    turn: @next_turn(),
+    title: visit.level.title,
+    days_left: visit.game.days_left(),
+  }
+}
+
+// From anywhere else, a game that its place keeps comes back whole.
+pub proof fn game_comes_back(shelf: Shelf, left: Visit, elsewhere: Visit) {
+  require shelf.bookmark_at(left.place) == left.bookmark() and elsewhere.place != left.place
+  claim if elsewhere.after_choosing(shelf.bookmark_at(left.place)) returns back { back == left }
+
+  bookmark_gives_it_back(left)
+}
+
+// Takes in an entry that any tab has saved, unless its place has been changed since.
+pub fn Shelf.take_in(edit self, entry: Entry) {
+  spec held = (old @entries).get(entry.bookmark.place)
+  claim @entries.get(entry.bookmark.place)
+    == if held is some(later) and later.turn > entry.turn { held } else { entry }
+  claim differ_only_at(old self, self, entry.bookmark.place)
+
+  if @entries.get(entry.bookmark.place) is some(later) and later.turn > entry.turn { return }
+  @entries[entry.bookmark.place] = entry
+}
+
+fn Shelf.next_turn(self) -> Int {
+  claim every _, entry in @entries { entry.turn < result }
+
+  var last = 0
+  for _, entry in @entries { last = max(last, entry.turn) }
+
+  last + 1
+}
+
+spec fn differ_only_at(before: Shelf, after: Shelf, changed: Place) -> Bool {
+  every place: Place {
+    place == changed or after.entries.get(place) == before.entries.get(place)
+  }
+}
