@@ -14,10 +14,42 @@
   text-align: start;
 }
 
-.place:hover { border-color: var(--gold); }
-.place[aria-current="true"] { border-color: var(--primary); }
 .place strong { flex: 1; font: bold 0.9rem/1.2 var(--font-heading); }
 .thumbnail { width: 100%; height: 4.6rem; border-radius: 5px; }
 
 .beyond { display: flex; flex-wrap: wrap; gap: 0.6rem; }
 .beyond button { flex: 1 0 14rem; min-height: 3rem; border: 2px solid var(--rule); background: #fffdf4; }
+
+.standing { display: flex; flex-wrap: wrap; gap: 0.2rem; align-items: center; justify-content: space-between; width: 100%; }
+
+.days-left {
+  padding: 0 0.35rem;
+  border-radius: 1rem;
+  background: var(--ink);
+  color: var(--parchment);
+  font-size: 0.72rem;
+  white-space: nowrap;
+}
+
+h3 { margin-bottom: 0; font-size: 1.1rem; }
+.far-lands { display: grid; gap: 0.4rem; padding: 0; list-style: none; }
+.far-lands li { display: flex; gap: 0.4rem; margin: 0; }
+
+.far-land {
+  display: flex;
+  flex: 1;
+  flex-wrap: wrap;
+  gap: 0 0.6rem;
+  align-items: center;
+  min-height: 2.75rem;
+  padding: 0.2rem 0.6rem;
+  border: 2px solid var(--rule);
+  border-radius: 10px;
+  background: #fffdf4;
+}
+
+.far-land strong { font: bold 0.9rem/1.2 var(--font-heading); }
+.far-land .days-left { margin-left: auto; }
+
+:is(.place, .far-land):hover { border-color: var(--gold); }
+:is(.place, .far-land)[aria-current="true"] { border-color: var(--primary); }

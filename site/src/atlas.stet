@@ -1,14 +1,17 @@
 // The dialog in which to choose where to play.
 import icons { Icon }
 import locale
+import time { Date }
 import widgets/dialog
 import ./crowns { CrownRow }
+import ./games
 import ./picture/crops { color_of }
 import ./play
 import ./rules/game { most_crowns }
 import ./rules/grid { columns, rows, square_of }
 import ./rules/land { Land }
 import ./rules/place { Place, every_shire }
+import ./rules/shelf { Entry }
 import ./saved
 
 pub var is_open = false
@@ -20,19 +23,20 @@ fn choose(place: Place) {
   @is_open = false
 }
 
-fn todays_land() -> Place {
-  :daily(locale.local_date(Clock.now()) else panic("the clock is out of range"))
+fn todays_date() -> Date {
+  locale.local_date(Clock.now()) else panic("the clock is out of range")
 }
 
 pub view Atlas() {
-  // This is only for the crowns, and may be a minute behind. A press reads the clock itself.
-  var today = todays_land()
+  // This is only for what's shown, and may be a minute behind. A press reads the clock itself.
+  var today = todays_date()
+  live far_lands = games.shelf.far_lands(@today)
   live won = every_shire.sum(shire => saved.best_at(shire))
 
   task follow_calendar {
     loop {
       await sleep(1m)
-      @today = todays_land()
+      @today = todays_date()
     }
   }
 
@@ -48,15 +52,22 @@ pub view Atlas() {
       }
     </div>
     <div class="beyond">
-      <button on.click={choose(todays_land())}>
+      <button on.click={choose(:daily(todays_date()))}>
         <Icon name={icons.calendar}/>
         <span>"Today's land"</span>
-        <CrownRow crowns={saved.best_at(@today)}/>
+        <CrownRow crowns={saved.best_at(:daily(@today))}/>
+        <DaysLeft place={:daily(@today)}/>
       </button>
       <button on.click={choose(:uncharted(Random.below(1_000_000_000)))}>
         <Icon name={icons.dices}/><span>"Somewhere uncharted"</span>
       </button>
     </div>
+    if not @far_lands.is_empty() {
+      <h3>"Unfinished lands"</h3>
+      <ul class="far-lands">
+        for entry in @far_lands key entry.bookmark.place { <FarLand entry={entry}/> }
+      </ul>
+    }
   </dialog.Dialog>
 }
 
@@ -64,8 +75,26 @@ view Card(place: Place, label: Str) {
   <button class="plain place" aria-current={place == play.place} on.click={choose(place)}>
     <Thumbnail land={place.level().land}/>
     <strong>{label}</strong>
-    <CrownRow crowns={saved.best_at(place)}/>
+    <span class="standing"><CrownRow crowns={saved.best_at(place)}/><DaysLeft place={place}/></span>
   </button>
+}
+
+view DaysLeft(place: Place) {
+  if games.shelf.days_left_at(place) is some(days) {
+    <small class="days-left">"{days.with_noun("day", "days")} left"</small>
+  }
+}
+
+view FarLand(entry: Entry) {
+  live place = entry.bookmark.place
+
+  <li>
+    <button class="plain far-land" aria-current={@place == play.place} on.click={choose(@place)}>
+      <strong>{entry.title}</strong>
+      if @place is :daily(date) { <small>"{date}"</small> }
+      <DaysLeft place={@place}/>
+    </button>
+  </li>
 }
 
 view Thumbnail(land: Land) {

@@ -1,5 +1,5 @@
-import test_tabs { BrowserTab, css, open_blank_tab, wait }
-import ./player { account, blow, open_game, total_crowns, travel }
+import test_tabs { BrowserTab, becomes_true, css, open_blank_tab, wait }
+import ./player { account, blow, in_atlas, open_game, total_crowns, travel, travel_today }
 
 with test_tabs
 
@@ -140,4 +140,94 @@ test "each card shows its own shire's lakes" {
   tab.click("Atlas")
   lakes = [1, 2].map(n => tab.count(css(".place:nth-child({n}) [fill='{color_of(:lake)}']")))
   expect lakes == [7, 6]
+}
+
+fn unfinished_shires(tab: BrowserTab) -> List<Text> { in_atlas(tab, ".place:has(.days-left)") }
+
+test "a new tab's atlas has the days left in each shire, and the winds are there to undo" {
+  closed = open_game()
+  travel(closed, "12. The Great Audit")
+  blow(closed, "SWES")
+  travel(closed, "1. A Fair Wind")
+  blow(closed, "E")
+  closed.close()
+
+  tab = open_game()
+  expect unfinished_shires(tab) == ["1. A Fair Wind 7 days left", "12. The Great Audit 9 days left"]
+  expect in_atlas(tab, ".far-land").is_empty()
+  travel(tab, "12. The Great Audit")
+  expect account(tab) == [23, 3, 9]
+  tab.click("Undo")
+  expect account(tab) == [21, 3, 10]
+}
+
+test "a game is kept on tax day, until it's restarted" {
+  tab = open_game()
+  blow(tab, "EWEWEWEW")
+  travel(tab, "2. Horseshoe Lake")
+  expect unfinished_shires(tab) == ["1. A Fair Wind 0 days left"]
+  travel(tab, "1. A Fair Wind")
+  expect tab.is_visible("It's tax day") and account(tab) == [24, 0, 0]
+  tab.click("Restart")
+  travel(tab, "2. Horseshoe Lake")
+  expect unfinished_shires(tab).is_empty()
+}
+
+test "undoing every wind ends a game, unless it has had a hint" {
+  tab = open_game()
+  takes_hint = each(true, false)
+  blow(tab, "E")
+  if takes_hint { tab.click("Hint") }
+  tab.click("Undo")
+  expect unfinished_shires(tab) == if takes_hint { ["1. A Fair Wind 8 days left"] } else { [] }
+}
+
+test "an open atlas follows another tab's play" {
+  tab = open_game()
+  tab.click("Atlas")
+  blow(open_game(), "E")
+  expect becomes_true(2s, () => tab.texts(css(".days-left")) == ["7 days left"])
+}
+
+test "an unfinished daily land moves to the list the next day, and leaves it once it's paid" {
+  set_time_limit(120s)
+  tab = open_in("Pacific/Auckland")
+  travel_today(tab)
+  blow(tab, "SN")
+  travel(tab, "1. A Fair Wind")
+  expect in_atlas(tab, ".beyond .days-left") == ["8 days left"]
+  expect in_atlas(tab, ".far-land").is_empty()
+
+  tab.hide()
+  wait(2h)
+  tab.show()
+  travel_today(tab)
+  expect heading(tab)[0] == "Heroncombe" and account(tab) == [18, 2, 8]
+  expect in_atlas(tab, ".beyond .days-left").is_empty()
+  expect in_atlas(tab, ".far-land") == ["Pennyfen 2027-03-01 8 days left"]
+  tab.click("Atlas")
+  tab.click(css(".far-land"))
+  expect account(tab) == [36, 1, 8]
+  blow(tab, "WSNWWW")
+  expect tab.is_visible("Paid in full!") and in_atlas(tab, ".far-land").is_empty()
+}
+
+test "uncharted lands are listed last played first, and opening one doesn't move it" {
+  set_time_limit(120s)
+  tab = open_game()
+  var titles = List<Text>()
+  for _ in 0..3 {
+    _ = visit(tab, "Somewhere uncharted")
+    tab.press("h")
+    titles.insert(0, heading(tab)[0])
+  }
+
+  expect Set.of(titles).size == 3
+  tab.click("Atlas")
+  tab.click(css(".far-land strong", text: titles[2]))
+  tab.reload()
+  expect in_atlas(tab, ".far-land strong") == titles
+  tab.press("h")
+  tab.click(css(".advised"))
+  expect in_atlas(tab, ".far-land strong") == [titles[2], titles[0], titles[1]]
 }

@@ -74,9 +74,12 @@ pub fn travel_today(tab: BrowserTab) {
   tab.click(css(".beyond span", text: "Today's land"))
 }
 
-pub fn total_crowns(tab: BrowserTab) -> Text {
+pub fn total_crowns(tab: BrowserTab) -> Text { in_atlas(tab, ".total").join("") }
+
+// What the atlas shows in each element that matches the selector.
+pub fn in_atlas(tab: BrowserTab, selector: Str) -> List<Text> {
   tab.click(role(:button, "Atlas"))
-  total = tab.texts(css(".total")).join("")
+  shown = tab.texts(css(selector))
   tab.click("Close")
-  total
+  shown
 }

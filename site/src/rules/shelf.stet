@@ -1,5 +1,6 @@
 // The game that each place keeps.
 import json { Json }
+import time { Date }
 import ./place { Place }
 import ./visit { Bookmark, Visit, bookmark_gives_it_back }
 
@@ -19,6 +20,36 @@ pub fn Shelf.bookmark_at(self, place: Place) -> Bookmark {
   claim result.place == place
 
   @entries.get(place)?.bookmark else Bookmark { place }
+}
+
+// It's none unless the place has an unfinished game.
+pub fn Shelf.days_left_at(self, place: Place) -> Int? {
+  claim (result is none) == (@bookmark_at(place) == Bookmark { place })
+  claim result is none or result == @entries.get(place)?.days_left
+
+  entry = try @entries.get(place)
+  if entry.bookmark.is_begun() { entry.days_left } else { none }
+}
+
+// The unfinished games that have no button of their own in the atlas, last played first.
+pub fn Shelf.far_lands(self, today: Date) -> List<Entry> {
+  claim is_permutation(result, @entries.values().filter(entry => is_listed(entry, today)))
+  claim every i in 1..result.size { result[i - 1].turn >= result[i].turn }
+
+  var listed = @entries.values().filter(entry => is_listed(entry, today))
+  listed.sort_by(entry => -entry.turn)
+  listed
+}
+
+fn is_listed(entry: Entry, today: Date) -> Bool {
+  claim result == match entry.bookmark.place {
+    :shire(_) => false
+    :daily(date) => entry.bookmark.is_begun() and date != today
+    :uncharted(_) => entry.bookmark.is_begun()
+  }
+
+  place = entry.bookmark.place
+  entry.bookmark.is_begun() and place is not :shire(_) and place != :daily(today)
 }
 
 // Notes a change to a game. Its place keeps it if it's unfinished, and otherwise starts afresh.
