@@ -31,6 +31,7 @@ These are proved, for every call that returns.
 - **The game that the page holds is the puzzle of its place.** The place, its level and the game are one value, and no handler can make them disagree. That the views show that value, and which level each place has, are only tested.
 - **An unfinished game comes back exactly as it was left.** A game is unfinished if it has a wind or a hint and isn't paid, even on tax day. A change leaves its place with just that game if it's unfinished, or else with a fresh one, and alters no other place. Going there takes that game up, and writes over none. That the page notes every change and nothing else, and that the saved text is read back in every tab, are only tested.
 - The atlas's list has each unfinished game of an uncharted land or of another day's land once, last changed first, and nothing else. A game's name and days left are saved with it, and are the game's own. That the atlas draws them is only tested.
+- Forget leaves its place with a fresh game, alters no other, and can't write a win's file. That the land being played has no Forget is only tested.
 - Choosing the place that's being played goes back to the tab's own game, even on tax day, unless it has been won. That the atlas passes on the choice is only tested.
 - **A game's bookmark gives it back exactly,** with its place, its position, the winds to undo and whether a hint was taken. One that was edited by hand is followed up to the first wind that's refused. Saving it after each change, and reading it from the browser, are only tested. A reload reads the tab's own, and a new tab the latest.
 - **A win never takes a crown away.** It has the place and the crowns of a game that was paid, and each place counts the best of its wins, in any order.

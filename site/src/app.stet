@@ -30,6 +30,7 @@ claim never uses hint.hint_for except [visit.Visit.take_hint]
 // Only these write to the browser's storage.
 claim never uses Storage.set except [
   games.write,
+  saved.forget_latest,
   saved.keep_as_latest,
   saved.keep_in_tab,
   saved.toggle_mute,

@@ -33,7 +33,7 @@
 
 h3 { margin-bottom: 0; font-size: 1.1rem; }
 .far-lands { display: grid; gap: 0.4rem; padding: 0; list-style: none; }
-.far-lands li { display: flex; gap: 0.4rem; margin: 0; }
+.far-lands li { display: flex; gap: 0.4rem; align-items: center; margin: 0; }
 
 .far-land {
   display: flex;

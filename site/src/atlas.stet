@@ -94,6 +94,9 @@ view FarLand(entry: Entry) {
       if @place is :daily(date) { <small>"{date}"</small> }
       <DaysLeft place={@place}/>
     </button>
+    if @place != play.place {
+      <button aria-label="Forget {entry.title}" on.click={saved.forget(@place)}>"Forget"</button>
+    }
   </li>
 }
 

@@ -1,5 +1,9 @@
+import json
 import test_tabs { BrowserTab, becomes_true, css, open_blank_tab, wait }
-import ./player { account, blow, in_atlas, open_game, total_crowns, travel, travel_today }
+import ./player {
+  account, blow, in_atlas, open_game, open_with, total_crowns, travel, travel_today,
+}
+import ./rules/visit { Bookmark }
 
 with test_tabs
 
@@ -230,4 +234,68 @@ test "uncharted lands are listed last played first, and opening one doesn't move
   tab.press("h")
   tab.click(css(".advised"))
   expect in_atlas(tab, ".far-land strong") == [titles[2], titles[0], titles[1]]
+}
+
+fn open_thistlemere() -> BrowserTab {
+  open_with(:local, "shadow-tax.bookmark", `{"place":{"uncharted":999999999}}`)
+}
+
+fn forget(tab: BrowserTab, title: Str) {
+  tab.click("Atlas")
+  tab.click("Forget {title}")
+  tab.click("Close")
+}
+
+test "Forget drops one game and leaves its crowns, and the land being played has none" {
+  set_time_limit(120s)
+  tab = open_in("Pacific/Honolulu")
+  travel_today(tab)
+  blow(tab, "SENNNEES")
+  tab.click("Undo")
+  tab.hide()
+  wait(1h)
+  tab.show()
+  expect in_atlas(tab, ".far-lands li") == ["Cloverford 2027-02-28 2 days left"]
+
+  _ = visit(tab, "Somewhere uncharted")
+  tab.press("h")
+  forget(tab, "Cloverford")
+  tab.reload()
+  expect in_atlas(tab, ".far-land strong") == heading(tab)[..1]
+  win = `{"place":{"daily":"2027-02-28"},"crowns":3}`
+  expect tab.stored_file("shadow-tax.wins/{win}")?.text() == win
+}
+
+test "a forgotten game stays only in the tab that's playing it, until that tab changes it" {
+  set_time_limit(120s)
+  (playing, other) = (open_thistlemere(), open_game())
+  travel(other, "1. A Fair Wind")
+  blow(playing, "ESN")
+  forget(other, "Thistlemere")
+
+  playing.reload()
+  expect account(playing) == [13, 2, 5] and account(open_game())[2] == 8
+  expect in_atlas(other, ".far-land").is_empty()
+  blow(playing, "N")
+  expect in_atlas(other, ".far-land") == ["Thistlemere 4 days left"]
+}
+
+// A search for any of these lands would find another name.
+test "a hundred lands are listed from what was saved, and a double click forgets just one" {
+  set_time_limit(120s)
+  tab = open_blank_tab()
+  for seed in 0..100 {
+    place = Place.uncharted(seed)
+    bookmark = Bookmark { place, had_hint: true }
+    entry = Entry { bookmark, turn: 100 - seed, title: "Land {seed}", days_left: 8 }
+    tab.store(:local, "shadow-tax.game/{json.encode(place)}", json.encode(entry))
+  }
+
+  tab.visit("/")
+  tab.set_frame_rate(5)
+  tab.click("Atlas")
+  titles = List.filled_by(100, seed => "Land {seed}")
+  expect tab.texts(css(".far-land strong")) == titles
+  tab.double_click("Forget Land 0")
+  expect tab.texts(css(".far-land strong")) == titles[1..]
 }

@@ -29,7 +29,7 @@ fn read(key: Str) {
   @shelf.take_in(json.try_decode<Entry>(text) else return)
 }
 
-// This and `keep` read the place again, since a tab that was frozen has missed what others saved.
+// These three read the place again, since a tab that was frozen has missed what others saved.
 pub fn bookmark_at(place: Place) -> Bookmark {
   read(key_of(place))
   @shelf.bookmark_at(place)
@@ -39,6 +39,12 @@ pub fn keep(visit: Visit) {
   read(key_of(visit.place))
   @shelf.keep(visit)
   save(visit.place)
+}
+
+pub fn forget(place: Place) {
+  read(key_of(place))
+  @shelf.forget(place)
+  save(place)
 }
 
 // A game that can't be saved now stays on this tab's shelf, and is tried again with the next.

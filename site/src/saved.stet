@@ -34,6 +34,18 @@ pub fn keep(visit: Visit) {
   if win_of(visit) is some(win) { wins.add(win) }
 }
 
+pub fn forget(place: Place) {
+  claim never uses Storage.set_file
+
+  forget_latest(place)
+  games.forget(place)
+}
+
+// Otherwise a new tab could open on a game that has been forgotten.
+fn forget_latest(place: Place) {
+  @latest_bookmark.change(latest => if latest.place == place { latest = Bookmark { place } })
+}
+
 pub fn best_at(place: Place) -> Crowns { @honors.best_at(place) }
 
 pub fn toggle_mute() { @muted_slot.set(not @is_muted) }

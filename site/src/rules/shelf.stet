@@ -73,6 +73,15 @@ pub fn Shelf.keep(edit self, visit: Visit) {
   }
 }
 
+pub fn Shelf.forget(edit self, place: Place) {
+  claim @bookmark_at(place) == Bookmark { place }
+  claim @entries.get(place) is some(entry)
+    and every _, earlier in old @entries { earlier.turn < entry.turn }
+  claim differ_only_at(old self, self, place)
+
+  @entries[place] = Entry { bookmark: Bookmark { place }, turn: @next_turn() }
+}
+
 // From anywhere else, a game that its place keeps comes back whole.
 pub proof fn game_comes_back(shelf: Shelf, left: Visit, elsewhere: Visit) {
   require shelf.bookmark_at(left.place) == left.bookmark() and elsewhere.place != left.place
