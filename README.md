@@ -46,17 +46,20 @@ These are only tested.
 - **A date or a seed always gives the same land,** which saved games and crowns depend on. The tests pin 31 dates, 30 seeds and the twelve shires by fingerprint, and two more lands field by field. Today's land changes at the player's own midnight.
 - Each shire starts in debt. In forty made-up lands, the lake can be reached with two days to spare. Reading the maps and the islands' plans is tested by examples.
 - All that the page shows and saves. Tests read back the figures, the ledger, the crowns, the pixels of fields, shadows and sails, and the numerals on the coins. They play the whole campaign by keyboard, read what an earlier release saved, and compare the page with a model through random play and reloads, in one tab and in several.
+- A game that an earlier release saved is kept from the moment that the page opens. One that can't be read takes no others with it, and one that can't be saved is reported, stays in its tab, and is tried again with the next change.
 - Crowns outlast the loss of the browser's latest texts, as in a crash, and one that can't be read takes no others with it.
 - A hint or a refusal stays in sight on a small screen, the keyboard can mark on the land whatever the pointer can, and the picture comes back if the browser wipes it.
 - Which tune each event rings. Nobody has listened to them, and the artwork was checked only by eye.
 
-The browser can still lose crowns if its storage is cleared, or is full until the page is closed. If it's killed, it can lose the last minute of the game in progress. Crowns from earlier releases are in one text, `shadow-tax.honors`, which is only read, and counts for nothing if it's damaged. A rollback to such a release shows only those, and loses none of the rest.
+The browser can still lose crowns if its storage is cleared, or is full until the page is closed. If it's killed, it can lose the last minute of play in unfinished games. Crowns from earlier releases are in one text, `shadow-tax.honors`, which is only read, and counts for nothing if it's damaged. A rollback to such a release shows only those, and loses none of the rest.
 
 ## Where the brief was silent
 
 - The sun is straight overhead, and no two islands are at the same height.
 - A wind that would carry an island off the map can't be called, and costs no day. Stopping just that island would leave a sunlit sail standing still.
 - The bill is paid as soon as it fits. Undo is free, even on tax day.
+- Only a wind, an undo, a first hint or a restart changes a game, and that's what "last played" means. Forget is final.
+- A daily land that's dated after today, as when the clock has been put back, is listed like an earlier one.
 - The treasury is the lowest bill that can be reached in time, and each shire allows two days more than that takes.
 - Three shires have the Crag, an island with no sail. It's billed and casts shade like any other.
 
@@ -70,4 +73,4 @@ The browser can still lose crowns if its storage is cleared, or is full until th
 | app.stet | The page, and the claims that cover every handler |
 | The rest | The views, the keys, swipes and sound |
 
-It uses Stet's look, icons, dialog, shortcuts, tooltips, extra/data_table and extra/gestures. It leaves out extra/undo, since a flight already records every position and the proofs are about that record. It also leaves out toasts, since a hint or a refusal has to stay until the position changes, and go the moment that it does.
+It uses Stet's look, icons, dialog, shortcuts, tooltips, extra/data_table and extra/gestures. It leaves out extra/undo, since a flight already records every position and the proofs are about that record. It also leaves out toasts, since a hint or a refusal has to stay until the position changes, and go the moment that it does. The unfinished lands are a plain list of buttons in one order, so they aren't a data_table. Games and wins aren't `storage.records`, since a page that has any can't be shown never to remove a win's file.

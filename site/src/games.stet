@@ -29,7 +29,12 @@ fn read(key: Str) {
   @shelf.take_in(json.try_decode<Entry>(text) else return)
 }
 
-// These three read the place again, since a tab that was frozen has missed what others saved.
+// These read the place again, since a tab that was frozen has missed what others saved.
+pub fn has_entry(place: Place) -> Bool {
+  read(key_of(place))
+  @shelf.entries.has(place)
+}
+
 pub fn bookmark_at(place: Place) -> Bookmark {
   read(key_of(place))
   @shelf.bookmark_at(place)

@@ -4,6 +4,7 @@ import ./games
 import ./rules/game { Crowns }
 import ./rules/honors { Honors, win_of }
 import ./rules/place { Place }
+import ./rules/shelf { to_keep }
 import ./rules/visit { Bookmark, Visit }
 import ./wins
 
@@ -19,6 +20,19 @@ live honors = @earlier_honors.value.with_wins(wins.all.keys())
 
 pub live is_muted = @muted_slot.value
 pub live bookmark = @own_bookmark.found else @latest_bookmark.value
+
+// An earlier release saved only the bookmarks, and may still be open in another tab.
+task adopt_bookmarks {
+  if @own_bookmark.found is some(own) and own.is_begun() and not games.has_entry(own.place) {
+    games.keep(Visit.resume(own))
+  }
+
+  // No game is changed without this being saved too, so nothing at its place can be later.
+  latest = @latest_bookmark.value
+  if not latest.is_begun() or latest == games.bookmark_at(latest.place) { return }
+  visit = Visit.resume(latest)
+  if to_keep(visit) != games.bookmark_at(latest.place) { games.keep(visit) }
+}
 
 pub fn keep_in_tab(visit: Visit) { @own_bookmark.set(visit.bookmark()) }
 

@@ -1,6 +1,6 @@
 import random
-import test_tabs { BrowserTab, TabStorageArea, becomes_true, css, wait }
-import ./player { account, blow, open_game, open_with, total_crowns, travel }
+import test_tabs { BrowserTab, TabStorageArea, becomes_true, css, open_blank_tab, wait }
+import ./player { account, blow, in_atlas, open_game, open_with, total_crowns, travel }
 import ./rules/campaign { shires }
 import ./rules/game { Game }
 import ./rules/grid { Wind }
@@ -243,4 +243,52 @@ test "through any play and reloads, the page shows the game and the crowns of a 
   for index, crowns in best {
     expect tab.count(css(".place:nth-child({index + 1}) .won")) == crowns
   }
+}
+
+const thistlemere = `{"place":{"uncharted":999999999},"winds":["east","south","north"]}`
+
+test "a game that an earlier release saved is kept, until it's forgotten" {
+  set_time_limit(120s)
+  (area, key) = each(
+    (TabStorageArea.local, "shadow-tax.bookmark"),
+    (TabStorageArea.session, "shadow-tax.tab-bookmark"),
+  )
+  tab = open_with(area, key, thistlemere)
+  travel(tab, "1. A Fair Wind")
+  tab.click("Atlas")
+  tab.click(css(".far-land strong", text: "Thistlemere"))
+  expect account(tab) == [13, 2, 5]
+
+  travel(tab, "1. A Fair Wind")
+  tab.click("Atlas")
+  tab.click("Forget Thistlemere")
+  tab.reload()
+  expect in_atlas(tab, ".far-land").is_empty()
+}
+
+test "an earlier release's two bookmarks are both kept, and the latest wins at the same place" {
+  set_time_limit(120s)
+  (latest, listed) = each(
+    (
+      `{"place":{"daily":"2027-02-28"},"had_hint":true}`,
+      "Cloverford 2027-02-28 9 days left, Thistlemere 5 days left",
+    ),
+    (`{"place":{"uncharted":999999999},"winds":["east"]}`, "Thistlemere 7 days left"),
+    (`{"place":{"uncharted":999999999}}`, "Thistlemere 5 days left"),
+    (thistlemere.replace(`"north"`, `"north","north","north","west"`), ""),
+  )
+  tab = open_blank_tab()
+  tab.store(:session, "shadow-tax.tab-bookmark", thistlemere)
+  tab.store(:local, "shadow-tax.bookmark", latest)
+  tab.visit("/")
+  tab.set_frame_rate(5)
+  expect account(tab) == [13, 2, 5] and in_atlas(tab, ".far-land").join(", ") == listed
+}
+
+test "a game that an earlier release went on with in another tab is the one that's kept" {
+  tab = open_game()
+  blow(tab, "E")
+  tab.store(:local, "shadow-tax.bookmark", `{"place":{"shire":0},"winds":["east","east"]}`)
+  tab.reload()
+  expect account(tab) == [20, 0, 7] and in_atlas(tab, ".days-left") == ["6 days left"]
 }

@@ -52,21 +52,26 @@ fn is_listed(entry: Entry, today: Date) -> Bool {
   entry.bookmark.is_begun() and place is not :shire(_) and place != :daily(today)
 }
 
-// Notes a change to a game. Its place keeps it if it's unfinished, and otherwise starts afresh.
-pub fn Shelf.keep(edit self, visit: Visit) {
+// A place keeps a game that's unfinished, and otherwise starts afresh.
+pub fn to_keep(visit: Visit) -> Bookmark {
   spec is_unfinished = (visit.game.days_used() > 0 or visit.had_hint)
     and visit.game.bill() > visit.game.puzzle.treasury
-  claim @bookmark_at(visit.place)
-    == if is_unfinished { visit.bookmark() } else { Bookmark { place: visit.place } }
+  claim result == if is_unfinished { visit.bookmark() } else { Bookmark { place: visit.place } }
+
+  if visit.game.outcome() == :paid { Bookmark { place: visit.place } } else { visit.bookmark() }
+}
+
+// Notes a change to a game.
+pub fn Shelf.keep(edit self, visit: Visit) {
+  claim @bookmark_at(visit.place) == to_keep(visit)
   claim @entries.get(visit.place) is some(entry)
     and entry.title == visit.level.title
     and entry.days_left == visit.game.days_left()
     and every _, earlier in old @entries { earlier.turn < entry.turn }
   claim differ_only_at(old self, self, visit.place)
 
-  is_paid = visit.game.outcome() == :paid
   @entries[visit.place] = Entry {
-    bookmark: if is_paid { Bookmark { place: visit.place } } else { visit.bookmark() },
+    bookmark: to_keep(visit),
     turn: @next_turn(),
     title: visit.level.title,
     days_left: visit.game.days_left(),
