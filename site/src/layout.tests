@@ -1,6 +1,8 @@
 // What a phone shows with no scrolling.
-import test_tabs { css }
-import ./player { blow, open_game, travel }
+import test_tabs { BoundingBox, BrowserTab, css, open_blank_tab, wait }
+import ./picture/camera { Point }
+import ./player { blow, ground_of, open_game, travel, travel_today }
+import ./rules/campaign { shires }
 
 with test_tabs
 
@@ -12,4 +14,75 @@ test "Undo can be pressed on a phone without scrolling" {
   blow(tab, "S")
   undo = tab.bounding_box("Undo")
   expect tab.bounding_box(css(".masthead")).y == 0.0 and undo.y + undo.height <= F64(height)
+}
+
+// The land's width is what it was before the controls were made to fit.
+data Phone { width: Int, height: Int, land_width: F64 }
+
+const phones = [
+  Phone { width: 375, height: 667, land_width: 356.8 },
+  Phone { width: 844, height: 390, land_width: 414.1 },
+]
+
+// A touch screen has larger buttons.
+fn open_on(phone: Phone, has_touch: Bool) -> BrowserTab {
+  tab = open_blank_tab()
+  if has_touch { tab.add_touch_screen() }
+  tab.visit("/")
+  tab.set_frame_rate(2)
+  tab.resize(phone.width, phone.height)
+  tab
+}
+
+fn land_box(tab: BrowserTab) -> BoundingBox {
+  (stage, ground) = (tab.bounding_box(css(".stage")), ground_of(tab))
+  (top, bottom) = (ground.at(Point(0, 0)), ground.at(Point(0, 7)))
+  BoundingBox {
+    x: stage.x + bottom.x,
+    y: stage.y + top.y,
+    width: ground.unit * 9.0,
+    height: bottom.y - top.y,
+  }
+}
+
+// `helm` is the four winds, or the verdict that takes their place.
+fn expect_all_in_sight(tab: BrowserTab, phone: Phone, helm: Str) {
+  land = land_box(tab)
+  expect land.width >= phone.land_width and tab.bounding_box(css(".masthead")).y == 0.0
+  boxes = [land, tab.bounding_box(css(".account"))]
+    + tab.bounding_boxes(css("{helm}, .corrections button, .roster button, .urgent p"))
+  for i, box in boxes {
+    expect box.x >= 0.0 and box.x + box.width <= F64(phone.width)
+    expect box.y >= 0.0 and box.y + box.height <= F64(phone.height)
+    expect not boxes[..i].any(other => other.overlaps(box))
+  }
+}
+
+test "in every place, a phone shows the land, the account and every control together" {
+  set_time_limit(180s)
+  phone = each(phones)
+  tab = open_on(phone, each(true, false))
+  for index, shire in shires {
+    travel(tab, "{index + 1}. {shire.title}")
+    expect_all_in_sight(tab, phone, ".wind")
+  }
+
+  travel_today(tab)
+  expect_all_in_sight(tab, phone, ".wind")
+}
+
+// The first shire has the longest advice.
+test "they stay in sight through a hint, a refusal, tax day and a win" {
+  set_time_limit(120s)
+  phone = each(phones)
+  tab = open_on(phone, each(true, false))
+  blow(tab, "WW")
+  expect_all_in_sight(tab, phone, ".wind")
+  for (winds, helm) in [("NN", ".wind"), ("EWEWEWEW", ".overdue"), ("EEEENN", ".paid")] {
+    tab.press("r")
+    blow(tab, winds)
+    tab.press("h")
+    wait(500ms)
+    expect_all_in_sight(tab, phone, helm)
+  }
 }
