@@ -57,9 +57,22 @@ body { margin: 0; background: var(--parchment); }
   .brief { min-height: 5rem; padding-block: 0.4rem; }
   .window { position: relative; height: clamp(21rem, 100svh - 22.5rem, 115vw); }
   .desk { gap: 0.5rem; padding-top: 0.5rem; }
+}
 
-  /* The verdict needs the account's room, or it would push Undo off the screen. */
-  .desk:has(.verdict) .account { display: none; }
+/* A phone has to show the land and every control at once, whichever way it's held. */
+@media (max-width: 760px), (max-height: 36rem) {
+  :root { --helm-height: 5rem; }
+  .masthead { padding-block: 0.1rem; }
+  .brief { min-height: 4.6rem; padding-block: 0.25rem; }
+  .brief h2 { margin: 0; font-size: 1.1rem; }
+  .brief p { font-size: 0.82rem; line-height: 1.25; }
+  .desk { gap: 0.4rem; padding-top: 0.3rem; }
+}
+
+/* Upright, the verdict needs the roster's room as well as the winds', or it would move Undo. */
+@media (max-width: 760px) {
+  :root { --helm-height: 3.1rem; }
+  .game:has(.verdict) .roster { display: none; }
 }
 
 dialog { background: var(--parchment); color: var(--ink); }
