@@ -1,5 +1,6 @@
 import test_tabs { BrowserTab, css, wait }
 import ./picture/camera { Plane, Point }
+import ./picture/coins
 import ./player { account, blow, fields_where, ground_of, open_game, shaded_fields, travel }
 
 with test_tabs
@@ -23,7 +24,12 @@ test "the fields are painted where the map has them, at any size" {
 }
 
 fn fields_with_coins(tab: BrowserTab) -> Text {
-  fields_where(tab, 0.83, 0.5, color => color.r > 240 and color.g > 190 and color.b < 150)
+  fields_where(
+    tab,
+    coins.spot.x + 0.12,
+    0.5,
+    color => color.r > 240 and color.g > 190 and color.b < 150,
+  )
 }
 
 fn sunlit_sails(tab: BrowserTab) -> Text {
@@ -49,7 +55,7 @@ test "the shadow, the coins and the sails are drawn under the islands" {
 
 // Where the middle of the ink is along one line across a coin, from -8 to 8.
 fn ink_across(tab: BrowserTab, ground: Plane, field: Point, down: F64) -> F64 {
-  middle = ground.at(field + Point(0.71, 0.5))
+  middle = ground.at(field + coins.spot)
   unit = ground.unit_at(field.y + 0.5) / 100.0
   inked = List.filled_by(17, i => F64(i - 8)).filter(across => {
     tab.color_at(css("#kingdom"), middle.x + across * unit, middle.y + down * unit).r < 170
@@ -132,4 +138,26 @@ test "both canvases are sharp after the window moves to a finer screen" {
   tab.resize(1280, 800, pixel_ratio: 2.0)
   wait(400ms)
   for canvas in ["#land", "#kingdom"] { expect tab.attribute(css(canvas), "width") == "1856" }
+}
+
+// The Beacon's, the Mill's and the Castle's sails are each over a field that has a coin.
+fn open_crowded() -> BrowserTab {
+  tab = open_game()
+  tab.resize(375, 667, pixel_ratio: 2.0)
+  travel(tab, "12. The Great Audit")
+  blow(tab, "SWES")
+  wait(2s)
+  tab
+}
+
+test "on a phone, the shade shows between a sail's token and its field's coin" {
+  tab = open_crowded()
+  ground = ground_of(tab)
+  for field in [Point(6, 3), Point(7, 4), Point(7, 5)] {
+    coin = ground.at(field + coins.spot)
+    edge = coin.x - coins.radius * ground.unit_at(field.y + 0.5) / 100.0
+    for pixels in [0.75, 1.25, 1.75] {
+      expect tab.color_at(css("#kingdom"), edge - pixels, coin.y).a < 230
+    }
+  }
 }

@@ -6,6 +6,10 @@ import ./brush { Pen, corner_of, disc, stand }
 import ./camera { Plane, Point }
 import ./figure { Figure }
 
+// Where a coin lies in its field, and its radius in hundredths of a square.
+pub const spot = Point(0.71, 0.5)
+pub const radius = 17.0
+
 // `size` grows to 1 as the shadow creeps over the coin's field.
 data Coin { square: Square, value: Int, size: F64 }
 
@@ -35,10 +39,10 @@ fn draw_coin(pen: Pen, ground: Plane, coin: Coin) {
   claim before inscribe(_, numeral) { numeral == "{coin.value}" }
   claim inscribe called
 
-  stand(pen, ground, corner_of(coin.square) + Point(0.71, 0.5), () => {
+  stand(pen, ground, corner_of(coin.square) + spot, () => {
     pen.scale(coin.size, coin.size)
-    disc(pen, "#9a6410", 0, 2, 17)
-    disc(pen, "#f7c33b", 0, 0, 17)
+    disc(pen, "#9a6410", 0, 2, radius)
+    disc(pen, "#f7c33b", 0, 0, radius)
     disc(pen, "#ffe28a", 0, 0, 13.5)
     inscribe(pen, "{coin.value}")
   })
