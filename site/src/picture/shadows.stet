@@ -2,11 +2,12 @@
 import browser
 import ../rules/kingdom { Kingdom }
 import ../rules/land { Land }
-import ./brush { Pen, disc, line, polygon, stand, trace_shape }
+import ./brush { Pen, trace_shape }
 import ./camera { Plane, Point }
 import ./coins
 import ./figure { Figure }
 import ./outline { Edge, edges }
+import ./tokens
 
 pub fn draw(pen: Pen, ground: Plane, land: Land, figures: [Figure], highlighted: Int?) {
   draw_shade(pen, ground, figures)
@@ -16,7 +17,7 @@ pub fn draw(pen: Pen, ground: Plane, land: Land, figures: [Figure], highlighted:
 
   for rank, figure in reverse figures { draw_border(pen, ground, figure, rank) }
   coins.draw(pen, ground, land, figures)
-  for rank in reverse 0..figures.size { draw_sail_token(pen, ground, figures, rank) }
+  tokens.draw(pen, ground, figures)
 }
 
 pub fn trace_figures(pen: Pen, plane: Plane, figures: [Figure]) {
@@ -57,32 +58,6 @@ fn trace_edges(pen: Pen, ground: Plane, border: [Edge], lag: Point) {
     (from, to) = (ground.at(edge.from + lag), ground.at(edge.to + lag))
     pen.move_to(from.x, from.y)
     pen.line_to(to.x, to.y)
-  }
-}
-
-// A token is bright if its sail is sunlit, and dark if it's shaded. Those on one square fan out.
-fn draw_sail_token(pen: Pen, ground: Plane, figures: [Figure], rank: Int) {
-  figure = figures[rank]
-  sail = figure.island.sail else return
-  above = F64(figures[..rank].count(other => other.island.sail == sail))
-  below = F64(figures[rank + 1..].count(other => other.island.sail == sail))
-  (face, ink) = if figure.is_sunlit { ("#ffffff", "#27304f") } else { ("#161b38", "#8791b8") }
-  fan = Point(-0.08, 0.17) * (above - below) / max(above + below, 1.0).sqrt()
-  stand(pen, ground, figure.corner(sail) + Point(0.31, 0.5) + fan, () => {
-    if above + below > 0.0 { pen.scale(0.75, 0.75) }
-    if figure.is_sunlit { sunburst(pen) }
-    disc(pen, figure.estate.color, 0, 0, 20)
-    disc(pen, face, 0, 0, 15)
-    polygon(pen, ink, [Point(-3, -11), Point(9, 4), Point(-3, 4)])
-    line(pen, ink, 2.5, Point(-7, 7.5), Point(7, 7.5))
-  })
-}
-
-fn sunburst(pen: Pen) {
-  for ray in 0..12 {
-    angle = F64(ray * 30).to_radians()
-    outward = Point(angle.cos(), angle.sin())
-    line(pen, "#fff3b8", 3, outward * 22.0, outward * 26.0)
   }
 }
 
