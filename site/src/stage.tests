@@ -1,6 +1,7 @@
 import test_tabs { BrowserTab, css, wait }
 import ./picture/camera { Plane, Point }
 import ./picture/coins
+import ./picture/tokens
 import ./player { account, blow, fields_where, ground_of, open_game, shaded_fields, travel }
 
 with test_tabs
@@ -35,14 +36,14 @@ fn fields_with_coins(tab: BrowserTab) -> Text {
 fn sunlit_sails(tab: BrowserTab) -> Text {
   fields_where(
     tab,
-    0.22,
+    tokens.spot.x - 0.09,
     0.5,
     color => (color.r, color.g, color.b, color.a) == (255, 255, 255, 255),
   )
 }
 
 fn shaded_sails(tab: BrowserTab) -> Text {
-  fields_where(tab, 0.22, 0.5, color => color.r < 30 and color.a == 255)
+  fields_where(tab, tokens.spot.x - 0.09, 0.5, color => color.r < 30 and color.a == 255)
 }
 
 test "the shadow, the coins and the sails are drawn under the islands" {

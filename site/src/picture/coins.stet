@@ -7,7 +7,7 @@ import ./camera { Plane, Point }
 import ./figure { Figure }
 
 // Where a coin lies in its field, and its radius in hundredths of a square.
-pub const spot = Point(0.71, 0.5)
+pub const spot = Point(0.79, 0.5)
 pub const radius = 17.0
 
 // `size` grows to 1 as the shadow creeps over the coin's field.

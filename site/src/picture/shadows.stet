@@ -16,8 +16,10 @@ pub fn draw(pen: Pen, ground: Plane, land: Land, figures: [Figure], highlighted:
   }
 
   for rank, figure in reverse figures { draw_border(pen, ground, figure, rank) }
-  coins.draw(pen, ground, land, figures)
+
+  // A token that's gliding to another field passes under the coins.
   tokens.draw(pen, ground, figures)
+  coins.draw(pen, ground, land, figures)
 }
 
 pub fn trace_figures(pen: Pen, plane: Plane, figures: [Figure]) {

@@ -1,24 +1,31 @@
 // The tokens that mark the sails on the land. One is bright if its sail is sunlit, and dark if not.
 import browser
+import math { pi, tau }
 import ./brush { Pen, disc, line, polygon, stand }
 import ./camera { Plane, Point }
 import ./figure { Estate, Figure }
 
-// Where a field's tokens lie in it.
-pub const spot = Point(0.31, 0.5)
+// The tokens have the west of their field, and its coin has the east.
+pub const spot = Point(0.295, 0.5)
 
 // These are in hundredths of a square. Only a sunlit sail's token has rays.
 const radius = 20.0
-const ray_reach = 27.5
+const ray_reach = 26.0
 
 // `offset` is from `spot`, in hundredths of a square's width, and `size` is 1 for a token by
 // itself.
 data Seat { offset: Point, size: F64 }
 
-// The tokens on one field fan out, with the highest island's first.
+// The tokens on one field sit side by side in a ring, clockwise from the highest island's.
 fn seat(index: Int, count: Int) -> Seat {
   if count == 1 { return Seat { offset: Point {}, size: 1.0 } }
-  Seat { offset: Point(-8, 10) * F64(2 * index + 1 - count) / F64(count - 1).sqrt(), size: 0.75 }
+
+  spread = 15.0
+  angle = tau * (0.65 + F64(index) / F64(count))
+  Seat {
+    offset: Point(angle.cos(), angle.sin()) * spread,
+    size: spread * (pi / F64(count)).sin() / radius,
+  }
 }
 
 pub fn draw(pen: Pen, ground: Plane, figures: [Figure]) {

@@ -32,3 +32,11 @@ test "however many tokens share any field, each is a pixel clear of every coin" 
     }
   }
 }
+
+test "tokens that share a field don't cover one another" {
+  count = each(2..=5)
+  discs = List
+    .filled_by(count, index => seat(index, count))
+    .map(taken => Circle { middle: taken.offset, radius: taken.size * radius })
+  for i, one in discs { expect discs[..i].all(other => gap(one, other) > -0.001) }
+}
