@@ -1,0 +1,55 @@
+// Which islands are over each field, as a player reads it from a phone's picture.
+import test_tabs { BrowserTab, TestColor, css, wait }
+import ./picture/brush { corner_of }
+import ./picture/camera { Plane, Point }
+import ./picture/figure { Estate }
+import ./player { blow, ground_of, open_game, travel }
+import ./rules/grid { Square }
+
+with test_tabs
+
+// Each island's color, as it is in the shade.
+table tint_of(estate: Estate) -> (Int, Int, Int) {
+  :castle      => (147, 69, 81)
+  :village     => (59, 142, 151)
+  :observatory => (123, 99, 170)
+  :mill        => (147, 108, 69)
+  :beacon      => (117, 145, 82)
+  :crag        => (130, 135, 158)
+}
+
+fn is_tinted(color: TestColor, estate: Estate) -> Bool {
+  (r, g, b) = tint_of(estate)
+  [color.r - r, color.g - g, color.b - b].all(error => error.abs() <= 4)
+}
+
+// Looks between the field's tokens and its coin, and under the coin.
+fn islands_over(tab: BrowserTab, ground: Plane, field: Square) -> List<Estate> {
+  between = List.filled_by(13, i => Point(0.59, 0.14 + 0.06 * F64(i)))
+  under = List.filled_by(5, i => Point(0.62 + 0.05 * F64(i), 0.88))
+  colors = (between + under).map(inside => {
+    pixel = ground.at(corner_of(field) + inside)
+    tab.color_at(css("#kingdom"), pixel.x, pixel.y)
+  })
+
+  Estate.all.filter(estate => colors.any(color => is_tinted(color, estate)))
+}
+
+fn open_phone() -> BrowserTab {
+  tab = open_game()
+  tab.resize(375, 667, pixel_ratio: 2.0)
+  tab.set_reduced_motion(true)
+  tab
+}
+
+test "in a crowded shadow, a field is filled with the colors of the islands over it" {
+  tab = open_phone()
+  travel(tab, "12. The Great Audit")
+  blow(tab, "SWES")
+  wait(400ms)
+  ground = ground_of(tab)
+  expect islands_over(tab, ground, Square { x: 5, y: 4 }) == [:castle, :observatory]
+  expect islands_over(tab, ground, Square { x: 5, y: 5 }) == [:village, :observatory]
+  expect islands_over(tab, ground, Square { x: 6, y: 5 }) == [:castle, :beacon]
+  expect islands_over(tab, ground, Square { x: 7, y: 3 }) == [:mill]
+}
