@@ -2,8 +2,9 @@
 import test_tabs { BrowserTab, TestColor, css, wait }
 import ./picture/brush { corner_of }
 import ./picture/camera { Plane, Point }
-import ./picture/figure { Estate }
+import ./picture/figure { Estate, figures_of }
 import ./player { blow, ground_of, open_game, travel }
+import ./rules/campaign { shires }
 import ./rules/grid { Square }
 
 with test_tabs
@@ -52,4 +53,25 @@ test "in a crowded shadow, a field is filled with the colors of the islands over
   expect islands_over(tab, ground, Square { x: 5, y: 5 }) == [:village, :observatory]
   expect islands_over(tab, ground, Square { x: 6, y: 5 }) == [:castle, :beacon]
   expect islands_over(tab, ground, Square { x: 7, y: 3 }) == [:mill]
+}
+
+// The navigator stacks the islands deeper as it goes. Shire 8 has the Crag.
+test "on the navigator's way, each shaded field shows just the islands that are over it" {
+  set_time_limit(240s)
+  shire = each(4, 7, 9, 11)
+  flight = shires[shire].puzzle().solution
+  tab = open_phone()
+  travel(tab, "{shire + 1}. {shires[shire].title}")
+  ground = ground_of(tab)
+  for day, wind in flight.winds {
+    blow(tab, wind.name.upper_ascii()[..1])
+    if (flight.winds.size - day) % 3 != 1 { continue }
+    wait(400ms)
+    kingdom = flight.stops[day + 1]
+    for field in kingdom.shadow() {
+      over = figures_of(kingdom).filter(drawn => drawn.island.squares.has(field))
+      expect islands_over(tab, ground, field)
+        == over.map(drawn => drawn.estate).sorted_by(it => Int(it))
+    }
+  }
 }
