@@ -48,6 +48,7 @@ These are only tested.
 - All that the page shows and saves. Tests read back the figures, the ledger, the crowns, the pixels of fields, shadows and sails, and the numerals on the coins. They play the whole campaign by keyboard, read what an earlier release saved, and compare the page with a model through random play and reloads, in one tab and in several.
 - A game that an earlier release saved is kept from the moment that the page opens. One that can't be read takes no others with it, and one that can't be saved is reported, stays in its tab, and is tried again with the next change.
 - Crowns outlast the loss of the browser's latest texts, as in a crash, and one that can't be read takes no others with it.
+- A shaded field shows the color of each island over it and of no other, in stripes where there are several. Once the islands are at rest, no token touches a coin, however many share a field.
 - At 375x667 and 844x390, with or without a touch screen, the whole land, the account, the winds, Undo, Restart and Hint are in sight together in every shire and in a made-up land. So is a verdict, in place of the winds.
 - A hint or a refusal stays in sight on a small screen, the keyboard can mark on the land whatever the pointer can, and the picture comes back if the browser wipes it.
 - Which tune each event rings. Nobody has listened to them, and the artwork was checked only by eye.

@@ -5,6 +5,8 @@ import ./rules/grid { Wind }
 
 with test_tabs
 
+const white = TestColor { r: 255, g: 255, b: 255, a: 255 }
+
 fn color_over(tab: BrowserTab, x: F64, y: F64) -> TestColor {
   wait(400ms)
   pixel = ground_of(tab).at(Point(x, y))
@@ -44,16 +46,16 @@ test "a click or a tap on a wind leaves no outline behind" {
   if each(true, false) { tab.tap("Blow east") } else { tab.click("Blow east") }
   tab.hover(css("h1"))
   wait(1s)
-  expect color_over(tab, 5.0, 3.0).a < 255
+  expect color_over(tab, 5.0, 3.0) != white
   tab.hover("Blow east")
-  expect color_over(tab, 5.0, 3.0).a == 255
+  expect color_over(tab, 5.0, 3.0) == white
 }
 
 // How the picture looks at the corners of the fields round the first shire's shadow.
 fn marks(tab: BrowserTab) -> List<TestColor> {
   wait(400ms)
   ground = ground_of(tab)
-  [(1, 2), (3, 2), (0, 4), (3, 4), (4, 4), (5, 4), (1, 6), (3, 6)].flat_map(((x, y)) => {
+  [(1, 2), (3, 2), (0, 4), (1, 4), (3, 4), (4, 4), (5, 4), (1, 6), (3, 6)].flat_map(((x, y)) => {
     [0.0, 0.3].map(inward => {
       pixel = ground.at(Point(F64(x) + inward, F64(y) + inward))
       tab.color_at(css("#kingdom"), pixel.x, pixel.y)
@@ -84,8 +86,8 @@ test "pressing an island's name picks out its shadow, until it's pressed again" 
   for is_pinned in [true, false] {
     tab.click(css(".roster button:last-child"))
     tab.hover(css("h1"))
-    expect (color_over(tab, 4.3, 4.5).g > 120) == is_pinned
-    expect color_over(tab, 1.3, 4.5).g < 40
+    expect (color_over(tab, 4.3, 4.5).g > 200) == is_pinned
+    expect color_over(tab, 1.3, 4.5).r < 170
   }
 }
 

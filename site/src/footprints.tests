@@ -11,12 +11,12 @@ with test_tabs
 
 // Each island's color, as it is in the shade.
 table tint_of(estate: Estate) -> (Int, Int, Int) {
-  :castle      => (147, 69, 81)
-  :village     => (59, 142, 151)
-  :observatory => (123, 99, 170)
-  :mill        => (147, 108, 69)
-  :beacon      => (117, 145, 82)
-  :crag        => (130, 135, 158)
+  :castle      => (164, 75, 83)
+  :village     => (65, 157, 161)
+  :observatory => (137, 109, 183)
+  :mill        => (164, 119, 69)
+  :beacon      => (130, 160, 84)
+  :crag        => (144, 149, 170)
 }
 
 fn is_tinted(color: TestColor, estate: Estate) -> Bool {

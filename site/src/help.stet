@@ -15,7 +15,8 @@ pub view Help(on.close) {
       </li>
       <li>
         <strong>"Each shaded field is billed once, "</strong>
-        "however many islands are over it. Lakes are free."
+        "however many islands are over it. Lakes are free. "
+        "A shadow has its island's color, and is striped where islands overlap."
       </li>
       <li>
         <strong>"Only sunlit sails catch the wind. "</strong>

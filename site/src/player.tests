@@ -27,7 +27,7 @@ pub fn ground_of(tab: BrowserTab) -> Plane {
 
 // Reads the shadow back from the canvas, as the "x,y" of each field that's darkened exactly once.
 pub fn shaded_fields(tab: BrowserTab) -> Text {
-  fields_where(tab, 0.53, 0.17, color => color.a == 143)
+  fields_where(tab, 0.59, 0.17, color => color.a == 204)
 }
 
 // The fields that have a matching pixel at this place inside them, row by row.

@@ -1,13 +1,14 @@
+import browser
 import ../rules/grid { Square, Wind }
-import ./brush { corner_of }
-import ./camera { Point }
+import ./brush { Pen, corner_of }
+import ./camera { Plane, Point }
 
 // One square's stretch of a shape's border. It runs clockwise, and `side` is the way that it faces.
 pub data Edge { from: Point, to: Point, side: Wind }
 
 pub fn heading(wind: Wind) -> Point { Point(F64(wind.dx), F64(wind.dy)) }
 
-// The border of some squares, drawn `inset` inside them so that two borders can run side by side.
+// The border of some squares, drawn `inset` inside them to keep it off a neighbor's.
 pub fn edges(squares: [Square], inset: F64 = 0.0) -> List<Edge> {
   var found = List<Edge>()
   for square in squares {
@@ -21,6 +22,15 @@ pub fn edges(squares: [Square], inset: F64 = 0.0) -> List<Edge> {
   }
 
   found
+}
+
+pub fn trace_edges(pen: Pen, ground: Plane, border: [Edge], lag: Point) {
+  pen.begin_path()
+  for edge in border {
+    (from, to) = (ground.at(edge.from + lag), ground.at(edge.to + lag))
+    pen.move_to(from.x, from.y)
+    pen.line_to(to.x, to.y)
+  }
 }
 
 // An inset edge stops short at an outer corner, and runs on at an inner one.

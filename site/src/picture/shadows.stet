@@ -6,16 +6,18 @@ import ./brush { Pen, trace_shape }
 import ./camera { Plane, Point }
 import ./coins
 import ./figure { Figure }
-import ./outline { Edge, edges }
+import ./footprints
+import ./outline { edges, trace_edges }
 import ./tokens
 
 pub fn draw(pen: Pen, ground: Plane, land: Land, figures: [Figure], highlighted: Int?) {
   draw_shade(pen, ground, figures)
+  footprints.draw(pen, ground, figures)
   for rank, figure in figures {
     if highlighted == rank { draw_highlight(pen, ground, figure) }
   }
 
-  for rank, figure in reverse figures { draw_border(pen, ground, figure, rank) }
+  draw_hedges(pen, ground, figures)
 
   // A token that's gliding to another field passes under the coins.
   tokens.draw(pen, ground, figures)
@@ -37,36 +39,22 @@ fn draw_shade(pen: Pen, ground: Plane, figures: [Figure]) {
   pen.fill_style = "black"
   pen.fill()
   pen.global_composite_operation = :source_over
-  pen.fill_style = "rgb(16 22 66 / 0.56)"
+  pen.fill_style = "rgb(16 22 66 / 0.8)"
   pen.fill()
 }
 
-fn draw_border(pen: Pen, ground: Plane, figure: Figure, rank: Int) {
-  trace_edges(
-    pen,
-    ground,
-    edges(figure.island.squares, inset: 0.03 + 0.055 * F64(rank)),
-    figure.lag,
-  )
-  pen.line_cap = :round
-  pen.line_width = max(ground.unit * 0.03, 1.5)
-  pen.stroke_style = figure.estate.color
+// Dark lines between the shaded fields, so that the stripes of one don't run on into the next.
+fn draw_hedges(pen: Pen, ground: Plane, figures: [Figure]) {
+  trace_figures(pen, ground, figures)
+  pen.line_width = max(ground.unit * 0.02, 1.0)
+  pen.stroke_style = "#161b38"
   pen.stroke()
-}
-
-fn trace_edges(pen: Pen, ground: Plane, border: [Edge], lag: Point) {
-  pen.begin_path()
-  for edge in border {
-    (from, to) = (ground.at(edge.from + lag), ground.at(edge.to + lag))
-    pen.move_to(from.x, from.y)
-    pen.line_to(to.x, to.y)
-  }
 }
 
 // Picks out one island's shadow from among the rest.
 fn draw_highlight(pen: Pen, ground: Plane, figure: Figure) {
   trace_figures(pen, ground, [figure])
-  pen.fill_style = "{figure.estate.color}80"
+  pen.fill_style = "{figure.estate.color}e6"
   pen.fill()
 }
 
