@@ -1,6 +1,6 @@
 import test_tabs { BrowserTab, TestColor, css, wait }
 import ./picture/camera { Point }
-import ./player { blow, ground_of, open_game, travel }
+import ./player { blow, ground_of, open_game, tab_to, travel }
 import ./rules/grid { Wind }
 
 with test_tabs
@@ -22,15 +22,6 @@ test "pointing at a wind outlines the shadow that it would leave" {
   expect color_over(tab, 5.0, 6.0).a == 0
   tab.hover(css("h1"))
   expect color_over(tab, 3.0, 6.0).a == 0
-}
-
-fn tab_to(tab: BrowserTab, target: Str) {
-  for _ in 0..30 {
-    tab.press("tab")
-    if tab.is_focused(target) { return }
-  }
-
-  panic("Tab doesn't reach it")
 }
 
 test "tabbing to a wind outlines its shadow too, until the focus moves on" {

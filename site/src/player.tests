@@ -57,6 +57,15 @@ pub fn blow(tab: BrowserTab, winds: Str) {
   }
 }
 
+pub fn tab_to(tab: BrowserTab, target: Str) {
+  for _ in 0..30 {
+    tab.press("tab")
+    if tab.is_focused(target) { return }
+  }
+
+  panic("Tab doesn't reach it")
+}
+
 // The bill, the treasury and the days left.
 pub fn account(tab: BrowserTab) -> List<Int> {
   tab.texts(css(".account dd")).filter_map(figure => figure.to_int())

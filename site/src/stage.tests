@@ -2,7 +2,7 @@ import test_tabs { BrowserTab, css, wait }
 import ./picture/camera { Plane, Point }
 import ./picture/coins
 import ./picture/tokens
-import ./player { account, blow, fields_where, ground_of, open_game, shaded_fields, travel }
+import ./player { account, blow, fields_where, ground_of, open_game, shaded_fields, tab_to, travel }
 
 with test_tabs
 
@@ -161,4 +161,23 @@ test "on a phone, the shade shows between a sail's token and its field's coin" {
       expect tab.color_at(css("#kingdom"), edge - pixels, coin.y).a < 230
     }
   }
+}
+
+test "the west wind's preview has each sail where that wind then puts it, in sun or shade" {
+  set_time_limit(120s)
+  tab = open_game()
+  tab.set_reduced_motion(true)
+  travel(tab, "12. The Great Audit")
+  blow(tab, "S")
+  wait(400ms)
+  expect sunlit_sails(tab) == "7,2 4,3 7,4" and shaded_sails(tab) == "6,3 5,4"
+
+  if each(true, false) { tab.hover("Blow west") } else { tab_to(tab, "Blow west") }
+  wait(400ms)
+  expect sunlit_sails(tab) == "3,3 6,3 6,4" and shaded_sails(tab) == "6,2 5,4"
+
+  tab.click("Blow west")
+  tab.click(css("h1"))
+  wait(400ms)
+  expect sunlit_sails(tab) == "3,3 6,3 6,4" and shaded_sails(tab) == "6,2 5,4"
 }
