@@ -1,8 +1,13 @@
+import random
 import test_tabs { BrowserTab, css, wait }
+import ./picture/brush { corner_of }
 import ./picture/camera { Plane, Point }
 import ./picture/coins
 import ./picture/tokens
 import ./player { account, blow, fields_where, ground_of, open_game, shaded_fields, tab_to, travel }
+import ./rules/campaign { shires }
+import ./rules/grid { Square, Wind }
+import ./rules/kingdom { Kingdom }
 
 with test_tabs
 
@@ -180,4 +185,43 @@ test "the west wind's preview has each sail where that wind then puts it, in sun
   tab.click(css("h1"))
   wait(400ms)
   expect sunlit_sails(tab) == "3,3 6,3 6,4" and shaded_sails(tab) == "6,2 5,4"
+}
+
+// The bright and dark faces in each field, at a lone token's place and at those of a pair.
+fn token_faces(tab: BrowserTab, fields: [Square]) -> List<Text> {
+  wait(400ms)
+  ground = ground_of(tab)
+  fields.flat_map(field => {
+    middle = corner_of(field) + tokens.spot
+    [Point(-9, 0), Point(-15, -12), Point(2, 12)].filter_map(offset => {
+      pixel = ground.at(middle) + offset * (ground.unit_at(middle.y) / 100.0)
+      color = tab.color_at(css("#kingdom"), pixel.x, pixel.y)
+      match (color.r, color.g, color.b, color.a) {
+        (255, 255, 255, 255) => some("sun at {field.x},{field.y}")
+        (22, 27, 56, 255) => some("shade at {field.x},{field.y}")
+        else => none
+      }
+    })
+  })
+}
+
+test "wherever the winds lead, a preview's tokens are the ones that its wind then leaves" {
+  set_time_limit(240s)
+  shire = each(3, 7, 11)
+  var rng = random.new(shire)
+  var kingdom = Kingdom { islands: shires[shire].islands }
+  tab = open_game()
+  tab.set_reduced_motion(true)
+  travel(tab, "{shire + 1}. {shires[shire].title}")
+  for _ in 0..6 {
+    wind = rng.choice(Wind.all) else panic("no winds")
+    next = kingdom.after(wind) else kingdom
+    fields = Set.of((kingdom.sails() + next.sails()).filter_map(sail => sail)).keys()
+    tab.hover("Blow {wind.name}")
+    previewed = token_faces(tab, fields)
+    tab.click("Blow {wind.name}")
+    tab.hover(css("h1"))
+    expect token_faces(tab, fields) == previewed and not previewed.is_empty()
+    kingdom = next
+  }
 }
