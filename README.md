@@ -27,6 +27,7 @@ These are proved, for every call that returns.
 - **Nobody can beat the navigator.** No series of winds ends in a lower bill by tax day, or pays this one in fewer days.
 - **There's a hint until the bill is paid, and it's right.** If the bill can still be paid in time, the hint is the first wind of a shortest way to pay. If not, it's the fewest winds to undo before there's a way.
 - A game is won just when the bill fits, and never runs past tax day. A wind is refused only if the game is over or an island would leave the map, and then nothing changes. Otherwise it leads to the bill that was forecast.
+- **A wind's preview is what that wind then does.** It's drawn from the very kingdom that calling the wind leaves, and a wind that would be refused has none. Each of its tokens is on a sail's field, and is bright just if that sail would be sunlit. That it's drawn at all, and the pixels of its tokens and outline, are only tested.
 - A win earns a crown, another for being as quick as the navigator, and another for taking no hint. The page can only get a hint in the way that counts it.
 - **The game that the page holds is the puzzle of its place.** The place, its level and the game are one value, and no handler can make them disagree. That the views show that value, and which level each place has, are only tested.
 - **An unfinished game comes back exactly as it was left.** A game is unfinished if it has a wind or a hint and isn't paid, even on tax day. A change leaves its place with just that game if it's unfinished, or else with a fresh one, and alters no other place. Going there takes that game up, and writes over none. That the page notes every change and nothing else, and that the saved text is read back in every tab, are only tested.

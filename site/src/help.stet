@@ -34,6 +34,9 @@ pub view Help(on.close) {
     <p>
       "You win a crown for paying, one for being as quick as the navigator, and one for taking no hints. Undo is free."
     </p>
+    <p>
+      "Point at a wind, or tab to it, to see in dotted lines where it would leave the shadow and each sail."
+    </p>
     <p>"Call a wind with its button, by swiping across the picture, or with these keys."</p>
     <shortcuts.Sheet commands={keys.commands}/>
   </dialog.Dialog>

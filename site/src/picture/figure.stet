@@ -18,6 +18,11 @@ pub data Figure { island: Island, estate: Estate, is_sunlit: Bool, lag: Point = 
 
 // The figures are in the islands' order, with the highest first.
 pub fn figures_of(kingdom: Kingdom) -> List<Figure> {
+  claim result.size == kingdom.islands.size
+  claim every rank, figure in result {
+    figure.island == kingdom.islands[rank] and figure.is_sunlit == kingdom.catches_wind(rank)
+  }
+
   List.filled_by(kingdom.islands.size, rank => Figure {
     island: kingdom.islands[rank],
     estate: estate_of(kingdom, rank),

@@ -3,12 +3,14 @@
 import browser
 import ../rules/game { Game }
 import ../rules/grid { Wind }
+import ../rules/kingdom { Kingdom }
 import ./brush { Pen }
 import ./camera { Camera, Point }
 import ./figure { Figure, figures_of }
 import ./islands
 import ./outline { heading }
 import ./shadows
+import ./tokens
 import ./weather
 
 // An island covers half of the way that's left in this many seconds.
@@ -43,15 +45,19 @@ pub fn Scene.advance(edit self, seconds: F64) {
 }
 
 pub fn Scene.draw(self, pen: Pen, camera: Camera, considered: Wind?, highlighted: Int?) {
+  claim before shadows.draw_forecast(_, _, drawn) { is_previewed(@game, considered, drawn) }
+  claim before tokens.draw_forecast(_, _, drawn) { is_previewed(@game, considered, drawn) }
+
   weather.draw_clouds(pen, camera, @seconds)
   islands.draw_shafts(pen, camera, @figures, @seconds)
-  shadows.draw(pen, camera.ground(), @game.puzzle.land, @figures, highlighted)
-  if considered is some(wind) and @game.kingdom().after(wind) is some(next) {
-    shadows.draw_forecast(pen, camera.ground(), next)
-  }
-
+  next = if considered is some(wind) { @game.preview(wind) } else { none }
+  shadows.draw(pen, camera.ground(), @game.puzzle.land, @figures, highlighted, next)
   islands.draw(pen, camera, @figures, @seconds)
   gust = @gust else return
   weather.draw_gust(pen, camera, gust.heading, @seconds - gust.began)
   if @game.outcome() == :paid { weather.draw_fireworks(pen, camera, @seconds - gust.began) }
+}
+
+spec fn is_previewed(game: Game, considered: Wind?, drawn: Kingdom) -> Bool {
+  considered is some(wind) and game.preview(wind) == drawn
 }

@@ -10,7 +10,15 @@ import ./footprints
 import ./outline { edges, trace_edges }
 import ./tokens
 
-pub fn draw(pen: Pen, ground: Plane, land: Land, figures: [Figure], highlighted: Int?) {
+// `next` is where the wind that the player is considering would leave the kingdom.
+pub fn draw(
+  pen: Pen,
+  ground: Plane,
+  land: Land,
+  figures: [Figure],
+  highlighted: Int?,
+  next: Kingdom?,
+) {
   draw_shade(pen, ground, figures)
   footprints.draw(pen, ground, figures)
   for rank, figure in figures {
@@ -18,9 +26,10 @@ pub fn draw(pen: Pen, ground: Plane, land: Land, figures: [Figure], highlighted:
   }
 
   draw_hedges(pen, ground, figures)
+  if next is some(coming) { draw_forecast(pen, ground, coming) }
 
   // A token that's gliding to another field passes under the coins.
-  tokens.draw(pen, ground, figures)
+  tokens.draw(pen, ground, figures, next)
   coins.draw(pen, ground, land, figures)
 }
 
@@ -59,7 +68,7 @@ fn draw_highlight(pen: Pen, ground: Plane, figure: Figure) {
 }
 
 // A dotted line around where the whole shadow will be after the next wind.
-pub fn draw_forecast(pen: Pen, ground: Plane, next: Kingdom) {
+fn draw_forecast(pen: Pen, ground: Plane, next: Kingdom) {
   trace_edges(pen, ground, edges(next.shadow()), Point {})
   pen.line_cap = :round
   pen.set_line_dash([ground.unit * 0.03, ground.unit * 0.07])

@@ -74,6 +74,11 @@ pub fn Game.outcome(self) -> Outcome {
 // The bill that a wind would lead to, or none if it would carry an island off the map.
 pub fn Game.forecast(self, wind: Wind) -> Int? { @puzzle.land.bill(try @kingdom().after(wind)) }
 
+// Where a wind would leave the kingdom, or none if it can't be called.
+pub fn Game.preview(self, wind: Wind) -> Kingdom? {
+  if @outcome() == :flying { @kingdom().after(wind) } else { none }
+}
+
 // Returns false, and spends no day, if the wind can't be called.
 pub fn Game.call(edit self, wind: Wind) -> Bool {
   claim result == ((old self).outcome() == :flying and (old self).kingdom().blown(wind).is_on_map())
@@ -81,6 +86,7 @@ pub fn Game.call(edit self, wind: Wind) -> Bool {
   claim if result { @flight.winds == old @flight.winds + [wind] }
   claim if result { @days_left() == (old self).days_left() - 1 }
   claim if result { (old self).forecast(wind) == @bill() }
+  claim (old self).preview(wind) == if result { some(@kingdom()) } else { none }
   claim if not result { identical(self, old self) }
   claim @puzzle == old @puzzle
 
