@@ -3,6 +3,7 @@
 .places { display: grid; grid-template-columns: repeat(auto-fill, minmax(8.2rem, 1fr)); gap: 0.6rem; }
 
 .place {
+  position: relative;
   display: flex;
   flex-direction: column;
   gap: 0.3rem;
@@ -20,8 +21,6 @@
 .beyond { display: flex; flex-wrap: wrap; gap: 0.6rem; }
 .beyond button { flex: 1 0 14rem; min-height: 3rem; border: 2px solid var(--rule); background: #fffdf4; }
 
-.standing { display: flex; flex-wrap: wrap; gap: 0.2rem; align-items: center; justify-content: space-between; width: 100%; }
-
 .days-left {
   padding: 0 0.35rem;
   border-radius: 1rem;
@@ -31,7 +30,9 @@
   white-space: nowrap;
 }
 
-h3 { margin-bottom: 0; font-size: 1.1rem; }
+.place .days-left { position: absolute; top: 0.7rem; right: 0.7rem; }
+
+h3 { margin-bottom: 0.5rem; font-size: 1.1rem; }
 .far-lands { display: grid; gap: 0.4rem; padding: 0; list-style: none; }
 .far-lands li { display: flex; gap: 0.4rem; align-items: center; margin: 0; }
 
@@ -41,6 +42,7 @@ h3 { margin-bottom: 0; font-size: 1.1rem; }
   flex-wrap: wrap;
   gap: 0 0.6rem;
   align-items: center;
+  justify-content: start;
   min-height: 2.75rem;
   padding: 0.2rem 0.6rem;
   border: 2px solid var(--rule);

@@ -75,7 +75,8 @@ view Card(place: Place, label: Str) {
   <button class="plain place" aria-current={place == play.place} on.click={choose(place)}>
     <Thumbnail land={place.level().land}/>
     <strong>{label}</strong>
-    <span class="standing"><CrownRow crowns={saved.best_at(place)}/><DaysLeft place={place}/></span>
+    <CrownRow crowns={saved.best_at(place)}/>
+    <DaysLeft place={place}/>
   </button>
 }
 

@@ -299,3 +299,14 @@ test "a hundred lands are listed from what was saved, and a double click forgets
   tab.double_click("Forget Land 0")
   expect tab.texts(css(".far-land strong")) == titles[1..]
 }
+
+test "after Forget, the arrow keys still don't reach the game behind the atlas" {
+  tab = open_thistlemere()
+  blow(tab, "E")
+  travel(tab, "1. A Fair Wind")
+  tab.click("Atlas")
+  tab.press_in("Forget Thistlemere", "enter")
+  blow(tab, "E")
+  tab.press("escape")
+  expect account(tab) == [24, 0, 8]
+}

@@ -61,7 +61,7 @@ fn draw_rock(pen: Pen, plane: Plane, figure: Figure, square: Square, salt: Int) 
   })
 }
 
-// A band in the island's color, which matches the border of its shadow.
+// A band in the island's color, which matches its footprint.
 fn draw_rim(pen: Pen, plane: Plane, figure: Figure) {
   drop = Point(0, plane.unit * 0.09)
   for edge in edges(figure.island.squares) {
