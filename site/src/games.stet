@@ -3,6 +3,7 @@
 import calls { CallError }
 import json
 import storage
+import tab
 import ./rules/place { Place }
 import ./rules/shelf { Entry, Shelf }
 import ./rules/visit { Bookmark, Visit }
@@ -14,7 +15,12 @@ var unsaved = Set<Place>()
 
 live other_tabs = storage.watch(prefix, on.outside_change: read_all())
 
-task read_at_start { read_all() }
+// A hidden tab may be frozen, and then misses what others save.
+task catch_up {
+  restart on tab.visible
+
+  read_all()
+}
 
 fn key_of(place: Place) -> Text { prefix + json.encode(place) }
 
@@ -29,7 +35,7 @@ fn read(key: Str) {
   @shelf.take_in(json.try_decode<Entry>(text) else return)
 }
 
-// These read the place again, since a tab that was frozen has missed what others saved.
+// These read the place again, in case this tab has yet to hear of another's change.
 pub fn has_entry(place: Place) -> Bool {
   read(key_of(place))
   @shelf.entries.has(place)

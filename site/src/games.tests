@@ -1,5 +1,5 @@
 import test_tabs { css }
-import ./player { account, blow, open_game, travel }
+import ./player { account, blow, in_atlas, open_game, travel }
 
 with test_tabs
 
@@ -27,6 +27,15 @@ test "a tab that was frozen takes up the game that another saved meanwhile" {
   tab.store(:local, first_key, later, is_heard: false)
   travel(tab, "1. A Fair Wind")
   expect account(tab) == [18, 0, 6]
+}
+
+test "a tab that was frozen lists the games that another saved meanwhile" {
+  tab = open_game()
+  tab.hide()
+  saved = `{"bookmark":{"place":{"shire":0},"winds":["east"]},"turn":1,"days_left":7}`
+  tab.store(:local, first_key, saved, is_heard: false)
+  tab.show()
+  expect in_atlas(tab, ".days-left") == ["7 days left"]
 }
 
 test "while storage is full the tab keeps a game, says so, and saves it with the next" {

@@ -6,6 +6,7 @@ import calls { CallError }
 import json
 import router
 import storage
+import tab
 import ./rules/honors { Win }
 
 const folder = "shadow-tax.wins/"
@@ -15,7 +16,12 @@ var unsaved = Set<Win>()
 
 live other_tabs = storage.watch(folder, on.outside_change: read())
 
-task read_at_start { read() }
+// A hidden tab may be frozen, and then misses what others save.
+task catch_up {
+  restart on tab.visible
+
+  read()
+}
 
 // A file's name is its whole win.
 action read() {
