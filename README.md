@@ -30,13 +30,13 @@ These are proved, for every call that returns.
 - **A wind's preview is what that wind then does.** It's drawn from the very kingdom that calling the wind leaves, and a wind that would be refused has none. Each of its tokens is on a sail's field, and is bright just if that sail would be sunlit. That it's drawn at all, and the pixels of its tokens and outline, are only tested.
 - A win earns a crown, another for being as quick as the navigator, and another for taking no hint. The page can only get a hint in the way that counts it.
 - **The game that the page holds is the puzzle of its place.** The place, its level and the game are one value, and no handler can make them disagree. That the views show that value, and which level each place has, are only tested.
-- **An unfinished game comes back exactly as it was left.** A game is unfinished if it has a wind or a hint and isn't paid, even on tax day. A change leaves its place with just that game if it's unfinished, or else with a fresh one, and alters no other place. Going there takes that game up, and writes over none. That the page notes every change and nothing else, and that the saved text is read back in every tab, are only tested.
+- **An unfinished game comes back exactly as it was left.** A game is unfinished if it has a wind or a hint and isn't paid, even on tax day. A change leaves its place with just that game if it's unfinished, or else with a fresh one, and alters no other place. Going there takes that game up, and writes over none. That the page notes every change and nothing else, reads the saved text back in every tab, and hands it to the next visit, is only tested.
 - The atlas's list has each unfinished game of an uncharted land or of another day's land once, last changed first, and nothing else. A game's name and days left are saved with it, and are the game's own. That the atlas draws them is only tested.
-- Forget leaves its place with a fresh game, alters no other, and can't write a win's file. That the land being played has no Forget is only tested.
+- Forget leaves its place with a fresh game, alters no other, and can't write a win's file. That the button is for the land beside it, and that the land being played has none, is only tested.
 - Choosing the place that's being played goes back to the tab's own game, even on tax day, unless it has been won. That the atlas passes on the choice is only tested.
 - **A game's bookmark gives it back exactly,** with its place, its position, the winds to undo and whether a hint was taken. One that was edited by hand is followed up to the first wind that's refused. Saving it after each change, and reading it from the browser, are only tested. A reload reads the tab's own, and a new tab the latest.
 - **A win never takes a crown away.** It has the place and the crowns of a game that was paid, and each place counts the best of its wins, in any order.
-- **A saved win is never changed or removed.** The compiler lets only one function write a file, and that one is proved to remove none, and to put in each just its own name, which is the whole win. Left to tests: that a win does get saved, that different wins have different names, and that the page reads them all back and goes on showing them.
+- **A saved win is never changed or removed.** Each is a file in the browser's storage. The compiler lets only one function write a file, and that one is proved to remove none, and to put in each just its own name, which is the whole win. Left to tests: that a win does get saved, that different wins have different names, and that the page reads them all back and goes on showing them.
 - Each coin is inscribed with the rate that its field is billed at. Which fields get one, and so that they add up to the bill, is only tested.
 - No note starts while the page is muted, and only speaker.stet may use the browser's audio. That the button sets and remembers this is only tested.
 - A made-up land allows 8 to 10 days, starts on the map and in debt, and takes at least five winds. The generator checks each draft as it runs, and draws another until one passes.
@@ -47,8 +47,9 @@ These are only tested.
 - **A date or a seed always gives the same land,** which saved games and crowns depend on. The tests pin 31 dates, 30 seeds and the twelve shires by fingerprint, and two more lands field by field. Today's land changes at the player's own midnight.
 - Each shire starts in debt. In forty made-up lands, the lake can be reached with two days to spare. Reading the maps and the islands' plans is tested by examples.
 - All that the page shows and saves. Tests read back the figures, the ledger, the crowns, the pixels of fields, shadows and sails, and the numerals on the coins. They play the whole campaign by keyboard, read what an earlier release saved, and compare the page with a model through random play and reloads, in one tab and in several.
-- A game that an earlier release saved is kept from the moment that the page opens. One that can't be read takes no others with it, and one that can't be saved is reported, stays in its tab, and is tried again with the next change.
+- A game that an earlier release saved is kept from the moment that the page opens, unless only its tab had it and its place has been played since. A game that can't be read takes no others with it, and one that can't be saved is reported, stays in its tab, and is tried again with the next change.
 - Crowns outlast the loss of the browser's latest texts, as in a crash, and one that can't be read takes no others with it.
+- A hundred unfinished lands are listed without a search for any of them.
 - A shaded field shows the color of each island over it and of no other, in stripes where there are several. Once the islands are at rest, no token touches a coin, however many share a field.
 - At 375x667 and 844x390, with or without a touch screen, the whole land, the account, the winds, Undo, Restart and Hint are in sight together in every shire and in a made-up land. So is a verdict, in place of the winds.
 - A hint or a refusal stays in sight on a small screen, the keyboard can mark on the land whatever the pointer can, and the picture comes back if the browser wipes it.
