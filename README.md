@@ -11,6 +11,29 @@ It's written in Stet, whose pages are experimental, and has only been tried in C
     stet prove
     stet release        # writes the site to site/dist
 
+## Handmade lands and links
+
+Make a land, in the atlas, opens the workshop and the player's one draft. Survey asks the navigator for the draft's treasury, and Play goes there. Both refuse a draft that isn't sound, and say why. A land is sound if:
+
+- its name, trimmed of spaces, has 1 to 24 characters;
+- it has 1 to 13 days, and 1 to 5 islands;
+- each island has 1 to 8 squares, on the map and joined edge to edge;
+- each sail is on its own island, and at most one island has none;
+- the navigator can lower its bill by tax day.
+
+A handmade land is a place like any other, though its crowns aren't among the 36. Two are one place just if they have the same name, days, fields, and islands in the same order. The atlas lists those that the player has been to, last added first. Forget drops one and its game, and leaves its crowns.
+
+Share copies the link of the place being played, and shows it. A link is the page's address and one of these endings, which have to mean the same in every later release.
+
+| Ending | What follows it |
+|-|-|
+| `#shire=` | 1 to 12 |
+| `#day=` | any date, as `2027-03-01` |
+| `#uncharted=` | 0 to 999999999 |
+| `#land=` | the whole handmade land, in at most 400 plain letters, digits, `-` and `_` |
+
+Opening a link is like choosing its place in the atlas, and the ending then leaves the address. One that's malformed, out of range, cut short or not sound is refused, and changes nothing. Other endings are ignored. No drawing and no link changes an unfinished game or takes a crown away.
+
 ## What the owner has settled
 
 - Restart is final, and forgives a hint.
