@@ -93,6 +93,7 @@ view FarLand(entry: Entry) {
     <button class="plain far-land" aria-current={@place == play.place} on.click={choose(@place)}>
       <strong>{entry.title}</strong>
       if @place is :daily(date) { <small>"{date}"</small> }
+      if @place is :uncharted(seed) { <small>"No. {seed}"</small> }
       <DaysLeft place={@place}/>
     </button>
     if @place != play.place {

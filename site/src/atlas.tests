@@ -277,7 +277,7 @@ test "a forgotten game stays only in the tab that's playing it, until that tab c
   expect account(playing) == [13, 2, 5] and account(open_game())[2] == 8
   expect in_atlas(other, ".far-land").is_empty()
   blow(playing, "N")
-  expect in_atlas(other, ".far-land") == ["Thistlemere 4 days left"]
+  expect in_atlas(other, ".far-land") == ["Thistlemere No. 999999999 4 days left"]
 }
 
 // A search for any of these lands would find another name.
@@ -296,6 +296,7 @@ test "a hundred lands are listed from what was saved, and a double click forgets
   tab.click("Atlas")
   titles = List.filled_by(100, seed => "Land {seed}")
   expect tab.texts(css(".far-land strong")) == titles
+  expect tab.texts(css(".far-land strong + small")) == List.filled_by(100, seed => "No. {seed}")
   tab.double_click("Forget Land 0")
   expect tab.texts(css(".far-land strong")) == titles[1..]
 }

@@ -271,10 +271,10 @@ test "an earlier release's two bookmarks are both kept, and the latest wins at t
   (latest, listed) = each(
     (
       `{"place":{"daily":"2027-02-28"},"had_hint":true}`,
-      "Cloverford 2027-02-28 9 days left, Thistlemere 5 days left",
+      "Cloverford 2027-02-28 9 days left, Thistlemere No. 999999999 5 days left",
     ),
-    (`{"place":{"uncharted":999999999},"winds":["east"]}`, "Thistlemere 7 days left"),
-    (`{"place":{"uncharted":999999999}}`, "Thistlemere 5 days left"),
+    (`{"place":{"uncharted":999999999},"winds":["east"]}`, "Thistlemere No. 999999999 7 days left"),
+    (`{"place":{"uncharted":999999999}}`, "Thistlemere No. 999999999 5 days left"),
     (thistlemere.replace(`"north"`, `"north","north","north","west"`), ""),
   )
   tab = open_blank_tab()
