@@ -1,8 +1,9 @@
 // Maps and kingdoms that several files' tests share.
 import random
-import ./grid { Wind, field_count }
+import ./grid { Square, Wind, field_count }
 import ./kingdom { Island, Kingdom }
 import ./land { Crop, Land }
+import ./level { Level }
 
 pub const pond = Land("""
   .........
@@ -39,4 +40,29 @@ pub fn lowest_bill(land: Land, kingdom: Kingdom, days: Int) -> Int {
   }
 
   lowest
+}
+
+// Reads a field's name, such as "B3".
+pub fn square_at(name: Str) -> Square { Square { x: Int(name[0]) - 'A', y: Int(name[1]) - '1' } }
+
+// Reads the names of an island's squares. The first has the sail.
+pub fn island_at(names: Str) -> Island {
+  squares = names.words().list().map(name => square_at(name))
+  Island { squares, sail: squares.first() }
+}
+
+pub const duck_pond = Level {
+  title: "Duck Pond",
+  advice: "",
+  days: 8,
+  islands: [island_at("B3 C3 B4"), island_at("C3 C4")],
+  land: Land("""
+    .........
+    .........
+    .....~~..
+    ..T..~...
+    .........
+    .........
+    .........
+    """),
 }
