@@ -1,6 +1,7 @@
 // Maps and kingdoms that several files' tests share.
 import random
-import ./grid { Square, Wind, field_count }
+import ./design { Design, tidied }
+import ./grid { Square, Wind, field_count, square_of }
 import ./kingdom { Island, Kingdom }
 import ./land { Crop, Land }
 import ./level { Level }
@@ -65,4 +66,25 @@ pub const duck_pond = Level {
     .........
     .........
     """),
+}
+
+pub const duck_pond_code = "AQgCExQJRHVjayBQb25kICAgICAgICAgICAgICAgICAgICEjICAAACAgICGCICAAICAgICAgICAgICAgICAgICAgICAgICAgICAgICAg"
+
+// Grows each island a square at a time. At most one of them is the Crag.
+pub fn random_design(seed: u16) -> Design {
+  var rng = random.new(seed), islands = List<Island>()
+  crag = rng.below(8)
+  for rank in 0..=rng.below(5) {
+    var squares: List<Square> = [square_of(rng.below(field_count))]
+    for _ in 0..rng.below(8) {
+      next = squares[rng.below(squares.size)].toward(Wind.all[rng.below(4)])
+      if next.is_on_map() and not squares.has(next) { squares.push(next) }
+    }
+
+    islands.push(Island { squares, sail: if rank == crag { none } else { squares[0] } })
+  }
+
+  title = List.filled_by(1 + rng.below(24), _ => ["a", "é", "湖", "🦆"][rng.below(4)]).join("")
+  level = Level { title, advice: "", days: 1 + rng.below(13), islands, land: random_land(seed) }
+  Design.of(tidied(level)) else panic("it has a flaw")
 }
