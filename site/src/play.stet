@@ -9,7 +9,9 @@ import ./sound
 
 pub type Notice = refused(Wind) | hint(Hint)
 
-var visit = Visit.resume(saved.bookmark)
+// A bookmark that was edited by hand may be for a land that isn't sound.
+var visit =
+  Visit.resume(saved.bookmark) else Visit.begin(:shire(0)) else panic("every shire can be played")
 
 // It's about the present position, so it goes as soon as that changes.
 pub var notice: Notice? = none
@@ -24,11 +26,18 @@ pub live crowns = @visit.crowns()
 // The game is this tab's from the start, even if another tab plays before this one does.
 task take_up_game { saved.keep_in_tab(@visit) }
 
-pub fn go_to(chosen: Place) {
+// Returns false, and changes nothing, if it's a handmade land whose bill can't be lowered.
+pub fn go_to(chosen: Place) -> ignorable Bool {
+  arrive(if chosen == @place { @visit } else { Visit.begin(chosen) else return false })
+  true
+}
+
+// Goes to the place of a visit that has been begun, and takes up that place's own game.
+pub fn arrive(there: Visit) {
   // Leaving a game, or taking one up, doesn't count as changing it.
   claim never uses games.write
 
-  next = @visit.after_choosing(games.bookmark_at(chosen))
+  next = @visit.after_choosing(there, games.bookmark_at(there.place))
   if next == @visit { return }
   @visit = next
   @notice = none

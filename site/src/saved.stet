@@ -24,13 +24,13 @@ pub live bookmark = @own_bookmark.found else @latest_bookmark.value
 // An earlier release saved only the bookmarks, and may still be open in another tab.
 task adopt_bookmarks {
   if @own_bookmark.found is some(own) and own.is_begun() and not games.has_entry(own.place) {
-    games.keep(Visit.resume(own))
+    if Visit.resume(own) is some(visit) { games.keep(visit) }
   }
 
   // No game is changed without this being saved too, so nothing at its place can be later.
   latest = @latest_bookmark.value
   if not latest.is_begun() or latest == games.bookmark_at(latest.place) { return }
-  visit = Visit.resume(latest)
+  visit = Visit.resume(latest) else return
   if to_keep(visit) != games.bookmark_at(latest.place) { games.keep(visit) }
 }
 

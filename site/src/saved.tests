@@ -5,6 +5,7 @@ import ./rules/campaign { shires }
 import ./rules/game { Game }
 import ./rules/grid { Wind }
 import ./rules/hint { hint_for }
+import ./rules/samples { duck_pond_code, hopeless_code }
 
 with test_tabs
 
@@ -291,4 +292,10 @@ test "a game that an earlier release went on with in another tab is the one that
   tab.store(:local, "shadow-tax.bookmark", `{"place":{"shire":0},"winds":["east","east"]}`)
   tab.reload()
   expect account(tab) == [20, 0, 7] and in_atlas(tab, ".days-left") == ["6 days left"]
+}
+
+test "a bookmark opens a handmade land only if it's sound" {
+  (code, figures) = each((duck_pond_code, [8, 1, 8]), (hopeless_code(), [24, 0, 8]))
+  tab = open_with(:local, "shadow-tax.bookmark", `{"place":{"handmade":"` + code + `"}}`)
+  expect account(tab) == figures and tab.is_visible("Handmade land") == (code == duck_pond_code)
 }

@@ -2,11 +2,12 @@
 import json { Json }
 import time { Date }
 import ./campaign { shires }
+import ./design { Design }
 import ./level { Level }
 import ./uncharted { discover }
 
 pub type ShireIndex = Int where 0 <= it < shires.size
-pub type Place = shire(ShireIndex) | daily(Date) | uncharted(seed: Int)
+pub type Place = shire(ShireIndex) | daily(Date) | uncharted(seed: Int) | handmade(Design)
 Place is Json
 
 pub const every_shire = List.filled_by(shires.size, index => Place.shire(index))
@@ -16,6 +17,7 @@ pub fn Place.level(self) -> Level {
     :shire(index) => shires[index]
     :daily(date) => discover(date.day_number())
     :uncharted(seed) => discover(seed)
+    :handmade(design) => design.level
   }
 }
 
@@ -24,6 +26,7 @@ pub fn Place.region(self) -> Text {
     :shire(index) => "Shire {index + 1} of {shires.size}"
     :daily(date) => "Land of {date}"
     :uncharted(_) => "Uncharted land"
+    :handmade(_) => "Handmade land"
   }
 }
 

@@ -70,6 +70,13 @@ pub const duck_pond = Level {
 
 pub const duck_pond_code = "AQgCExQJRHVjayBQb25kICAgICAgICAgICAgICAgICAgICEjICAAACAgICGCICAAICAgICAgICAgICAgICAgICAgICAgICAgICAgICAg"
 
+// Duck Pond with every field pasture and no lower island, whose bill can't fall below 3.
+pub fn hopeless_code() -> Text {
+  land = Land { crops: List.filled(field_count, Crop.pasture) }
+  level = Level { ..duck_pond, land, islands: duck_pond.islands[..1] }
+  (Design.of(tidied(level)) else panic("it has a flaw")).code()
+}
+
 // Grows each island a square at a time. At most one of them is the Crag.
 pub fn random_design(seed: u16) -> Design {
   var rng = random.new(seed), islands = List<Island>()

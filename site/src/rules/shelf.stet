@@ -43,13 +43,13 @@ pub fn Shelf.far_lands(self, today: Date) -> List<Entry> {
 
 fn is_listed(entry: Entry, today: Date) -> Bool {
   claim result == match entry.bookmark.place {
-    :shire(_) => false
+    :shire(_) | :handmade(_) => false
     :daily(date) => entry.bookmark.is_begun() and date != today
     :uncharted(_) => entry.bookmark.is_begun()
   }
 
   place = entry.bookmark.place
-  entry.bookmark.is_begun() and place is not :shire(_) and place != :daily(today)
+  entry.bookmark.is_begun() and place is not (:shire(_) | :handmade(_)) and place != :daily(today)
 }
 
 // A place keeps a game that's unfinished, and otherwise starts afresh.
@@ -88,9 +88,12 @@ pub fn Shelf.forget(edit self, place: Place) {
 }
 
 // From anywhere else, a game that its place keeps comes back whole.
-pub proof fn game_comes_back(shelf: Shelf, left: Visit, elsewhere: Visit) {
+pub proof fn game_comes_back(shelf: Shelf, left: Visit, elsewhere: Visit, there: Visit) {
   require shelf.bookmark_at(left.place) == left.bookmark() and elsewhere.place != left.place
-  claim if elsewhere.after_choosing(shelf.bookmark_at(left.place)) returns back { back == left }
+  require there.place == left.place
+  claim if elsewhere.after_choosing(there, shelf.bookmark_at(left.place)) returns back {
+    back == left
+  }
 
   bookmark_gives_it_back(left)
 }

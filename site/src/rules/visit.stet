@@ -1,10 +1,13 @@
 // The game that the page holds, together with the place where it's being played.
 import json { Json }
+import ./flaws { is_well_drawn }
 import ./game { Crowns, Game, resumes_exactly }
 import ./grid { Wind }
 import ./hint { Hint, hint_for }
+import ./kingdom { Kingdom }
 import ./level { Level }
 import ./place { Place }
+import ./reach { can_pay }
 
 // Only the winds are saved, and not where they led, so a saved game can't break the rules.
 pub data Bookmark { place: Place = :shire(0), winds: List<Wind> = [], had_hint: Bool = false }
@@ -25,18 +28,48 @@ pub type Visit {
 }
   // The place that's named, the land that's drawn and the puzzle that's played all belong together.
   claim @level == @place.level() and @game.puzzle == @level.puzzle()
+  // However a handmade land got here, it's sound.
+  claim if @place is :handmade(_) { is_well_drawn(@level) and can_lower_bill(@level) }
   claim every method { @place == old @place }
   // Only starting over forgives a hint, and only a hint costs its crown.
   claim every method except [start_over, take_hint] { @had_hint == old @had_hint }
 
-pub fn Visit.resume(bookmark: Bookmark) -> Visit {
-  claim result.place == bookmark.place and result.had_hint == bookmark.had_hint
-  claim result.game == Game.resume(result.level.puzzle(), bookmark.winds)
-  claim if bookmark.winds.is_empty() { result.game.days_used() == 0 }
+spec fn can_lower_bill(level: Level) -> Bool {
+  start = Kingdom { islands: level.islands }
+  can_pay(level.land, start, level.days, level.land.bill(start) - 1)
+}
 
-  level = bookmark.place.level()
-  game = Game.resume(level.puzzle(), bookmark.winds)
-  Visit { place: bookmark.place, level, game, had_hint: bookmark.had_hint }
+// Has the navigator fly the place, which for a handmade land can take a second or more.
+pub fn Visit.begin(place: Place) -> Visit? {
+  claim (result is none) == (place is :handmade(design) and not can_lower_bill(design.level))
+  claim if result is some(visit) { visit.bookmark() == Bookmark { place } }
+
+  level = place.level()
+  game = Game(level.puzzle())
+  if place is :handmade(_) and game.outcome() == :paid { return none }
+  Visit { place, level, game, had_hint: false }
+}
+
+pub fn Visit.resume(bookmark: Bookmark) -> Visit? {
+  claim (result is none) == (Visit.begin(bookmark.place) is none)
+  claim if result is some(visit) { is_resumed(visit, bookmark) }
+
+  (try Visit.begin(bookmark.place)).with_game(bookmark)
+}
+
+// Another game at the same place, which needs no search.
+fn Visit.with_game(self, bookmark: Bookmark) -> Visit {
+  require bookmark.place == @place
+  claim is_resumed(result, bookmark)
+
+  Visit { ..self, game: Game.resume(@game.puzzle, bookmark.winds), had_hint: bookmark.had_hint }
+}
+
+spec fn is_resumed(visit: Visit, bookmark: Bookmark) -> Bool {
+  visit.place == bookmark.place
+    and visit.had_hint == bookmark.had_hint
+    and visit.game == Game.resume(visit.game.puzzle, bookmark.winds)
+    and if bookmark.winds.is_empty() { visit.game.days_used() == 0 }
 }
 
 pub fn Visit.bookmark(self) -> Bookmark {
@@ -51,16 +84,17 @@ pub proof fn bookmark_gives_it_back(visit: Visit) {
 }
 
 // Choosing a place takes up the game that it has `kept`. But the place that's being played goes
-// back to this game, unless it has been won.
-pub fn Visit.after_choosing(self, kept: Bookmark) -> Visit {
+// back to this game, unless it has been won. `there` is any visit to the chosen place.
+pub fn Visit.after_choosing(self, there: Visit, kept: Bookmark) -> Visit {
+  require there.place == kept.place
   claim result.place == kept.place
   claim if kept.place == @place and @game.bill() > @game.puzzle.treasury {
     result == self
   } else {
-    result == Visit.resume(kept)
+    is_resumed(result, kept)
   }
 
-  if kept.place == @place and @game.outcome() != :paid { self } else { Visit.resume(kept) }
+  if kept.place == @place and @game.outcome() != :paid { self } else { there.with_game(kept) }
 }
 
 pub fn Visit.crowns(self) -> Crowns { @game.crowns(@had_hint) }
