@@ -1,4 +1,5 @@
 import icons { Icon }
+import widgets/toasts
 import widgets/tooltips
 import ./account { Account }
 import ./atlas { Atlas }
@@ -8,6 +9,7 @@ import ./help { Help }
 import ./herald { Herald }
 import ./keys
 import ./ledger { Ledger }
+import ./links
 import ./play
 import ./roster { Roster }
 import ./rules/hint
@@ -61,6 +63,7 @@ view Page() {
       <Ledger/>
     </div>
     if atlas.is_open { <Atlas/> }
+    <toasts.ToastList/>
     <tooltips.Tooltips/>
   </main>
 }

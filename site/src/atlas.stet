@@ -10,7 +10,7 @@ import ./play
 import ./rules/game { most_crowns }
 import ./rules/grid { columns, rows, square_of }
 import ./rules/land { Land }
-import ./rules/place { Place, every_shire }
+import ./rules/place { Place, every_shire, seed_count }
 import ./rules/shelf { Entry }
 import ./saved
 
@@ -18,9 +18,11 @@ pub var is_open = false
 
 pub fn open() { @is_open = true }
 
-fn choose(place: Place) {
-  play.go_to(place)
+// Returns false, and changes nothing, if the place can't be played.
+pub fn choose(place: Place) -> ignorable Bool {
+  if not play.go_to(place) { return false }
   @is_open = false
+  true
 }
 
 fn todays_date() -> Date {
@@ -58,7 +60,7 @@ pub view Atlas() {
         <CrownRow crowns={saved.best_at(:daily(@today))}/>
         <DaysLeft place={:daily(@today)}/>
       </button>
-      <button on.click={choose(:uncharted(Random.below(1_000_000_000)))}>
+      <button on.click={choose(:uncharted(Random.below(seed_count)))}>
         <Icon name={icons.dices}/><span>"Somewhere uncharted"</span>
       </button>
     </div>

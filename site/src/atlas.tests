@@ -1,7 +1,7 @@
 import json
 import test_tabs { BrowserTab, becomes_true, css, open_blank_tab, wait }
 import ./player {
-  account, blow, in_atlas, open_game, open_with, total_crowns, travel, travel_today,
+  account, blow, heading, in_atlas, open_game, open_with, total_crowns, travel, travel_today,
 }
 import ./rules/visit { Bookmark }
 
@@ -122,8 +122,6 @@ fn open_in(time_zone: Str) -> BrowserTab {
   tab.set_frame_rate(5)
   tab
 }
-
-fn heading(tab: BrowserTab) -> List<Text> { tab.texts(css(".brief header > *")) }
 
 fn crowns_for_today(tab: BrowserTab) -> Int {
   tab.click("Atlas")

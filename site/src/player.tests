@@ -4,8 +4,10 @@ import test_tabs {
 }
 import ./picture/camera { Camera, Plane, Point }
 
-pub fn open_game() -> BrowserTab {
-  tab = open_tab("/")
+pub fn open_game() -> BrowserTab { open_at("/") }
+
+pub fn open_at(address: Str, browser: Str = "tab") -> BrowserTab {
+  tab = open_tab(address, browser: browser)
   tab.set_frame_rate(5)
   wait(400ms)
   tab
@@ -70,6 +72,11 @@ pub fn tab_to(tab: BrowserTab, target: Str) {
 pub fn account(tab: BrowserTab) -> List<Int> {
   tab.texts(css(".account dd")).filter_map(figure => figure.to_int())
 }
+
+pub fn heading(tab: BrowserTab) -> List<Text> { tab.texts(css(".brief header > *")) }
+
+// Pastes a link's ending onto the address.
+pub fn follow(tab: BrowserTab, ending: Str) { tab.visit("/#{ending}") }
 
 pub fn news(tab: BrowserTab) -> Text { tab.texts(css(".herald")).join("") }
 

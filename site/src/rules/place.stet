@@ -10,6 +10,9 @@ pub type ShireIndex = Int where 0 <= it < shires.size
 pub type Place = shire(ShireIndex) | daily(Date) | uncharted(seed: Int) | handmade(Design)
 Place is Json
 
+// The atlas and links give the uncharted lands whose seeds are below this.
+pub const seed_count = 1_000_000_000
+
 pub const every_shire = List.filled_by(shires.size, index => Place.shire(index))
 
 pub fn Place.level(self) -> Level {

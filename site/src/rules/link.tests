@@ -1,0 +1,50 @@
+import ./place { every_shire }
+import ./samples { duck_pond_code, random_design }
+
+test "each kind of ending names its place" {
+  expect link_of("shire=1") == :to(:shire(0)) and link_of("shire=12") == :to(:shire(11))
+  expect link_of("uncharted=0") == :to(:uncharted(0))
+  expect link_of("uncharted=999999999") == :to(:uncharted(999_999_999))
+  expect link_of("land={duck_pond_code}") is :to(:handmade(pond))
+    and pond.level.title == "Duck Pond"
+  for day in ["2027-03-01", "2028-02-29", "0001-01-01", "9999-12-31"] {
+    expect link_of("day={day}") is :to(place) and place.region() == "Land of {day}"
+    expect link_of("day={day}") is :to(place) and place.level().days >= 8
+  }
+}
+
+test "a place's ending names that place" (date: Date, number: u32, seed: u16) {
+  others = [:daily(date), :uncharted(number % seed_count), Place.handmade(random_design(seed))]
+  for place in every_shire + others { expect link_of(ending_for(place)) == :to(place) }
+}
+
+test "an ending that's malformed or out of range is broken" {
+  ending = each(
+    "shire=",
+    "shire=0",
+    "shire=13",
+    "shire=-1",
+    "shire=+1",
+    "shire=01",
+    "shire=1.0",
+    "shire=1=1",
+    "shire=%31",
+    "shire=-9223372036854775808",
+    "day=",
+    "day=2027-02-30",
+    "day=2027-3-1",
+    "uncharted=-1",
+    "uncharted=-0",
+    "uncharted=1000000000",
+    "uncharted=99999999999999999999",
+    "land=",
+    "land=湖",
+    "land={duck_pond_code}=",
+    "land={"A".repeat(401)}",
+  )
+  expect link_of(ending) == :broken
+}
+
+test "any other ending isn't a link" {
+  expect link_of(each("", "top", "shire", "shires=1", "Shire=1", "=1", "x=shire=1")) == :other
+}
