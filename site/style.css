@@ -40,13 +40,17 @@ body { margin: 0; background: var(--parchment); }
   border-bottom: 3px double var(--rule);
 }
 
-.masthead h1 { flex: 1; margin: 0; font-size: 1.3rem; }
+.masthead h1 { flex: 1; margin: 0; font-size: 1.3rem; white-space: nowrap; }
 .masthead > button { padding-inline: 0.4rem; }
+.masthead > .icon { flex: 0 1 auto; min-width: 1.6rem; padding-inline: 0; }
 
 .brief { grid-area: brief; min-height: 6.6rem; padding: 0.6rem 1.1rem; }
 .brief header { display: flex; align-items: baseline; justify-content: space-between; }
 .brief small { color: var(--faded-ink); white-space: nowrap; }
 .brief h2 { margin: 0 0 0.15rem; font-size: 1.2rem; }
+
+/* A handmade land's name can be very wide, or very tall, and mustn't move the controls. */
+.brief h2 { max-height: 2lh; overflow: hidden; overflow-wrap: anywhere; white-space: pre-wrap; }
 .brief p { margin: 0; color: var(--faded-ink); font-size: 0.88rem; line-height: 1.4; }
 
 .desk { grid-area: desk; display: flex; flex-direction: column; gap: 0.65rem; padding: 0 1.1rem 0.6rem; }
@@ -78,3 +82,10 @@ body { margin: 0; background: var(--parchment); }
 dialog { background: var(--parchment); color: var(--ink); }
 dialog header { display: flex; gap: 1rem; align-items: center; }
 dialog h2 { flex: 1; margin: 0; font-size: 1.5rem; }
+
+/* A toast goes in the sky, where it covers no control. */
+.toasts { --toasts-inset: 0.7rem 22.7rem auto auto; }
+
+@media (max-width: 760px), (orientation: portrait) {
+  .toasts { --toasts-inset: 7.8rem 1rem auto auto; }
+}

@@ -15,6 +15,7 @@ import ./roster { Roster }
 import ./rules/hint
 import ./rules/visit
 import ./saved
+import ./share { ShareButton, SharedLink }
 import ./sound
 import ./speaker { Speaker, WebAudio }
 import ./stage { Stage }
@@ -46,9 +47,10 @@ view Page() {
   <main class="game light" on.keydown={keys.press(event)}>
     <Masthead/>
     <section class="brief">
-      <header><h2>{play.level.title}</h2><small>{play.place.region()}</small></header>
+      <header><h2 dir="auto">{play.level.title}</h2><small>{play.place.region()}</small></header>
       <p>{play.level.advice}</p>
     </section>
+    <SharedLink/>
     <div class="window"><Stage/></div>
     <Roster/>
     <div class="desk">
@@ -75,6 +77,7 @@ view Masthead() {
   <header class="masthead">
     <h1>"The Shadow Tax"</h1>
     <button class="ghost small" on.click={atlas.open()}><Icon name={icons.map}/>"Atlas"</button>
+    <ShareButton/>
     <button
       class="ghost small icon"
       aria-label={@mute_label}

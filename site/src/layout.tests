@@ -1,8 +1,10 @@
 // What a phone shows with no scrolling.
-import test_tabs { BoundingBox, BrowserTab, css, open_blank_tab, wait }
+import test_tabs { BoundingBox, BrowserTab, css, open_blank_tab, role, wait }
 import ./picture/camera { Point }
-import ./player { blow, ground_of, open_game, travel, travel_today }
+import ./player { blow, follow, ground_of, open_game, travel, travel_today }
 import ./rules/campaign { shires }
+import ./rules/design { Design, tidied }
+import ./rules/level { Level }
 
 with test_tabs
 
@@ -49,8 +51,9 @@ fn land_box(tab: BrowserTab) -> BoundingBox {
 fn expect_all_in_sight(tab: BrowserTab, phone: Phone, helm: Str) {
   land = land_box(tab)
   expect land.width >= phone.land_width and tab.bounding_box(css(".masthead")).y == 0.0
-  boxes = [land, tab.bounding_box(css(".account"))]
-    + tab.bounding_boxes(css("{helm}, .corrections button, .roster button, .urgent p"))
+  boxes = [land, tab.bounding_box(css(".account"))] + tab.bounding_boxes(
+    css("{helm}, .corrections button, .roster button, .urgent p, .masthead button")
+  )
   for i, box in boxes {
     expect box.x >= 0.0 and box.x + box.width <= F64(phone.width)
     expect box.y >= 0.0 and box.y + box.height <= F64(phone.height)
@@ -77,12 +80,27 @@ test "they stay in sight through a hint, a refusal, tax day and a win" {
   phone = each(phones)
   tab = open_on(phone, each(true, false))
   blow(tab, "WW")
-  expect_all_in_sight(tab, phone, ".wind")
+  follow(tab, "shire=13")
+  expect_all_in_sight(tab, phone, ".wind, .toast")
   for (winds, helm) in [("NN", ".wind"), ("EWEWEWEW", ".overdue"), ("EEEENN", ".paid")] {
     tab.press("r")
     blow(tab, winds)
     tab.press("h")
     wait(500ms)
     expect_all_in_sight(tab, phone, helm)
+  }
+}
+
+test "they stay in sight under the widest name, and while its link is shown" {
+  set_time_limit(180s)
+  phone = each(phones)
+  tab = open_on(phone, each(true, false))
+  for letter in ["W", "湖", "﷽"] {
+    design = Design.of(tidied(Level { ..shires[11], title: letter.repeat(24) }))
+    follow(tab, "land={(design else panic("it has a flaw")).code()}")
+    expect tab.is_visible("Handmade land") and not tab.overflows_horizontally(css("html"))
+    expect_all_in_sight(tab, phone, ".wind")
+    tab.click(role(:button, "Share"))
+    expect_all_in_sight(tab, phone, ".wind, .shared")
   }
 }

@@ -99,3 +99,10 @@ pub fn in_atlas(tab: BrowserTab, selector: Str) -> List<Text> {
   tab.click("Close")
   shown
 }
+
+// What follows the `#` in the link that Share shows.
+pub fn shared_ending(tab: BrowserTab) -> Text {
+  tab.click(role(:button, "Share"))
+  link = tab.value("Link")
+  link.cut('#').1 else panic("the link has no ending")
+}

@@ -1,0 +1,51 @@
+// Share, which copies the link of the place being played, and shows it in place of the brief.
+import browser
+import icons { Icon }
+import ./play
+import ./rules/link { ending_for }
+
+var link = ""
+var is_shown = false
+var is_copied = false
+
+action share() {
+  restart if running
+
+  @link = "{window.origin}{window.location.pathname}#{ending_for(play.place)}"
+  @is_shown = true
+  @is_copied = false
+  @is_copied = await Clipboard.write(@link)
+}
+
+// On a phone it's where a hint goes.
+task make_way {
+  restart on play.place, play.game, play.notice
+
+  @is_shown = false
+}
+
+pub view ShareButton() {
+  <button class="ghost small icon" aria-label="Share" data-tip="Share" on.click={share()}>
+    <Icon name={icons.share_2}/>
+  </button>
+}
+
+pub view SharedLink() {
+  if @is_shown {
+    <section class="shared">
+      <p role="status">
+        if @is_copied { "The link has been copied." } else { "Copy this link." }
+      </p>
+      <input
+        aria-label="Link"
+        on.keydown={event.stop_propagation()}
+        readonly
+        value={@link}
+        on.mount={element.on_focus(_ => element.select())}
+      />
+      <button class="ghost small icon" aria-label="Hide the link" on.click={@is_shown = false}>
+        <Icon name={icons.x}/>
+      </button>
+    </section>
+  }
+}
