@@ -8,6 +8,7 @@ import ./games
 import ./help { Help }
 import ./herald { Herald }
 import ./keys
+import ./lands
 import ./ledger { Ledger }
 import ./links
 import ./play
@@ -33,6 +34,7 @@ claim never uses hint.hint_for except [visit.Visit.take_hint]
 // Only these write to the browser's storage.
 claim never uses Storage.set except [
   games.write,
+  lands.write,
   saved.forget_latest,
   saved.keep_as_latest,
   saved.keep_in_tab,

@@ -36,6 +36,11 @@ h3 { margin-bottom: 0.5rem; font-size: 1.1rem; }
 .far-lands { display: grid; gap: 0.4rem; padding: 0; list-style: none; }
 .far-lands li { display: flex; gap: 0.4rem; align-items: center; margin: 0; }
 
+.handmade { padding: 0; list-style: none; }
+.handmade li { display: flex; flex-direction: column; gap: 0.2rem; margin: 0; }
+.handmade .place { flex: 1; }
+.handmade strong { max-width: 100%; overflow: hidden; overflow-wrap: anywhere; white-space: pre-wrap; }
+
 .far-land {
   display: flex;
   flex: 1;

@@ -5,8 +5,10 @@ import time { Date }
 import widgets/dialog
 import ./crowns { CrownRow }
 import ./games
+import ./lands
 import ./picture/crops { color_of }
 import ./play
+import ./rules/design { Design }
 import ./rules/game { most_crowns }
 import ./rules/grid { columns, rows, square_of }
 import ./rules/land { Land }
@@ -33,6 +35,7 @@ pub view Atlas() {
   // This is only for what's shown, and may be a minute behind. A press reads the clock itself.
   var today = todays_date()
   live far_lands = games.shelf.far_lands(@today)
+  live handmade = lands.logbook.last_added_first()
   live won = every_shire.sum(shire => saved.best_at(shire))
 
   task follow_calendar {
@@ -70,16 +73,37 @@ pub view Atlas() {
         for entry in @far_lands key entry.bookmark.place { <FarLand entry={entry}/> }
       </ul>
     }
+    if not @handmade.is_empty() {
+      <h3>"Handmade lands"</h3>
+      <ul class="places handmade">
+        for design in @handmade key design.code() { <HandmadeLand design={design}/> }
+      </ul>
+    }
   </dialog.Dialog>
 }
 
 view Card(place: Place, label: Str) {
   <button class="plain place" aria-current={place == play.place} on.click={choose(place)}>
     <Thumbnail land={place.level().land}/>
-    <strong>{label}</strong>
+    <strong dir="auto">{label}</strong>
     <CrownRow crowns={saved.best_at(place)}/>
     <DaysLeft place={place}/>
   </button>
+}
+
+view HandmadeLand(design: Design) {
+  live place = Place.handmade(design)
+
+  <li>
+    <Card place={@place} label={design.level.title}/>
+    <Forget place={@place} title={design.level.title}/>
+  </li>
+}
+
+view Forget(place: Place, title: Str) {
+  if place != play.place {
+    <button aria-label="Forget {title}" on.click={saved.forget(place)}>"Forget"</button>
+  }
 }
 
 view DaysLeft(place: Place) {
@@ -98,9 +122,7 @@ view FarLand(entry: Entry) {
       if @place is :uncharted(seed) { <small>"No. {seed}"</small> }
       <DaysLeft place={@place}/>
     </button>
-    if @place != play.place {
-      <button aria-label="Forget {entry.title}" on.click={saved.forget(@place)}>"Forget"</button>
-    }
+    <Forget place={@place} title={entry.title}/>
   </li>
 }
 

@@ -1,5 +1,6 @@
 // The game that's being played.
 import ./games
+import ./lands
 import ./rules/grid { Wind }
 import ./rules/hint { Hint }
 import ./rules/place { Place }
@@ -37,6 +38,7 @@ pub fn arrive(there: Visit) {
   // Leaving a game, or taking one up, doesn't count as changing it.
   claim never uses games.write
 
+  lands.add(there.place)
   next = @visit.after_choosing(there, games.bookmark_at(there.place))
   if next == @visit { return }
   @visit = next

@@ -106,3 +106,5 @@ pub fn shared_ending(tab: BrowserTab) -> Text {
   link = tab.value("Link")
   link.cut('#').1 else panic("the link has no ending")
 }
+
+pub fn handmade_lands(tab: BrowserTab) -> List<Text> { in_atlas(tab, ".handmade .place") }

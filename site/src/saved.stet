@@ -1,6 +1,7 @@
 // What the browser remembers between visits.
 import storage
 import ./games
+import ./lands
 import ./rules/game { Crowns }
 import ./rules/honors { Honors, win_of }
 import ./rules/place { Place }
@@ -45,6 +46,7 @@ pub fn keep_as_latest(visit: Visit) {
 pub fn keep(visit: Visit) {
   keep_as_latest(visit)
   games.keep(visit)
+  lands.add(visit.place)
   if win_of(visit) is some(win) { wins.add(win) }
 }
 
@@ -53,11 +55,13 @@ pub fn forget(place: Place) {
 
   forget_latest(place)
   games.forget(place)
+  if place is :handmade(design) { lands.forget(design) }
 }
 
-// Otherwise a new tab could open on a game that has been forgotten.
+// Otherwise a new tab could open on a game, or a handmade land, that has been forgotten.
 fn forget_latest(place: Place) {
-  @latest_bookmark.change(latest => if latest.place == place { latest = Bookmark { place } })
+  instead = if place is :handmade(_) { games.bookmark_at(@bookmark.place) } else { Bookmark { place } }
+  @latest_bookmark.change(latest => if latest.place == place { latest = copy instead })
 }
 
 pub fn best_at(place: Place) -> Crowns { @honors.best_at(place) }
