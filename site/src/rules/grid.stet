@@ -7,6 +7,7 @@ pub const field_count = columns * rows
 
 // x counts eastward and y southward, from the map's northwest corner.
 pub data Square { x: Int, y: Int }
+Square is Json
 
 // A wind is named for the way that it blows things, and not for where it comes from.
 pub table Wind | dx: Int | dy: Int {

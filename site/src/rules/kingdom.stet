@@ -1,9 +1,11 @@
 // The floating islands, and how a wind moves them.
+import json { Json }
 import ./grid { Square, Wind, field_count, square_of }
 
 // The sun is straight overhead, so `squares` is both where an island is and what it shades. An
 // island with no sail is a rock that no wind can move.
 pub data Island { squares: List<Square>, sail: Square? }
+Island is Json
 
 // The islands are listed from the highest down, so no two hang at the same height.
 pub data Kingdom { islands: List<Island> }

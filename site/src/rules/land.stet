@@ -1,4 +1,5 @@
 // The farmers' fields, and what they charge for shade.
+import json { Json }
 import ./grid { Square, columns, field_count, square_of }
 import ./kingdom { Island, Kingdom }
 
@@ -11,7 +12,10 @@ pub table Crop | rate: u8 | mark: u8 | label: Str {
   tulips       | 5        | 'T'      | "Tulips"
 }
 
+Crop is Json
+
 pub data Land { crops: List<Crop> } where crops.size == field_count
+Land is Json
 
 // One line of the bill.
 pub data Charge { crop: Crop, fields: Int, coins: Int }
