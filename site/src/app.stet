@@ -22,6 +22,8 @@ import ./speaker { Speaker, WebAudio }
 import ./stage { Stage }
 import ./verdict { FinalDemand, Receipt }
 import ./wins
+import ./workshop/drawing
+import ./workshop/workshop { Workshop }
 
 with Speaker = WebAudio {}
 
@@ -33,6 +35,7 @@ claim never uses hint.hint_for except [visit.Visit.take_hint]
 
 // Only these write to the browser's storage.
 claim never uses Storage.set except [
+  drawing.save,
   games.write,
   lands.write,
   saved.forget_latest,
@@ -67,6 +70,7 @@ view Page() {
       <Ledger/>
     </div>
     if atlas.is_open { <Atlas/> }
+    if workshop.is_open { <Workshop/> }
     <toasts.ToastList/>
     <tooltips.Tooltips/>
   </main>

@@ -15,6 +15,7 @@ import ./rules/land { Land }
 import ./rules/place { Place, every_shire, seed_count }
 import ./rules/shelf { Entry }
 import ./saved
+import ./workshop/workshop
 
 pub var is_open = false
 
@@ -24,7 +25,13 @@ pub fn open() { @is_open = true }
 pub fn choose(place: Place) -> ignorable Bool {
   if not play.go_to(place) { return false }
   @is_open = false
+  workshop.close()
   true
+}
+
+fn make_a_land() {
+  @is_open = false
+  workshop.open()
 }
 
 fn todays_date() -> Date {
@@ -65,6 +72,9 @@ pub view Atlas() {
       </button>
       <button on.click={choose(:uncharted(Random.below(seed_count)))}>
         <Icon name={icons.dices}/><span>"Somewhere uncharted"</span>
+      </button>
+      <button on.click={make_a_land()}>
+        <Icon name={icons.pencil_ruler}/><span>"Make a land"</span>
       </button>
     </div>
     if not @far_lands.is_empty() {

@@ -2,9 +2,6 @@
 // the islands keep to the sky above it, so that they never hide a field.
 import ../rules/grid { columns, rows }
 
-// How much narrower each row looks than the one in front of it.
-const foreshortening = 0.032
-
 pub data Point { x: F64 = 0.0, y: F64 = 0.0 }
 pub Point is vector
 
@@ -13,18 +10,25 @@ pub fn Point.new(x: F64, y: F64) -> Point { Point { x, y } }
 // A level sheet of squares, seen in perspective from the south. All of these are in pixels:
 // `middle` and `front` place the middle of its south edge, `unit` is a square's width there, and
 // `depth` is how far up the canvas its north edge is.
-pub data Plane { middle: F64, front: F64, unit: F64, depth: F64 }
+pub data Plane {
+  middle: F64,
+  front: F64,
+  unit: F64,
+  depth: F64,
+  // How much narrower each row looks than the one in front of it. It's 0 from straight above.
+  foreshortening: F64 = 0.032,
+}
 
-fn shrinkage(y: F64) -> F64 { 1.0 / (1.0 + (F64(rows) - y) * foreshortening) }
+fn Plane.shrinkage(self, y: F64) -> F64 { 1.0 / (1.0 + (F64(rows) - y) * @foreshortening) }
 
 // The width in pixels of a square that's `y` rows from the north edge.
-pub fn Plane.unit_at(self, y: F64) -> F64 { @unit * shrinkage(y) }
+pub fn Plane.unit_at(self, y: F64) -> F64 { @unit * @shrinkage(y) }
 
 // Turns a position in squares into one in pixels.
 pub fn Plane.at(self, spot: Point) -> Point {
   Point {
     x: @middle + (spot.x - F64(columns) / 2.0) * @unit_at(spot.y),
-    y: @front - @depth * (1.0 - shrinkage(spot.y)) / (1.0 - shrinkage(0.0)),
+    y: @front - @depth * (1.0 - spot.y / F64(rows)) * @shrinkage(spot.y) / @shrinkage(0.0),
   }
 }
 

@@ -1,0 +1,89 @@
+// The dialog in which to draw a land.
+import icons { Icon }
+import widgets/dialog
+import ../picture/crops { color_of }
+import ../play
+import ../rules/draft { Draft, blank }
+import ../rules/flaws { most_days }
+import ../rules/land { Crop }
+import ./drawing { Tool }
+import ./easel { Easel }
+
+pub var is_open = false
+
+pub fn open() { @is_open = true }
+pub fn close() { @is_open = false }
+
+pub view Workshop() {
+  <dialog.Dialog class="workshop" aria-label="Workshop" on.close={close()}>
+    <header>
+      <h2>"Workshop"</h2>
+      // It isn't disabled, since that would drop the keyboard's place.
+      <button aria-disabled={not drawing.can_undo} on.click={drawing.take_back()}>
+        <Icon name={icons.undo_2}/>"Undo"
+      </button>
+      <button on.click={close()}>"Close"</button>
+    </header>
+    <div class="bench">
+      <div class="board"><Tools/><Easel/></div>
+      <div class="particulars"><NameAndDays/><Replacements/></div>
+    </div>
+    <footer><p class="starting-bill">"Bill " <b>"{drawing.draft.bill()}"</b></p></footer>
+  </dialog.Dialog>
+}
+
+view Tools() {
+  <div class="tools" role="radiogroup" aria-label="What a press on the map does">
+    for crop in Crop.all {
+      <ToolChoice tool={:paint(crop)} label={crop.label}>
+        <i class="swatch" aria-hidden="true" style.background-color={color_of(crop)}>
+          "{crop.rate}"
+        </i>
+      </ToolChoice>
+    }
+  </div>
+}
+
+view ToolChoice(tool: Tool, label: Str, children: view()) {
+  <label>
+    <input
+      type="radio"
+      name="tool"
+      aria-label={label}
+      checked={drawing.tool == tool}
+      on.change={drawing.pick_up(tool)}
+    />
+    children()
+    {label}
+  </label>
+}
+
+view NameAndDays() {
+  <div class="name-and-days">
+    <label>
+      "Name"
+      <input
+        dir="auto"
+        autocomplete="off"
+        value={drawing.draft.name}
+        on.input={drawing.rename(value)}
+        on.blur={drawing.finish_naming()}
+      />
+    </label>
+    <label>
+      "Days"
+      <select value={drawing.draft.days} on.change={drawing.change(it => it.days = value)}>
+        for days in 1..=most_days { <option value="{days}">"{days}"</option> }
+      </select>
+    </label>
+  </div>
+}
+
+view Replacements() {
+  <div class="replacements">
+    <button on.click={drawing.change(it => it = blank)}>"Start blank"</button>
+    <button on.click={drawing.change(it => it = Draft.copy_of(play.level))}>
+      "Copy the land being played"
+    </button>
+  </div>
+}
