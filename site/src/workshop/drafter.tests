@@ -30,3 +30,8 @@ pub fn described(tab: BrowserTab, name: Str) -> Text { tab.name_of(field(name)) 
 pub fn summary(tab: BrowserTab) -> Text {
   "{tab.value("Name")}, {tab.value("Days")} days, {tab.texts(css(".starting-bill")).join("")}"
 }
+
+pub fn islands_in(tab: BrowserTab) -> List<Text> { tab.texts(css(".island")) }
+
+// The grip that moves the island with this number.
+pub fn handle(number: Int) -> Text { css(".islands li:nth-child({number}) button:not(.island, .icon)") }

@@ -13,6 +13,7 @@ canvas { grid-area: map; width: 100%; height: auto; }
 
 .fields { grid-area: map; display: grid; grid-template: repeat(7, minmax(0, 1fr)) / repeat(9, minmax(0, 1fr)); }
 .fields button { min-width: 0; min-height: 0; height: auto; padding: 0; border-radius: 0; background: none; touch-action: manipulation; }
+.fields .chosen { box-shadow: inset 0 0 0 2px white; }
 .fields button:focus-visible { z-index: 1; outline: 3px solid var(--ink); outline-offset: 0; box-shadow: inset 0 0 0 3px white; }
 
 @media (hover: hover) {

@@ -48,6 +48,10 @@ pub view Easel() {
   var times_wiped = 0
   live land = drawing.draft.land
   live figures = figures_of(drawing.draft.kingdom())
+  live chosen_squares: List<Square> = match (drawing.tool, drawing.chosen_rank) {
+    (:squares | :sail, some(rank)) => @figures[rank].island.squares
+    else => []
+  }
 
   task paint_fields {
     restart on @land, @times_wiped
@@ -98,6 +102,7 @@ pub view Easel() {
         <button
           id="field-{field}"
           class="plain"
+          class.chosen={@chosen_squares.has(square)}
           tabindex={if square == @cursor { 0 } else { -1 }}
           aria-label={describe(square, @land.crop_at(square).label, @figures)}
           data-allow-double-press=""

@@ -8,6 +8,7 @@ import ../rules/flaws { most_days }
 import ../rules/land { Crop }
 import ./drawing { Tool }
 import ./easel { Easel }
+import ./islands { Islands, island_name }
 
 pub var is_open = false
 
@@ -25,11 +26,21 @@ pub view Workshop() {
       <button on.click={close()}>"Close"</button>
     </header>
     <div class="bench">
-      <div class="board"><Tools/><Easel/></div>
-      <div class="particulars"><NameAndDays/><Replacements/></div>
+      <div class="board"><Tools/><Easel/><p class="tip">{tip()}</p></div>
+      <div class="particulars"><Islands/><NameAndDays/><Replacements/></div>
     </div>
     <footer><p class="starting-bill">"Bill " <b>"{drawing.draft.bill()}"</b></p></footer>
   </dialog.Dialog>
+}
+
+fn tip() -> Text {
+  if drawing.tool is :paint(_) { return "Press a field to paint it." }
+  island = island_name(drawing.draft, drawing.chosen_rank else return "Add an island first.")
+  if drawing.tool == :sail {
+    "{island}: press to place or remove its sail."
+  } else {
+    "{island}: press to add or remove a square."
+  }
 }
 
 view Tools() {
@@ -41,6 +52,8 @@ view Tools() {
         </i>
       </ToolChoice>
     }
+    <ToolChoice tool={:squares} label="Squares"><Icon name={icons.blocks}/></ToolChoice>
+    <ToolChoice tool={:sail} label="Sail"><Icon name={icons.sailboat}/></ToolChoice>
   </div>
 }
 
