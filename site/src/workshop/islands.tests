@@ -22,16 +22,16 @@ test "footprints, sails and the bill follow each edit to the chosen island" {
   expect islands_in(tab) == ["Island 1 (Castle) sail in sun", "Island 2 (Crag) no sail"]
   apply(tab, "Sail", "C4 C3")
   expect islands_in(tab)[1] == "Island 2 (Village) sail in shade"
-  expect summary(tab) == ", 8 days, Bill 3"
+  expect summary(tab) == ", 8 days, bill 3"
 
   tab.click(css(".island strong", text: "Island 1 (Castle)"))
   apply(tab, "Squares", "C3")
   expect described(tab, "C3") == "C3, Pasture, Village, Village's sail in sun"
   expect tab.count(css(".fields .chosen")) == 1
   tab.click("Remove island 1")
-  expect islands_in(tab) == ["Island 1 (Castle) sail in sun"] and summary(tab) == ", 8 days, Bill 2"
+  expect islands_in(tab) == ["Island 1 (Castle) sail in sun"] and summary(tab) == ", 8 days, bill 2"
   undo(tab)
-  expect islands_in(tab).size == 2 and summary(tab) == ", 8 days, Bill 3"
+  expect islands_in(tab).size == 2 and summary(tab) == ", 8 days, bill 3"
 }
 
 test "islands are put in order by dragging or by the keys, and the choice follows its island" {

@@ -11,7 +11,7 @@
   overflow: hidden;
 }
 
-.workshop > * { margin: 0; padding: 0.5rem 1rem; }
+.workshop > :global(*) { margin: 0; padding: 0.5rem 1rem; }
 .workshop > header { gap: 0.4rem; }
 [aria-disabled="true"] { opacity: 0.5; }
 
@@ -46,13 +46,9 @@
 .replacements { display: flex; flex-wrap: wrap; gap: 0.4rem; }
 .replacements button { flex: auto; padding-inline: 0.4rem; }
 
-.workshop > footer { display: flex; gap: 0.4rem; align-items: center; border-top: 3px double var(--rule); }
-.starting-bill { flex: 1; margin: 0; }
-.starting-bill b { font: bold 1.5rem/1 var(--font-heading); font-variant-numeric: lining-nums; }
-
 @media (max-width: 760px), (max-height: 36rem) {
   .workshop { width: 100vw; height: 100dvh; max-height: none; margin: 0; border: 0; border-radius: 0; }
-  .workshop > * { padding: 0.2rem 0.5rem; }
+  .workshop > :global(*) { padding: 0.2rem 0.5rem; }
   .bench { flex: 1; align-content: start; }
 }
 

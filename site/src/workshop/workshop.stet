@@ -9,6 +9,7 @@ import ../rules/land { Crop }
 import ./drawing { Tool }
 import ./easel { Easel }
 import ./islands { Islands, island_name }
+import ./survey { Survey }
 
 pub var is_open = false
 
@@ -29,7 +30,7 @@ pub view Workshop() {
       <div class="board"><Tools/><Easel/><p class="tip">{tip()}</p></div>
       <div class="particulars"><Islands/><NameAndDays/><Replacements/></div>
     </div>
-    <footer><p class="starting-bill">"Bill " <b>"{drawing.draft.bill()}"</b></p></footer>
+    <Survey/>
   </dialog.Dialog>
 }
 

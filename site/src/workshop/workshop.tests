@@ -5,7 +5,7 @@ import ./drafter { apply, described, enter, field, open_workshop, summary, undo 
 
 with test_tabs
 
-const blank_summary = ", 8 days, Bill 0"
+const blank_summary = ", 8 days, bill 0"
 
 // The color near a field's northeast corner, which is clear of plants, tokens and coins.
 fn color_on(tab: BrowserTab, canvas: Str, name: Str) -> TestColor {
@@ -27,11 +27,11 @@ test "any field can be painted with any crop, and the draft outlasts a reload" {
   tab.type("Days", "13")
   tab.reload()
   enter(tab)
-  expect summary(tab) == "Patchwork, 13 days, Bill 0"
+  expect summary(tab) == "Patchwork, 13 days, bill 0"
   expect ["A1", "I7", "I1", "A7", "B2", "E4"].map(name => described(tab, name))
     == ["A1, Lake", "I7, Lake", "I1, Wheat", "A7, Orchard", "B2, Tulips", "E4, Pasture"]
   undo(tab)
-  expect summary(tab) == "Patchwork, 13 days, Bill 0"
+  expect summary(tab) == "Patchwork, 13 days, bill 0"
 }
 
 test "a copy is of the land as it starts, and Undo takes back each edit and each replacement" {
@@ -42,7 +42,7 @@ test "a copy is of the land as it starts, and Undo takes back each edit and each
   for key in ["a", "b"] { tab.press_in("Name", key) }
 
   tab.click("Copy the land being played")
-  expect summary(tab) == "A Fair Wind, 8 days, Bill 24"
+  expect summary(tab) == "A Fair Wind, 8 days, bill 24"
   expect ["A4", "B4", "E5", "F5"].map(name => color_on(tab, "#draft-shadows", name).a)
     == [0, 204, 204, 0]
   expect described(tab, "C5") == "C5, Wheat, Castle, Village, Village's sail in shade"
@@ -55,8 +55,8 @@ test "a copy is of the land as it starts, and Undo takes back each edit and each
   tab.click("Close")
   enter(tab)
   for earlier in [
-    "A Fair Wind, 3 days, Bill 19", "A Fair Wind, 8 days, Bill 19", "A Fair Wind, 8 days, Bill 24",
-    "ab, 8 days, Bill 0", blank_summary, blank_summary,
+    "A Fair Wind, 3 days, bill 19", "A Fair Wind, 8 days, bill 19", "A Fair Wind, 8 days, bill 24",
+    "ab, 8 days, bill 0", blank_summary, blank_summary,
   ] {
     undo(tab)
     expect summary(tab) == earlier
