@@ -48,3 +48,7 @@ test "an ending that's malformed or out of range is broken" {
 test "any other ending isn't a link" {
   expect link_of(each("", "top", "shire", "shires=1", "Shire=1", "=1", "x=shire=1")) == :other
 }
+
+test "Duck Pond's link is broken if it's cut short at any point" {
+  for size in 0..duck_pond_code.size { expect link_of("land={duck_pond_code[..size]}") == :broken }
+}
