@@ -38,6 +38,10 @@ h3 { margin-bottom: 0.5rem; font-size: 1.1rem; }
 
 .handmade { padding: 0; list-style: none; }
 .handmade li { display: flex; flex-direction: column; gap: 0.2rem; margin: 0; }
+
+/* Only those in sight are laid out. The margin leaves room for a focus ring. */
+.handmade li { content-visibility: auto; contain-intrinsic-size: auto 11.5rem; overflow-clip-margin: 4px; }
+
 .handmade .place { flex: 1; }
 .handmade strong { max-width: 100%; overflow: hidden; overflow-wrap: anywhere; white-space: pre-wrap; }
 

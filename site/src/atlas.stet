@@ -11,7 +11,7 @@ import ./play
 import ./rules/design { Design }
 import ./rules/game { most_crowns }
 import ./rules/grid { columns, rows, square_of }
-import ./rules/land { Land }
+import ./rules/land { Crop, Land }
 import ./rules/place { Place, every_shire, seed_count }
 import ./rules/shelf { Entry }
 import ./saved
@@ -143,14 +143,18 @@ view Thumbnail(land: Land) {
     preserveAspectRatio="none"
     aria-hidden="true"
   >
-    for field, crop in land.crops key field {
-      <rect
-        x={square_of(field).x}
-        y={square_of(field).y}
-        width="0.94"
-        height="0.92"
-        fill={color_of(crop)}
-      />
-    }
+    // A shape for each field would be too slow with a hundred maps.
+    for crop in Crop.all { <path d={patches_of(land, crop)} fill={color_of(crop)}/> }
   </svg>
+}
+
+fn patches_of(land: Land, crop: Crop) -> Text {
+  var path = ""
+  for field, grown in land.crops {
+    if grown == crop {
+      path.add("M{square_of(field).x} {square_of(field).y}h.94v.92h-.94z")
+    }
+  }
+
+  path
 }

@@ -1,7 +1,8 @@
 import json
 import test_tabs { BrowserTab, becomes_true, css, open_blank_tab, wait }
 import ./player {
-  account, blow, heading, in_atlas, open_game, open_with, total_crowns, travel, travel_today,
+  account, blow, heading, in_atlas, lakes_on, open_game, open_with, total_crowns, travel,
+  travel_today,
 }
 import ./rules/visit { Bookmark }
 
@@ -140,7 +141,7 @@ fn visit(tab: BrowserTab, label: Str) -> Text {
 test "each card shows its own shire's lakes" {
   tab = open_game()
   tab.click("Atlas")
-  lakes = [1, 2].map(n => tab.count(css(".place:nth-child({n}) [fill='{color_of(:lake)}']")))
+  lakes = [1, 2].map(n => lakes_on(tab, ".place:nth-child({n})").size)
   expect lakes == [7, 6]
 }
 

@@ -1,8 +1,7 @@
 import test_tabs { BrowserTab, becomes_true, css, open_blank_tab, role }
-import ./picture/crops { color_of }
 import ./player {
-  account, blow, follow, handmade_lands, heading, in_atlas, open_at, open_game, total_crowns,
-  travel,
+  account, blow, follow, handmade_lands, heading, in_atlas, lakes_on, open_at, open_game,
+  total_crowns, travel,
 }
 import ./rules/design { tidied }
 import ./rules/level { Level }
@@ -38,7 +37,7 @@ test "handmade lands are listed last added first, with their maps, crowns and da
 
   tab.click("Atlas")
   expect [1, 2, 3].map(n => tab.count(css(".handmade li:nth-child({n}) .won"))) == [0, 2, 0]
-  expect tab.count(css(".handmade [fill='{color_of(:lake)}']")) == 9
+  expect lakes_on(tab, ".handmade li:last-child") == ["5 2", "6 2", "5 3"]
   expect ["One", "Two", "Three"].map(title => tab.count("Forget {title}")) == [1, 0, 1]
   tab.click(css(".handmade strong", text: "One"))
   expect heading(tab) == ["One", "Handmade land"] and account(tab)[2] == 6

@@ -3,6 +3,7 @@ import test_tabs {
   BrowserTab, TabStorageArea, TestColor, css, open_blank_tab, open_tab, role, wait,
 }
 import ./picture/camera { Camera, Plane, Point }
+import ./picture/crops { color_of }
 
 pub fn open_game() -> BrowserTab { open_at("/") }
 
@@ -108,3 +109,9 @@ pub fn shared_ending(tab: BrowserTab) -> Text {
 }
 
 pub fn handmade_lands(tab: BrowserTab) -> List<Text> { in_atlas(tab, ".handmade .place") }
+
+// Each lake on the small map in this part of the atlas, as "x y".
+pub fn lakes_on(tab: BrowserTab, card: Str) -> List<Text> {
+  path = tab.attribute(css("{card} [fill='{color_of(:lake)}']"), "d") else panic("no map")
+  path.split('M').list()[1..].map(patch => Text(patch.cut('h').0))
+}

@@ -60,7 +60,12 @@ pub fn forget(place: Place) {
 
 // Otherwise a new tab could open on a game, or a handmade land, that has been forgotten.
 fn forget_latest(place: Place) {
-  instead = if place is :handmade(_) { games.bookmark_at(@bookmark.place) } else { Bookmark { place } }
+  instead = if place is :handmade(_) {
+    games.bookmark_at(@bookmark.place)
+  } else {
+    Bookmark { place }
+  }
+
   @latest_bookmark.change(latest => if latest.place == place { latest = copy instead })
 }
 

@@ -7,7 +7,10 @@ pub data Logbook { turns: Map<Design, Int> = Map() }
 // A land that's there already keeps its turn.
 pub fn Logbook.add(edit self, design: Design) {
   claim every other, turn in old @turns { @turns.get(other) == turn }
-  claim every other: Design { @turns.has(other) == (other == design or (old @turns).has(other)) }
+  claim every other: Design {
+    @turns.has(other) == (other == design or (old @turns).has(other))
+  }
+
   claim (old @turns).has(design)
     or (@turns.get(design) is some(turn) and every _, earlier in old @turns { earlier < turn })
 

@@ -36,7 +36,9 @@ pub fn summary(tab: BrowserTab) -> Text {
 pub fn islands_in(tab: BrowserTab) -> List<Text> { tab.texts(css(".island")) }
 
 // The grip that moves the island with this number.
-pub fn handle(number: Int) -> Text { css(".islands li:nth-child({number}) button:not(.island, .icon)") }
+pub fn handle(number: Int) -> Text {
+  css(".islands li:nth-child({number}) button:not(.island, .icon)")
+}
 
 // Draws an island on the named fields. The first of them gets the sail.
 pub fn raise(tab: BrowserTab, names: Str) {

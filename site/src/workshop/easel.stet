@@ -87,7 +87,12 @@ pub view Easel() {
       aria-hidden="true"
       on.mount={element.on_contextrestored(_ => @times_wiped += 1)}
     ></canvas>
-    <canvas id="draft-shadows" width={unit * columns} height={unit * rows} aria-hidden="true"></canvas>
+    <canvas
+      id="draft-shadows"
+      width={unit * columns}
+      height={unit * rows}
+      aria-hidden="true"
+    ></canvas>
     <div
       class="fields"
       role="group"
