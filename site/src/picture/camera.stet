@@ -56,8 +56,8 @@ pub fn Camera.horizon(self) -> F64 { @ground().at(Point(0.0, -0.7)).y }
 
 // The plane of the island at `rank`, out of `count`, whose middle is over the row `y`. It's
 // straight above the land, but flatter, and it rises less as it goes north, so that five islands
-// fit the sky.
-pub fn Camera.aloft(self, rank: Int, count: Int, y: F64) -> Plane {
+// fit the sky. One that has a `reach` of more than two rows from its middle is flatter still.
+pub fn Camera.aloft(self, rank: Int, count: Int, y: F64, reach: F64 = 2.0) -> Plane {
   ground = @ground()
   highest = ground.unit * 1.25
   lowest = ground.front - ground.depth - ground.unit * 0.9
@@ -65,6 +65,6 @@ pub fn Camera.aloft(self, rank: Int, count: Int, y: F64) -> Plane {
   level = (highest + lowest) / 2.0 + gap * (F64(rank) - F64(count - 1) / 2.0)
   middle = level + (y - F64(rows) / 2.0) * ground.unit * 0.12
 
-  flat = Plane { ..ground, front: 0.0, depth: ground.depth * 0.52 }
+  flat = Plane { ..ground, front: 0.0, depth: ground.depth * 0.52 * min(2.0 / reach, 1.0) }
   Plane { ..flat, front: middle - flat.at(Point(0.0, y)).y }
 }

@@ -55,3 +55,14 @@ pub fn Figure.middle(self) -> Point {
 
   total / F64(@island.squares.size)
 }
+
+// How many rows it is from the island's middle to its farthest edge, north or south.
+pub fn Figure.reach(self) -> F64 {
+  middle = @middle().y
+  var farthest = 0.0
+  for square in @island.squares {
+    farthest = max(farthest, (@corner(square).y + 0.5 - middle).abs())
+  }
+
+  farthest + 0.5
+}
