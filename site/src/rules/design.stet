@@ -32,8 +32,24 @@ pub fn tidied(level: Level) -> Level {
   }
 }
 
+fn every_square() -> List<Square> {
+  claim every square: Square { result.has(square) == square.is_on_map() }
+
+  squares = List.filled_by(field_count, square_of)
+  prove every square: Square {
+    if square.is_on_map() { squares[square.field()] == square }
+  }
+
+  squares
+}
+
 fn in_order(squares: [Square]) -> List<Square> {
-  List.filled_by(field_count, square_of).filter(square => squares.has(square))
+  claim result == every_square().filter(square => squares.has(square))
+  claim every square: Square {
+    result.has(square) == (square.is_on_map() and squares.has(square))
+  }
+
+  every_square().filter(square => squares.has(square))
 }
 
 // A code is these bytes, in base64 for URLs. Links and saved crowns depend on every one of them, so
@@ -65,13 +81,26 @@ fn sail_byte(sail: Square?) -> u8 {
 }
 
 fn field_byte(level: Level, field: Int) -> u8 {
-  var byte = 32 * (numbered_crops.find(level.land.crops[field]) else panic("a crop has no number"))
-  for rank, island in level.islands {
-    if island.squares.has(square_of(field)) { byte += 1 << rank }
+  require level.islands.size <= 5 and 0 <= field < field_count
+  claim numbered_crops.get(result / 32) == level.land.crops[field]
+  claim every rank, island in level.islands {
+    is_under(result, rank) == island.squares.has(square_of(field))
   }
 
-  u8(byte)
+  crop = numbered_crops.find(level.land.crops[field]) else panic("a crop has no number")
+  var byte = u8(32 * crop)
+  for rank, island in level.islands {
+    invariant byte / 32 == crop and every other in 0..5 {
+      is_under(byte, other) == (other < rank and level.islands[other].squares.has(square_of(field)))
+    }
+
+    if island.squares.has(square_of(field)) { byte |= 1 << rank }
+  }
+
+  byte
 }
+
+fn is_under(byte: u8, rank: Int) -> Bool { (byte >> rank) & 1 == 1 }
 
 fn level_from(bytes: [u8]) -> Level? {
   count = Int(try bytes.get(2))
@@ -91,9 +120,12 @@ fn level_from(bytes: [u8]) -> Level? {
 }
 
 fn island_from(sail: u8, fields: [u8], rank: Int) -> Island {
+  require fields.size == field_count and 0 <= rank < 5
+  claim never panics
+  claim result.squares == every_square().filter(square => is_under(fields[square.field()], rank))
+
   Island {
-    squares: List.filled_by(field_count, square_of)
-      .filter(square => (fields[square.field()] >> rank) & 1 == 1),
+    squares: every_square().filter(square => is_under(fields[square.field()], rank)),
     sail: if sail == no_sail { none } else { square_of(sail) },
   }
 }
@@ -110,5 +142,86 @@ pub Design is FromText {
     bytes = try codec.from_base64_exact(code, codec.base64_url_safe)
     design = try Design.of(try level_from(bytes))
     if design.code() == code { design } else { none }
+  }
+}
+
+// A code gives back exactly the land that it was made from, so no two lands have the same one.
+pub proof fn code_gives_it_back(design: Design) {
+  claim if Design.read(design.code()) returns found { found == design }
+
+  bytes_give_it_back(design)
+}
+
+proof fn bytes_give_it_back(design: Design) {
+  claim if level_from(bytes_of(design.level)) returns found { found == design.level }
+
+  level = design.level
+  bytes = bytes_of(level)
+  name_at = level.islands.size + 4
+  fields = bytes[name_at + level.title.size..]
+  prove bytes[2] == level.islands.size and bytes[name_at - 1] == level.title.size
+  prove bytes[name_at..name_at + level.title.size] == level.title.bytes
+  prove fields.size == field_count
+  prove every field in 0..field_count { fields[field] == field_byte(level, field) }
+  prove every rank, island in level.islands { bytes[3 + rank] == sail_byte(island.sail) }
+  prove every rank, island in level.islands {
+    island_from(bytes[3 + rank], fields, rank) == island
+  } by {
+    island_comes_back(design, fields, rank)
+  }
+}
+
+proof fn island_comes_back(design: Design, fields: [u8], rank: Int) {
+  require 0 <= rank < design.level.islands.size and fields.size == field_count
+  require every field in 0..field_count { fields[field] == field_byte(design.level, field) }
+
+  spec island = design.level.islands[rank]
+  claim island_from(sail_byte(island.sail), fields, rank) == island
+
+  prove island.squares == in_order(island.squares)
+  prove if island.sail is some(sail) { sail.is_on_map() }
+  prove every square in every_square() {
+    square.is_on_map() and is_under(fields[square.field()], rank) == island.squares.has(square)
+  }
+
+  filter_same(
+    every_square(),
+    square => is_under(fields[square.field()], rank),
+    square => island.squares.has(square),
+  )
+}
+
+// Two lands are one place just if they have the same name, days, fields and islands in order.
+pub proof fn same_land_same_place(one: Level, other: Level) {
+  claim (tidied(one) == tidied(other))
+    == (unicode.trim(one.title) == unicode.trim(other.title)
+      and one.days == other.days
+      and one.land == other.land
+      and one.islands.size == other.islands.size
+      and every rank, island in one.islands { is_same_island(island, other.islands[rank]) })
+
+  prove every rank in 0..min(one.islands.size, other.islands.size) {
+    (tidied(one).islands[rank] == tidied(other).islands[rank])
+      == is_same_island(one.islands[rank], other.islands[rank])
+  } by {
+    same_squares_same_order(one.islands[rank].squares, other.islands[rank].squares)
+  }
+}
+
+proof fn same_squares_same_order(one: [Square], other: [Square]) {
+  spec are_same = every square: Square {
+    if square.is_on_map() { one.has(square) == other.has(square) }
+  }
+
+  claim (in_order(one) == in_order(other)) == are_same
+
+  if are_same {
+    filter_same(every_square(), square => one.has(square), square => other.has(square))
+  }
+}
+
+spec fn is_same_island(one: Island, other: Island) -> Bool {
+  one.sail == other.sail and every square: Square {
+    if square.is_on_map() { one.squares.has(square) == other.squares.has(square) }
   }
 }

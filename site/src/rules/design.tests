@@ -62,3 +62,8 @@ test "two lands are one however they were drawn, and differ by anything else" {
   ]
   expect Set.of(others.map(level => design_of(level).code())).size == 7
 }
+
+test "whatever its name, a land that has no flaw once it's tidied is a design" (name: Text) {
+  level = tidied(Level { ..duck_pond, title: each(name, " \u{feff}\u{a0}{name}\u{feff} \n") })
+  expect (Design.of(level) is none) == (not flaws_of(level).is_empty())
+}

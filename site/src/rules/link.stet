@@ -1,6 +1,6 @@
 // The ending of a link, which is what follows its `#`. Each has to mean the same in every release.
 import time { Date }
-import ./design { Design }
+import ./design { Design, code_gives_it_back }
 import ./place { Place, ShireIndex, seed_count }
 
 pub type Link = to(Place) | broken | other
@@ -39,4 +39,12 @@ fn shire_numbered(text: Str) -> Place? {
 fn uncharted_numbered(text: Str) -> Place? {
   seed = try text.to_int()
   if 0 <= seed < seed_count { :uncharted(seed) } else { none }
+}
+
+// Whichever place a link is made for, it opens that one.
+pub proof fn link_gives_it_back(place: Place) {
+  require if place is :uncharted(seed) { 0 <= seed <= 999_999_999 }
+  claim if link_of(ending_for(place)) returns link { link == :to(place) }
+
+  if place is :handmade(design) { code_gives_it_back(design) }
 }

@@ -15,10 +15,16 @@ pub fn Logbook.add(edit self, design: Design) {
     or (@turns.get(design) is some(turn) and every _, earlier in old @turns { earlier < turn })
 
   if @turns.has(design) { return }
+  @turns[design] = @next_turn()
+}
+
+fn Logbook.next_turn(self) -> Int {
+  claim every _, turn in @turns { turn < result }
+
   var last = 0
   for _, turn in @turns { last = max(last, turn) }
 
-  @turns[design] = last + 1
+  last + 1
 }
 
 pub fn Logbook.last_added_first(self) -> List<Design> {

@@ -49,3 +49,19 @@ pub proof fn route_pays(
     route_pays(land, second, winds[1..], end, days - 1, coins)
   }
 }
+
+pub proof fn more_coins_pay(land: Land, kingdom: Kingdom, days: Int, coins: Int, more: Int) {
+  require coins <= more
+  decreases max(days, 0)
+  claim if can_pay(land, kingdom, days, coins) { can_pay(land, kingdom, days, more) }
+
+  prove every wind: Wind {
+    if days > 0 and kingdom.after(wind) is some(next) and can_pay(land, next, days - 1, coins) {
+      can_pay(land, next, days - 1, more)
+    }
+  } by {
+    if days > 0 and kingdom.after(wind) is some(next) {
+      more_coins_pay(land, next, days - 1, coins, more)
+    }
+  }
+}

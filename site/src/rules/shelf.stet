@@ -1,8 +1,9 @@
 // The game that each place keeps.
 import json { Json }
 import time { Date }
+import ./game { resumes_exactly }
 import ./place { Place }
-import ./visit { Bookmark, Visit, bookmark_gives_it_back }
+import ./visit { Bookmark, Visit }
 
 // The last change at a place. A later change, wherever it is, has a higher `turn`. The title and
 // the days left are here so that the atlas needn't search for each made-up land.
@@ -95,7 +96,7 @@ pub proof fn game_comes_back(shelf: Shelf, left: Visit, elsewhere: Visit, there:
     back == left
   }
 
-  bookmark_gives_it_back(left)
+  resumes_exactly(left.game)
 }
 
 // Takes in an entry that any tab has saved, unless its place has been changed since.

@@ -7,7 +7,7 @@ import ./hint { Hint, hint_for }
 import ./kingdom { Kingdom }
 import ./level { Level }
 import ./place { Place }
-import ./reach { can_pay }
+import ./reach { can_pay, more_coins_pay }
 
 // Only the winds are saved, and not where they led, so a saved game can't break the rules.
 pub data Bookmark { place: Place = :shire(0), winds: List<Wind> = [], had_hint: Bool = false }
@@ -47,6 +47,10 @@ pub fn Visit.begin(place: Place) -> Visit? {
   level = place.level()
   game = Game(level.puzzle())
   if place is :handmade(_) and game.outcome() == :paid { return none }
+  proof if game.outcome() != :paid {
+    more_coins_pay(level.land, game.kingdom(), level.days, game.puzzle.treasury, game.bill() - 1)
+  }
+
   Visit { place, level, game, had_hint: false }
 }
 
