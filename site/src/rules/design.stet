@@ -35,12 +35,7 @@ pub fn tidied(level: Level) -> Level {
 fn every_square() -> List<Square> {
   claim every square: Square { result.has(square) == square.is_on_map() }
 
-  squares = List.filled_by(field_count, square_of)
-  prove every square: Square {
-    if square.is_on_map() { squares[square.field()] == square }
-  }
-
-  squares
+  List.filled_by(field_count, square_of)
 }
 
 fn in_order(squares: [Square]) -> List<Square> {
@@ -159,11 +154,6 @@ proof fn bytes_give_it_back(design: Design) {
   bytes = bytes_of(level)
   name_at = level.islands.size + 4
   fields = bytes[name_at + level.title.size..]
-  prove bytes[2] == level.islands.size and bytes[name_at - 1] == level.title.size
-  prove bytes[name_at..name_at + level.title.size] == level.title.bytes
-  prove fields.size == field_count
-  prove every field in 0..field_count { fields[field] == field_byte(level, field) }
-  prove every rank, island in level.islands { bytes[3 + rank] == sail_byte(island.sail) }
   prove every rank, island in level.islands {
     island_from(bytes[3 + rank], fields, rank) == island
   } by {
