@@ -80,6 +80,13 @@ view Masthead() {
   var shows_help = false
   live mute_label = if saved.is_muted { "Unmute" } else { "Mute" }
 
+  // A link can change the place while the rules are open.
+  task uncover_place {
+    restart on play.place
+
+    @shows_help = false
+  }
+
   <header class="masthead">
     <h1>"The Shadow Tax"</h1>
     <button class="ghost small" on.click={atlas.open()}><Icon name={icons.map}/>"Atlas"</button>

@@ -1,4 +1,4 @@
-import test_tabs { BrowserTab, css, open_blank_tab, wait }
+import test_tabs { BrowserTab, css, open_blank_tab, role, wait }
 import ./player { account, blow, follow, heading, in_atlas, news, open_at, open_game, travel }
 import ./rules/samples { duck_pond_code, hopeless_code }
 
@@ -33,9 +33,10 @@ test "a link that's pasted into an open tab is like choosing its place in the at
   expect heading(tab)[0] == "Heroncombe" and account(tab) == [18, 2, 8]
   expect tab.count(css(".atlas")) == 0
 
-  for _ in 0..2 {
+  for opener in ["How to play", "Atlas"] {
+    tab.click(role(:button, opener))
     follow(tab, "shire=12")
-    expect account(tab) == [23, 3, 9]
+    expect account(tab) == [23, 3, 9] and tab.count(css("dialog")) == 0
     travel(tab, "1. A Fair Wind")
   }
 
