@@ -2,7 +2,7 @@
 
 A puzzle on a 2D canvas. Farmers charge a floating kingdom for every field that it shades. Each day you call a wind, which moves every island whose sail is in the sun and leaves the others behind. Stack the islands and park them so that the bill fits the treasury by tax day.
 
-Call a wind with the buttons, the arrow keys or a swipe. Z undoes one, R restarts, and H asks the navigator for a hint. The atlas has twelve shires, a new land each day, and as many uncharted ones as you like. The browser remembers your crowns, the unfinished game of each place, and the game that each tab is playing.
+Call a wind with the buttons, the arrow keys or a swipe. Z undoes one, R restarts, and H asks the navigator for a hint. The atlas has twelve shires, a new land each day, as many uncharted ones as you like, and any that you draw or are sent. The browser remembers your crowns, your draft, the unfinished game of each place, and the game that each tab is playing.
 
 It's written in Stet, whose pages are experimental, and has only been tried in Chromium.
 
@@ -63,22 +63,31 @@ These are proved, for every call that returns.
 - Each coin is inscribed with the rate that its field is billed at. Which fields get one, and so that they add up to the bill, is only tested.
 - No note starts while the page is muted, and only speaker.stet may use the browser's audio. That the button sets and remembers this is only tested.
 - A made-up land allows 8 to 10 days, starts on the map and in debt, and takes at least five winds. The generator checks each draft as it runs, and draws another until one passes.
+- **Every handmade land that can be played is sound,** whether it came from the workshop, a link or a bookmark, and its treasury is the navigator's lowest bill. A land is refused only if it breaks a rule of soundness, or its link isn't written just as Share would write it. Which reason is given, and for which island, is only tested.
+- **A link's ending gives back exactly the place that it was made for,** and no other ending gives that place. A handmade land's has at most 400 characters after `land=`. That those are plain, that one that's cut short is refused, and that Share and the address pass the ending on, are only tested.
+- Two drawings are one place just if they have the same trimmed name, days and fields, and islands with the same squares and sails in the same order.
+- Opening a link, saving the draft, Survey and Play can't write a place's kept game or a win. That the workshop's keys don't reach the game behind it is only tested.
+- Adding a handmade land to the list puts it first if it's new, and moves no other. That the page adds each one that it goes to, saves the list, draws it, and drops just the land that's forgotten, is only tested.
 
 These are only tested.
 
 - The searches finish: the navigator's, the hints' and the generator's. The hints are followed to the end in every shire, from its start and from tax day, and in eight made-up lands. The navigator is also compared with trying every series of winds.
 - **A date or a seed always gives the same land,** which saved games and crowns depend on. The tests pin 31 dates, 30 seeds and the twelve shires by fingerprint, and two more lands field by field. Today's land changes at the player's own midnight.
+- **A link means the same in every release.** The tests pin the codes of two handmade lands, and an ending of each other kind.
+- The workshop's edits, Undo and the draft's saving, by mouse, by touch at 375x667 and by keyboard alone. An edit drops the survey, and calls off one that's under way.
 - Each shire starts in debt. In forty made-up lands, the lake can be reached with two days to spare. Reading the maps and the islands' plans is tested by examples.
 - All that the page shows and saves. Tests read back the figures, the ledger, the crowns, the pixels of fields, shadows and sails, and the numerals on the coins. They play the whole campaign by keyboard, read what an earlier release saved, and compare the page with a model through random play and reloads, in one tab and in several.
 - A game that an earlier release saved is kept from the moment that the page opens, unless only its tab had it and its place has been played since. A game that can't be read takes no others with it, and one that can't be saved is reported, stays in its tab, and is tried again with the next change.
 - Crowns outlast the loss of the browser's latest texts, as in a crash, and one that can't be read takes no others with it.
-- A hundred unfinished lands are listed without a search for any of them.
+- A hundred unfinished lands, or a hundred handmade ones, are listed without a search for any of them.
 - A shaded field shows the color of each island over it and of no other, in stripes where there are several. Once the islands are at rest, no token touches a coin, however many share a field.
-- At 375x667 and 844x390, with or without a touch screen, the whole land, the account, the winds, Undo, Restart and Hint are in sight together in every shire and in a made-up land. So is a verdict, in place of the winds.
+- At 375x667 and 844x390, with or without a touch screen, the whole land, the account, the winds, Undo, Restart and Hint are in sight together in every shire, in a made-up land, and in a handmade one with a very wide name. So is a verdict, in place of the winds. Share's link and a refused link's notice cover none of them.
 - A hint or a refusal stays in sight on a small screen, the keyboard can mark on the land whatever the pointer can, and the picture comes back if the browser wipes it.
 - Which tune each event rings. Nobody has listened to them, and the artwork was checked only by eye.
 
-The browser can still lose crowns if its storage is cleared, or is full until the page is closed. If it's killed, it can lose the last minute of play in unfinished games. Crowns from earlier releases are in one text, `shadow-tax.honors`, which is only read, and counts for nothing if it's damaged. A rollback to such a release shows only those, and loses none of the rest.
+The browser can still lose crowns if its storage is cleared, or is full until the page is closed. If it's killed, it can lose the last minute of play in unfinished games. Crowns from earlier releases are in one text, `shadow-tax.honors`, which is only read, and counts for nothing if it's damaged. A rollback to such a release shows only those, and loses none of the rest. A release from before handmade lands ignores them, and opens the first shire afresh in place of one.
+
+The largest search that's been found for a handmade land has 117,951 arrangements, and takes a desktop about 1.3 seconds and 200 MB. Survey and Play run it on another thread, if the browser can start one. A link, the atlas, a reload and a hint run it on the page's own, which stands still meanwhile.
 
 ## Where the brief was silent
 
@@ -89,6 +98,11 @@ The browser can still lose crowns if its storage is cleared, or is full until th
 - A daily land that's dated after today, as when the clock has been put back, is listed like an earlier one.
 - The treasury is the lowest bill that can be reached in time, and each shire allows two days more than that takes.
 - Three shires have the Crag, an island with no sail. It's billed and casts shade like any other.
+- A name's characters are Unicode code points, so an accent that's typed by itself counts as one. Counted any other way, a sound land's link could pass 400 characters. Any Unicode space is trimmed, and nothing else in a name is changed.
+- A blank draft has no name. The workshop offers only 1 to 13 days and five islands, and lets any other flaw be drawn. A sail stays where it was put, even if its square is removed.
+- A name that's typed in one go is one edit. All tabs share the draft, and an edit in one clears the others' Undo.
+- Each place has one ending, so `#shire=01` is malformed. A refused link's ending leaves the address too. Share leaves out any `?` part of the address.
+- Going back to a listed handmade land doesn't move it. One that's forgotten while another tab is playing it is listed again when that tab changes its game.
 
 ## The code
 
@@ -96,8 +110,10 @@ The browser can still lose crowns if its storage is cleared, or is full until th
 |-|-|
 | rules/ | The rules and their claims, the navigator, the levels, and the values that are played and saved, with no vars or views |
 | picture/ | The drawing, which reads a game and never changes it |
-| play.stet, saved.stet, games.stet, wins.stet | The game in progress, and what's kept between visits |
+| workshop/ | The draft that's being edited, its views, and Survey and Play |
+| links.stet, share.stet | Opening a link, and giving one |
+| play.stet, saved.stet, games.stet, lands.stet, wins.stet | The game in progress, and what's kept between visits |
 | app.stet | The page, and the claims that cover every handler |
 | The rest | The views, the keys, swipes and sound |
 
-It uses Stet's look, icons, dialog, shortcuts, tooltips, extra/data_table and extra/gestures. It leaves out extra/undo, since a flight already records every position and the proofs are about that record. It also leaves out toasts, since a hint or a refusal has to stay until the position changes, and go the moment that it does. The unfinished lands are a plain list of buttons in one order, so they aren't a data_table. Games and wins aren't `storage.records`, since a page that has any can't be shown never to remove a win's file.
+It uses Stet's look, icons, dialog, shortcuts, toasts, tooltips, extra/data_table, extra/gestures, extra/sortable and extra/undo. A game's Undo isn't extra/undo, since a flight already records every position and the proofs are about that record. A hint or a refused wind isn't a toast, since it has to stay until the position changes, and go the moment that it does. The unfinished and handmade lands are plain lists of buttons in one order, so they aren't a data_table. The workshop's map has two axes, so it doesn't use list_keys. Games and wins aren't `storage.records`, since a page that has any can't be shown never to remove a win's file.
