@@ -29,6 +29,8 @@ task take_up_game { saved.keep_in_tab(@visit) }
 
 // Returns false, and changes nothing, if it's a handmade land whose bill can't be lowered.
 pub fn go_to(chosen: Place) -> ignorable Bool {
+  claim never uses games.write
+
   arrive(if chosen == @place { @visit } else { Visit.begin(chosen) else return false })
   true
 }
