@@ -90,3 +90,8 @@ test "a copy of the longest shire surveys as it does, and so does a far larger s
   travel(tab, "12. The Great Audit")
   expect account(tab) == [23, 3, 9]
 }
+
+test "random clicks and keys in the workshop break nothing" {
+  set_time_limit(180s)
+  open_on_duck_pond().run_random_steps(60)
+}
