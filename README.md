@@ -34,11 +34,18 @@ Share copies the link of the place being played, and shows it. A link is the pag
 
 Opening a link is like choosing its place in the atlas, and the ending then leaves the address. One that's malformed, out of range, cut short or not sound is refused, and changes nothing. Other endings are ignored. No drawing and no link changes an unfinished game or takes a crown away.
 
+While the game has a wind and isn't paid, Share also offers With my winds, which is off each time that Share opens. It adds `&winds=` and the game's winds, first to last, as the capitals N, E, S and W: `#shire=12&winds=SWES`. That link opens its place with those winds called. They count as days used and not as a hint, and can be undone. It's refused whole if its place would be, if `&winds=` is followed by nothing or by anything else, or if a wind would carry an island off the map, come after tax day or pay the bill.
+
+**If the place already has an unfinished game, that game stays,** since no link may change one. The link opens the place as a plain link would. Unless that shows the same winds, the page then asks whether to keep the game or restart it with the link's winds. Otherwise the link's position becomes the place's unfinished game.
+
+At 844x390 the workshop's whole map is in sight together with a one-line answer from Survey.
+
 ## What the owner has settled
 
 - Restart is final, and forgives a hint.
 - Every date and seed keeps the land that it has, even with fewer than two spare days.
 - A tune that has begun plays out after Mute.
+- The choices below about names, links and the workshop's Undo stand. So does the pause of a second or two on the heaviest handmade lands.
 
 ## The rules that it keeps
 
