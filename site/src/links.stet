@@ -20,8 +20,9 @@ fn open(address: Str) {
   (page, some(ending)) = address.cut('#') else return
   match link_of(ending) {
     :other => return
-    :broken => refuse("It's mistyped, cut short or out of range, or its land isn't sound.")
-    :to(place) => if not atlas.choose(place) {
+    :broken | :to(_, [_, ..]) =>
+      refuse("It's mistyped, cut short or out of range, or its land isn't sound.")
+    :to(place, _) => if not atlas.choose(place) {
       refuse("Its land isn't sound, since no winds can lower the bill by tax day.")
     }
   }

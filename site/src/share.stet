@@ -11,7 +11,7 @@ var is_copied = false
 action share() {
   restart if running
 
-  @link = "{window.origin}{window.location.pathname}#{ending_for(play.place)}"
+  @link = "{window.origin}{window.location.pathname}#{ending_for(play.place, [])}"
   @is_shown = true
   @is_copied = false
   @is_copied = await Clipboard.write(@link)
