@@ -80,9 +80,9 @@ view Masthead() {
   var shows_help = false
   live mute_label = if saved.is_muted { "Unmute" } else { "Mute" }
 
-  // A link can change the place while the rules are open.
+  // A link can change the place or the game while the rules are open.
   task uncover_place {
-    restart on play.place
+    restart on play.place, play.game
 
     @shows_help = false
   }

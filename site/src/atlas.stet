@@ -20,14 +20,9 @@ import ./workshop/workshop
 pub var is_open = false
 
 pub fn open() { @is_open = true }
+pub fn close() { @is_open = false }
 
-// Returns false, and changes nothing, if the place can't be played.
-pub fn choose(place: Place) -> ignorable Bool {
-  if not play.go_to(place) { return false }
-  @is_open = false
-  workshop.close()
-  true
-}
+fn choose(place: Place) { if play.go_to(place) { close() } }
 
 fn make_a_land() {
   @is_open = false

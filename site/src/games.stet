@@ -52,6 +52,14 @@ pub fn keep(visit: Visit) {
   save(visit.place)
 }
 
+// Returns false, and saves nothing, if the place has an unfinished game.
+pub fn keep_if_vacant(visit: Visit) -> Bool {
+  read(key_of(visit.place))
+  if not @shelf.keep_if_vacant(visit) { return false }
+  save(visit.place)
+  true
+}
+
 pub fn forget(place: Place) {
   read(key_of(place))
   @shelf.forget(place)

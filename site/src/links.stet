@@ -3,8 +3,12 @@ import router
 import widgets/toasts
 import ./atlas
 import ./games
+import ./play
+import ./rules/grid { Wind }
 import ./rules/link { link_of }
+import ./rules/place { Place }
 import ./wins
+import ./workshop/workshop
 
 task follow_address {
   restart on router.url
@@ -14,20 +18,37 @@ task follow_address {
 
 fn open(address: Str) {
   // No link changes an unfinished game, or any crowns.
-  claim never uses games.write
+  claim never uses games.write except [games.keep_if_vacant]
   claim never uses wins.write
 
   (page, some(ending)) = address.cut('#') else return
   match link_of(ending) {
     :other => return
-    :broken | :to(_, [_, ..]) =>
-      refuse("It's mistyped, cut short or out of range, or its land isn't sound.")
-    :to(place, _) => if not atlas.choose(place) {
-      refuse("Its land isn't sound, since no winds can lower the bill by tax day.")
-    }
+    :broken => refuse("It's mistyped, cut short or out of range, or its land isn't sound.")
+    :to(place, winds) => go_to(place, winds)
   }
 
   router.replace(Href.on_this_site(page) else "/")
+}
+
+fn go_to(place: Place, winds: List<Wind>) {
+  there = play.visit_to(place) else {
+    refuse("Its land isn't sound, since no winds can lower the bill by tax day.")
+    return
+  }
+
+  sent = there.with_winds(winds)
+  if sent is none and not winds.is_empty() {
+    refuse(
+      "One of its winds would carry an island off the map, come after tax day or pay the bill."
+    )
+    return
+  }
+
+  play.arrive(there)
+  atlas.close()
+  workshop.close()
+  if sent is some(visit) { play.receive(visit) }
 }
 
 fn refuse(reason: Str) {

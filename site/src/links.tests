@@ -1,8 +1,13 @@
-import test_tabs { BrowserTab, css, open_blank_tab, role, wait }
-import ./player { account, blow, follow, heading, in_atlas, news, open_at, open_game, travel }
+import test_tabs { BrowserTab, TabStorageArea, css, open_blank_tab, role, wait }
+import ./player {
+  account, blow, follow, handmade_lands, heading, in_atlas, news, open_at, open_game, total_crowns,
+  travel,
+}
 import ./rules/samples { duck_pond_code, hopeless_code }
 
 with test_tabs
+
+const first_key = `shadow-tax.game/{"shire":0}`
 
 test "a link opens its place in a new tab, and its ending leaves the address" {
   set_time_limit(120s)
@@ -82,4 +87,118 @@ test "a link doesn't lose a game that only an earlier release's bookmark has" {
   tab.visit("/#shire=12")
   tab.set_frame_rate(5)
   expect account(tab) == [20, 3, 13] and in_atlas(tab, ".days-left") == ["7 days left"]
+}
+
+test "a link's winds outlast a reload, and can be undone back to the start" {
+  tab = open_at("/#shire=12&winds=SWES")
+  expect account(tab) == [23, 3, 9] and tab.address() == "/"
+  tab.reload()
+  expect account(tab) == [23, 3, 9]
+  for figures in [[21, 3, 10], [10, 3, 11], [19, 3, 12], [20, 3, 13]] {
+    tab.click("Undo")
+    expect account(tab) == figures
+  }
+}
+
+test "a link's winds count as days used, and not as a hint" {
+  tab = open_at("/#shire=2&winds=NE")
+  expect account(tab) == [9, 0, 4]
+  blow(tab, "ES")
+  expect tab.texts(css(".verdict p")) == ["You took 4 days, with no hints. The navigator took 4."]
+  expect tab.count(css(".verdict .won")) == 3
+
+  // A game that's paid isn't unfinished, and its crowns stay.
+  follow(tab, "shire=2&winds=N")
+  expect account(tab) == [7, 0, 5] and total_crowns(tab) == "3 of 36 crowns"
+}
+
+test "a link's position shows through any dialog, and is then its place's unfinished game" {
+  set_time_limit(120s)
+  tab = open_game()
+  tab.click(role(:button, each("How to play", "Atlas")))
+  follow(tab, "shire=1&winds=EE")
+  expect account(tab) == [18, 0, 6] and tab.count(css("dialog")) == 0
+  expect account(open_game()) == [18, 0, 6]
+  travel(tab, "2. Horseshoe Lake")
+  expect in_atlas(tab, ".days-left") == ["6 days left"]
+  travel(tab, "1. A Fair Wind")
+  expect account(tab) == [18, 0, 6]
+}
+
+test "a link is refused whole if its place or any of its winds is" {
+  set_time_limit(180s)
+  tab = open_game()
+  travel(tab, "2. Horseshoe Lake")
+  blow(tab, "N")
+  stored = storage_of(tab)
+  endings: List<Text> = [
+    "shire=13&winds=E",
+    "shire=1&winds=",
+    "shire=1&winds=e",
+    "shire=1&winds=EX",
+    "shire=1&winds=WW",
+    "shire=1&winds=EWEWEWEWE",
+    "shire=1&winds=EEEENN",
+    "shire=1&winds=EEEENNS",
+    "shire=2&winds=NEES",
+    "land={duck_pond_code}&winds=WW",
+    "land={hopeless_code()}&winds=E",
+  ]
+  for ending in endings {
+    follow(tab, ending)
+    expect tab.has_text(css(".toast"), "That link can't be opened.")
+    expect account(tab) == [7, 0, 5] and storage_of(tab) == stored and tab.address() == "/"
+    tab.click("Dismiss")
+    wait(1s)
+  }
+
+  expect handmade_lands(tab).is_empty()
+}
+
+test "a link's winds don't change an unfinished game, even after a reload" {
+  set_time_limit(180s)
+  (key, figures) = each(("right", [20, 0, 7]), ("h", [24, 0, 8]))
+  tab = open_game()
+  tab.press(key)
+  kept = tab.stored(:local, first_key)
+  if each(true, false) { travel(tab, "2. Horseshoe Lake") }
+  follow(tab, "shire=1&winds=EE")
+  expect account(tab) == figures
+  tab.reload()
+  expect account(tab) == figures and kept is not none and tab.stored(:local, first_key) == kept
+}
+
+test "nor do they change one that only this tab has, or only another" {
+  set_time_limit(120s)
+  (first, second) = (open_game(), open_game())
+  blow(second, "E")
+  kept = second.stored(:local, first_key)
+  follow(first, "shire=1&winds=EE")
+  expect account(first) == [24, 0, 8] and first.stored(:local, first_key) == kept
+
+  third = open_game()
+  third.press("r")
+  expect in_atlas(third, ".days-left").is_empty()
+  follow(second, "shire=1&winds=EE")
+  expect account(second) == [20, 0, 7]
+}
+
+test "nor one that only an earlier release's bookmark has" {
+  (area, key) = each(
+    (TabStorageArea.local, "shadow-tax.bookmark"),
+    (TabStorageArea.session, "shadow-tax.tab-bookmark"),
+  )
+  tab = open_blank_tab()
+  tab.store(area, key, `{"place":{"shire":0},"winds":["east"]}`)
+  tab.visit("/#shire=1&winds=EE")
+  expect account(tab) == [20, 0, 7]
+}
+
+test "a link to my own winds doesn't forgive my hint" {
+  tab = open_game()
+  blow(tab, "EEEEN")
+  tab.press("h")
+  follow(tab, "shire=1&winds=EEEEN")
+  blow(tab, "N")
+  expect tab.count(css(".verdict .won")) == 2
 }

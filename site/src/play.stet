@@ -31,8 +31,13 @@ task take_up_game { saved.keep_in_tab(@visit) }
 pub fn go_to(chosen: Place) -> ignorable Bool {
   claim never uses games.write
 
-  arrive(if chosen == @place { @visit } else { Visit.begin(chosen) else return false })
+  arrive(visit_to(chosen) else return false)
   true
+}
+
+// The place that's being played needs no search.
+pub fn visit_to(chosen: Place) -> Visit? {
+  if chosen == @place { @visit } else { Visit.begin(chosen) }
 }
 
 // Goes to the place of a visit that has been begun, and takes up that place's own game.
@@ -46,6 +51,17 @@ pub fn arrive(there: Visit) {
   @visit = next
   @notice = none
   saved.keep_as_latest(@visit)
+}
+
+// Takes up the game that a link gave, once the tab has arrived at its place. Returns false, and
+// changes nothing, if that would replace an unfinished game, whether the tab's or the place's.
+pub fn receive(sent: Visit) -> ignorable Bool {
+  if sent.game == @game { return true }
+  if @visit.bookmark().is_begun() or not games.keep_if_vacant(sent) { return false }
+  @visit = sent
+  @notice = none
+  saved.keep_as_latest(@visit)
+  true
 }
 
 pub fn call(wind: Wind) {

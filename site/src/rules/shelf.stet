@@ -79,6 +79,21 @@ pub fn Shelf.keep(edit self, visit: Visit) {
   }
 }
 
+// Keeps a game that a link gave. Returns false if its place has an unfinished one.
+pub fn Shelf.keep_if_vacant(edit self, visit: Visit) -> Bool {
+  claim result == ((old self).bookmark_at(visit.place) == Bookmark { place: visit.place })
+  claim if result { @bookmark_at(visit.place) == to_keep(visit) } else { identical(self, old self) }
+
+  // No unfinished game is changed, wherever it is.
+  claim every place, entry in old @entries {
+    if entry.bookmark.is_begun() { @entries.get(place) == entry }
+  }
+
+  if @bookmark_at(visit.place).is_begun() { return false }
+  @keep(visit)
+  true
+}
+
 pub fn Shelf.forget(edit self, place: Place) {
   claim @bookmark_at(place) == Bookmark { place }
   claim @entries.get(place) is some(entry)

@@ -101,6 +101,33 @@ pub fn Visit.after_choosing(self, there: Visit, kept: Bookmark) -> Visit {
   if kept.place == @place and @game.outcome() != :paid { self } else { there.with_game(kept) }
 }
 
+// Whether a link may hold this game's winds.
+pub fn Visit.can_send_winds(self) -> Bool {
+  claim result == (@game.days_used() > 0 and @game.bill() > @game.puzzle.treasury)
+
+  @game.days_used() > 0 and @game.outcome() != :paid
+}
+
+// The game that a link's winds give at this place. It's none if any is refused, or pays the bill.
+pub fn Visit.with_winds(self, winds: List<Wind>) -> Visit? {
+  claim if result is some(sent) {
+    sent.bookmark() == Bookmark { place: @place, winds, had_hint: false } and sent.can_send_winds()
+  }
+
+  sent = @with_game(Bookmark { place: @place, winds })
+  if sent.game.days_used() == winds.size and sent.can_send_winds() { sent } else { none }
+}
+
+// Whatever the friend has played there, a game's winds give them just that game, with no hint.
+pub proof fn winds_give_it_back(mine: Visit, there: Visit) {
+  require mine.can_send_winds() and there.place == mine.place
+  claim if there.with_winds(mine.game.flight.winds) returns found {
+    found is some(sent) and sent.game == mine.game and not sent.had_hint
+  }
+
+  resumes_exactly(mine.game)
+}
+
 pub fn Visit.crowns(self) -> Crowns { @game.crowns(@had_hint) }
 
 // Returns false, and spends no day, if the wind can't be called.
