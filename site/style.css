@@ -81,7 +81,7 @@ body { margin: 0; background: var(--parchment); }
 
 dialog { background: var(--parchment); color: var(--ink); }
 dialog header { display: flex; gap: 1rem; align-items: center; }
-dialog h2 { flex: 1; margin: 0; font-size: 1.5rem; }
+dialog header h2 { flex: 1; margin: 0; font-size: 1.5rem; }
 
 /* A toast goes in the sky, where it covers no control. */
 .toasts { --toasts-inset: 0.7rem 22.7rem auto auto; }

@@ -1,4 +1,5 @@
 import icons { Icon }
+import widgets/dialog
 import widgets/toasts
 import widgets/tooltips
 import ./account { Account }
@@ -48,6 +49,9 @@ claim never uses Storage.set except [
 // The wins are files, and the one function that writes a file is proved to change or remove none.
 claim never uses Storage.set_file except [wins.write]
 
+// A link's winds replace an unfinished game only if the player has said so.
+claim before play.restart_with(_) { dialog.confirm returned true }
+
 view Page() {
   <main class="game light" on.keydown={keys.press(event)}>
     <Masthead/>
@@ -71,6 +75,7 @@ view Page() {
     </div>
     if atlas.is_open { <Atlas/> }
     if workshop.is_open { <Workshop/> }
+    <dialog.ConfirmDialog/>
     <toasts.ToastList/>
     <tooltips.Tooltips/>
   </main>

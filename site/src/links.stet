@@ -1,5 +1,6 @@
 // Opens the link that the page's address ends with.
 import router
+import widgets/dialog
 import widgets/toasts
 import ./atlas
 import ./games
@@ -7,6 +8,7 @@ import ./play
 import ./rules/grid { Wind }
 import ./rules/link { link_of }
 import ./rules/place { Place }
+import ./rules/visit { Visit }
 import ./wins
 import ./workshop/workshop
 
@@ -17,8 +19,8 @@ task follow_address {
 }
 
 fn open(address: Str) {
-  // No link changes an unfinished game, or any crowns.
-  claim never uses games.write except [games.keep_if_vacant]
+  // No link changes an unfinished game, or any crowns. Only the player can choose to restart.
+  claim never uses games.write except [games.keep_if_vacant, play.restart_with]
   claim never uses wins.write
 
   (page, some(ending)) = address.cut('#') else return
@@ -45,10 +47,24 @@ fn go_to(place: Place, winds: List<Wind>) {
     return
   }
 
+  offer.stop()
   play.arrive(there)
   atlas.close()
   workshop.close()
-  if sent is some(visit) { play.receive(visit) }
+  if sent is some(visit) and not play.receive(visit) { offer(visit) }
+}
+
+action offer(sent: Visit) {
+  restart if running
+
+  wants_restart = await dialog.confirm(
+    "Give up your game?",
+    detail: "You have an unfinished game here, and the link has other winds. A land keeps only one game.",
+    accept: "Use the link's",
+    decline: "Keep mine",
+    is_destructive: true,
+  )
+  if wants_restart { play.restart_with(sent) }
 }
 
 fn refuse(reason: Str) {

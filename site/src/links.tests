@@ -7,6 +7,7 @@ import ./rules/samples { duck_pond_code, hopeless_code }
 
 with test_tabs
 
+const question = "Give up your game?"
 const first_key = `shadow-tax.game/{"shire":0}`
 
 test "a link opens its place in a new tab, and its ending leaves the address" {
@@ -163,7 +164,7 @@ test "a link's winds don't change an unfinished game, even after a reload" {
   kept = tab.stored(:local, first_key)
   if each(true, false) { travel(tab, "2. Horseshoe Lake") }
   follow(tab, "shire=1&winds=EE")
-  expect account(tab) == figures
+  expect account(tab) == figures and tab.is_visible(question)
   tab.reload()
   expect account(tab) == figures and kept is not none and tab.stored(:local, first_key) == kept
 }
@@ -199,6 +200,44 @@ test "a link to my own winds doesn't forgive my hint" {
   blow(tab, "EEEEN")
   tab.press("h")
   follow(tab, "shire=1&winds=EEEEN")
+  expect not tab.is_visible(question)
   blow(tab, "N")
   expect tab.count(css(".verdict .won")) == 2
+}
+
+test "an unfinished game is given up for a link's winds only if the player says so" {
+  set_time_limit(180s)
+  tab = open_game()
+  blow(tab, "E")
+  tab.press("h")
+  for key in ["escape", "enter"] {
+    follow(tab, "shire=1&winds=EEEEN")
+    blow(tab, "E")
+    expect tab.is_focused("Keep mine")
+    tab.press(key)
+    expect account(tab) == [20, 0, 7] and not tab.is_visible(question)
+  }
+
+  follow(tab, "shire=1&winds=EEEEN")
+  tab.click("Use the link's")
+  expect tab.count(css(".urgent")) == 0 and in_atlas(tab, ".days-left") == ["3 days left"]
+  tab.reload()
+  blow(tab, "N")
+  expect tab.texts(css(".verdict p")) == ["You took 6 days, with no hints. The navigator took 6."]
+}
+
+test "the question goes with the next link, and the game stays" {
+  set_time_limit(120s)
+  tab = open_game()
+  blow(tab, "E")
+  for (ending, days_left) in [("shire=1&winds=WW", 7), ("shire=2", 6)] {
+    follow(tab, "shire=1&winds=EEE")
+    follow(tab, ending)
+    expect account(tab)[2] == days_left and not tab.is_visible(question)
+  }
+
+  for winds in ["EEE", "EE"] { follow(tab, "shire=1&winds={winds}") }
+
+  tab.click("Use the link's")
+  expect account(tab) == [18, 0, 6] and not tab.is_visible(question)
 }

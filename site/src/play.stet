@@ -55,13 +55,21 @@ pub fn arrive(there: Visit) {
 
 // Takes up the game that a link gave, once the tab has arrived at its place. Returns false, and
 // changes nothing, if that would replace an unfinished game, whether the tab's or the place's.
-pub fn receive(sent: Visit) -> ignorable Bool {
+pub fn receive(sent: Visit) -> Bool {
   if sent.game == @game { return true }
   if @visit.bookmark().is_begun() or not games.keep_if_vacant(sent) { return false }
   @visit = sent
   @notice = none
   saved.keep_as_latest(@visit)
   true
+}
+
+// Like Restart, this is final.
+pub fn restart_with(sent: Visit) {
+  @visit = sent
+  @notice = none
+  games.keep(@visit)
+  saved.keep_as_latest(@visit)
 }
 
 pub fn call(wind: Wind) {
