@@ -104,3 +104,20 @@ test "they stay in sight under the widest name, and while its link is shown" {
     expect_all_in_sight(tab, phone, ".wind, .shared")
   }
 }
+
+test "they stay in sight while a link with winds is shown" {
+  set_time_limit(180s)
+  phone = each(phones)
+  tab = open_on(phone, true)
+  travel(tab, "12. The Great Audit")
+  for (winds, helm) in [("SWES", ".wind"), ("SWESNSNSNSNSN", ".overdue")] {
+    tab.press("r")
+    blow(tab, winds)
+    wait(500ms)
+    tab.tap(role(:button, "Share"))
+    tab.tap(role(:checkbox, "With my winds"))
+    expect tab.value("Link").ends_with("#shire=12&winds={winds}")
+    expect_all_in_sight(tab, phone, "{helm}, .shared")
+    expect_all_in_sight(tab, phone, "{helm}, .shared :is(p, label, button), .shared > input")
+  }
+}

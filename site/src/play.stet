@@ -22,6 +22,7 @@ pub live level = @visit.level
 pub live game = @visit.game
 pub live had_hint = @visit.had_hint
 pub live outcome = @game.outcome()
+pub live can_send_winds = @visit.can_send_winds()
 pub live crowns = @visit.crowns()
 
 // The game is this tab's from the start, even if another tab plays before this one does.

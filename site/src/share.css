@@ -13,5 +13,12 @@
   background: var(--parchment);
 }
 
-p { grid-column: 1 / -1; margin: 0; color: var(--faded-ink); font-size: 0.82rem; line-height: 1.25; }
-input { width: 100%; }
+header { grid-column: 1 / -1; display: flex; align-items: center; justify-content: space-between; }
+p, label { margin: 0; font-size: 0.82rem; line-height: 1.25; }
+p { color: var(--faded-ink); }
+label { display: flex; gap: 0.35rem; align-items: center; min-height: 1.5rem; white-space: nowrap; }
+label input { margin: 0; }
+.shared > input { width: 100%; }
+
+/* A link that doesn't fit loses its start instead of its winds. */
+.has-winds { direction: rtl; text-align: left; }

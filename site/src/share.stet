@@ -1,4 +1,5 @@
-// Share, which copies the link of the place being played, and shows it in place of the brief.
+// Share, which copies the link of the place being played, with the game's winds if they're wanted,
+// and shows it in place of the brief.
 import browser
 import icons { Icon }
 import ./play
@@ -6,12 +7,15 @@ import ./rules/link { ending_for }
 
 var link = ""
 var is_shown = false
+var has_winds = false
 var is_copied = false
 
-action share() {
+action share(with_winds: Bool) {
   restart if running
 
-  @link = "{window.origin}{window.location.pathname}#{ending_for(play.place, [])}"
+  ending = ending_for(play.place, if with_winds { play.game.flight.winds } else { [] })
+  @link = "{window.origin}{window.location.pathname}#{ending}"
+  @has_winds = with_winds
   @is_shown = true
   @is_copied = false
   @is_copied = await Clipboard.write(@link)
@@ -25,7 +29,7 @@ task make_way {
 }
 
 pub view ShareButton() {
-  <button class="ghost small icon" aria-label="Share" data-tip="Share" on.click={share()}>
+  <button class="ghost small icon" aria-label="Share" data-tip="Share" on.click={share(false)}>
     <Icon name={icons.share_2}/>
   </button>
 }
@@ -33,11 +37,20 @@ pub view ShareButton() {
 pub view SharedLink() {
   if @is_shown {
     <section class="shared">
-      <p role="status">
-        if @is_copied { "The link has been copied." } else { "Copy this link." }
-      </p>
+      <header>
+        <p role="status">
+          if @is_copied { "The link has been copied." } else { "Copy this link." }
+        </p>
+        if play.can_send_winds {
+          <label>
+            <input type="checkbox" checked={@has_winds} on.change={share(checked)}/>
+            "With my winds"
+          </label>
+        }
+      </header>
       <input
         aria-label="Link"
+        class.has-winds={@has_winds}
         on.keydown={event.stop_propagation()}
         readonly
         value={@link}

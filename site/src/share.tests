@@ -1,8 +1,12 @@
 import test_tabs { BrowserTab, css, role }
-import ./player { account, blow, heading, open_at, open_game, shared_ending, travel }
+import ./player {
+  account, blow, follow, heading, open_at, open_game, shared_ending, tab_to, travel,
+}
 import ./rules/samples { duck_pond_code }
 
 with test_tabs
+
+const choice = "With my winds"
 
 test "Share copies and shows a link that names the place alone, and opens it in another browser" {
   set_time_limit(180s)
@@ -40,4 +44,85 @@ test "an arrow key in the link calls no wind" {
   expect shared_ending(tab) == "shire=1"
   tab.press_in("Link", "right")
   expect account(tab) == [24, 0, 8]
+}
+
+// The ending of the link that's shown, which has to be the one that was copied too.
+fn ending_in(tab: BrowserTab) -> Text {
+  shown = tab.value("Link")
+  expect tab.copied() == shown and tab.is_visible("The link has been copied.")
+  shown.cut('#').1 else panic("the link has no ending")
+}
+
+fn share_with_winds(tab: BrowserTab) -> Text {
+  tab.click(role(:button, "Share"))
+  tab.click(role(:checkbox, choice))
+  ending_in(tab)
+}
+
+test "With my winds adds those that weren't undone, and takes them off again" {
+  set_time_limit(120s)
+  tab = open_at("/#shire=12")
+  blow(tab, "SWESN")
+  tab.click("Undo")
+  tab.click(role(:button, "Share"))
+  expect ending_in(tab) == "shire=12"
+  tab.click(role(:checkbox, choice))
+  ending = ending_in(tab)
+  expect ending == "shire=12&winds=SWES"
+  tab.click(role(:checkbox, choice))
+  expect ending_in(tab) == "shire=12"
+  expect account(open_at("/#{ending}", browser: "friend")) == [23, 3, 9]
+}
+
+test "it's offered only while the game has a wind and isn't paid, and is off each time" {
+  set_time_limit(120s)
+  tab = open_game()
+  tab.press("h")
+  expect shared_ending(tab) == "shire=1" and not tab.is_visible(choice)
+  blow(tab, "EEEEN")
+  expect share_with_winds(tab) == "shire=1&winds=EEEEN" and tab.is_checked(choice)
+  if each(true, false) { tab.click("Hide the link") }
+  expect shared_ending(tab) == "shire=1" and not tab.is_checked(choice)
+  blow(tab, "N")
+  expect shared_ending(tab) == "shire=1" and not tab.is_visible(choice)
+}
+
+test "a friend gets the position in each other kind of place, and can send it on" {
+  set_time_limit(180s)
+  tab = open_at("/#land={duck_pond_code}")
+  blow(tab, "ES")
+  pond = share_with_winds(tab)
+  expect pond == "land={duck_pond_code}&winds=ES"
+
+  friend = open_at("/#{pond}", browser: "friend")
+  expect account(friend) == [8, 1, 6]
+  blow(friend, "NEEE")
+  expect friend.is_visible("Paid in full!")
+  for (ending, title, figures) in [
+    ("uncharted=999999999&winds=ES", "Thistlemere", [21, 2, 6]),
+    ("day=2027-03-01&winds=SNW", "Pennyfen", [37, 1, 7]),
+  ] {
+    follow(friend, ending)
+    expect heading(friend)[0] == title and account(friend) == figures
+    expect share_with_winds(friend) == ending
+  }
+}
+
+test "a position on tax day can be sent" {
+  tab = open_at("/#shire=1&winds=EWEWEWEW")
+  expect tab.is_visible("It's tax day") and account(tab) == [24, 0, 0]
+  expect share_with_winds(tab) == "shire=1&winds=EWEWEWEW"
+  tab.click("Undo")
+  expect account(tab) == [20, 0, 1]
+}
+
+test "the keyboard can turn it on, and then play on" {
+  tab = open_game()
+  blow(tab, "E")
+  tab.click(role(:button, "Share"))
+  tab_to(tab, role(:checkbox, choice))
+  tab.press("space")
+  expect ending_in(tab) == "shire=1&winds=E"
+  blow(tab, "EE")
+  expect account(tab)[2] == 5
 }
