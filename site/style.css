@@ -89,3 +89,8 @@ dialog header h2 { flex: 1; margin: 0; font-size: 1.5rem; }
 @media (max-width: 760px), (orientation: portrait) {
   .toasts { --toasts-inset: 7.8rem 1rem auto auto; }
 }
+
+/* Held sideways, a phone has little sky beside the roster. */
+@media (min-width: 761px) and (max-height: 36rem) {
+  .toasts { max-width: 18.5rem; }
+}

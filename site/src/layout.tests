@@ -121,3 +121,14 @@ test "they stay in sight while a link with winds is shown" {
     expect_all_in_sight(tab, phone, "{helm}, .shared :is(p, label, button), .shared > input")
   }
 }
+
+// The last shire has the widest roster.
+test "a refused link's notice covers none of them" {
+  set_time_limit(120s)
+  phone = each(phones)
+  tab = open_on(phone, true)
+  follow(tab, "shire=12&winds=SWES")
+  follow(tab, each("shire=13", "shire=1&winds=WW"))
+  expect tab.count(css(".toast")) == 1
+  expect_all_in_sight(tab, phone, ".wind, .toast")
+}
