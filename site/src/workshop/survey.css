@@ -12,3 +12,10 @@ p { margin: 0; }
 @media (min-width: 761px) and (min-height: 36.1rem) {
   .report { min-height: calc(1lh + 0.2rem); }
 }
+
+/* On a phone held sideways, it goes beside the buttons, so that it takes no room from the map. */
+@media (min-width: 761px) and (max-height: 36rem) {
+  .starting-bill { flex: none; order: -1; margin-right: 0.6rem; }
+  .report { flex: 1; }
+  .report p { padding-bottom: 0; }
+}

@@ -1,4 +1,4 @@
-import test_tabs { css, wait }
+import test_tabs { BrowserTab, css, open_blank_tab, wait }
 import ../player { account, blow, handmade_lands, heading, open_game, travel }
 import ./drafter {
   apply, ask, enter, open_on_duck_pond, open_workshop, raise, report, summary, undo,
@@ -89,6 +89,47 @@ test "a copy of the longest shire surveys as it does, and so does a far larger s
   expect tab.is_visible("Paid in full!")
   travel(tab, "12. The Great Audit")
   expect account(tab) == [23, 3, 9]
+}
+
+fn expect_in_sight_sideways(tab: BrowserTab) {
+  // Whatever is outside the bench has been scrolled away.
+  bench = tab.bounding_box(css(".bench"))
+  for box in tab.bounding_boxes(css(".tools label, .fields, .tip")) {
+    expect box.y >= bench.y and box.y + box.height <= bench.y + bench.height
+  }
+
+  boxes = tab.bounding_boxes(css(".tools label, .fields, .tip, .survey p, .survey button"))
+  for i, box in boxes {
+    expect box.x >= 0.0 and box.x + box.width <= 844.0 and box.y + box.height <= 390.0
+    expect not boxes[..i].any(other => other.overlaps(box))
+  }
+}
+
+test "a phone held sideways shows the tools, the whole map, an answer, Survey and Play together" {
+  set_time_limit(180s)
+  tab = open_blank_tab()
+  if each(true, false) { tab.add_touch_screen() }
+  tab.visit("/#shire=12")
+  tab.set_frame_rate(2)
+  tab.resize(844, 390)
+  enter(tab)
+  tab.click("Copy the land being played")
+  map = tab.bounding_box(css(".fields"))
+  expect ask(tab, "Survey") == ["The treasury is 3, and the navigator takes 11 days."]
+  expect_in_sight_sideways(tab)
+  expect tab.bounding_box(css(".fields")) == map and map.width >= 324.0
+
+  // This is the longest answer.
+  tab.click("Start blank")
+  tab.type("Name", "Crags")
+  for name in ["A1", "I7"] {
+    tab.click("Add an island")
+    apply(tab, "Squares", name)
+  }
+
+  expect ask(tab, "Survey")
+    == ["Island 2 (Crag) has no sail, and nor has a higher one. Only one island can be the Crag."]
+  expect_in_sight_sideways(tab)
 }
 
 test "random clicks and keys in the workshop break nothing" {

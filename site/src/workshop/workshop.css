@@ -56,3 +56,19 @@
   .bench { grid-template-columns: minmax(0, 1fr); }
   .board { width: 100%; }
 }
+
+/* On a phone held sideways, the tools go beside the map, and both stay put as the rest scrolls. */
+@media (min-width: 761px) and (max-height: 36rem) {
+  .board {
+    position: sticky;
+    top: 0;
+    display: grid;
+    grid-template: "tools easel" auto "tip easel" 1fr / 7rem minmax(0, 1fr);
+    align-items: start;
+    align-self: start;
+    width: min(100%, 8rem + (100dvh - 8.5rem) * 9 / 7);
+  }
+
+  .board > :global(.easel) { grid-area: easel; }
+  .tools { grid-auto-flow: row; grid-template-columns: 1fr 1fr; }
+}
