@@ -49,8 +49,8 @@ claim never uses Storage.set except [
 // The wins are files, and the one function that writes a file is proved to change or remove none.
 claim never uses Storage.set_file except [wins.write]
 
-// A link's winds replace an unfinished game only if the player has said so.
-claim before play.restart_with(_) { dialog.confirm returned true }
+// A link's winds replace an unfinished game only by way of `links.offer`, which asks first.
+claim never uses play.restart_with except [links.offer]
 
 view Page() {
   <main class="game light" on.keydown={keys.press(event)}>

@@ -22,7 +22,9 @@ pub var is_open = false
 pub fn open() { @is_open = true }
 pub fn close() { @is_open = false }
 
-fn choose(place: Place) { if play.go_to(place) { close() } }
+fn choose(place: Place) {
+  if play.go_to(place) { close() }
+}
 
 fn make_a_land() {
   @is_open = false

@@ -28,8 +28,14 @@ table letter_of(wind: Wind) -> Ascii {
 }
 
 fn letters_of(winds: [Wind]) -> Text {
+  claim result.bytes == winds.map(wind => letter_of(wind))
+
   var letters = ""
-  for wind in winds { letters.push(letter_of(wind)) }
+  for day, wind in winds {
+    invariant letters.bytes == winds[..day].map(it => letter_of(it))
+
+    letters.push(letter_of(wind))
+  }
 
   letters
 }
@@ -40,6 +46,13 @@ pub fn link_of(ending: Str) -> Link {
   claim if result is :to(:uncharted(seed), _) { 0 <= seed <= 999_999_999 }
 
   (name, rest) = ending.cut('&')
+  link = plain_link_of(name)
+  :to(place, _) = link else return link
+  winds = winds_in(rest?.strip_prefix("winds=") else "")
+  if ending_for(place, winds) == ending { :to(place, winds) } else { :broken }
+}
+
+fn plain_link_of(name: Str) -> Link {
   (kind, some(value)) = name.cut('=') else return :other
   named: Place? = match kind {
     "shire" => shire_numbered(value)
@@ -49,20 +62,13 @@ pub fn link_of(ending: Str) -> Link {
     else => return :other
   }
 
-  place = named else return :broken
-  winds: List<Wind> = if rest is some(text) { winds_in(text) else return :broken } else { [] }
-  if ending_for(place, winds) == ending { :to(place, winds) } else { :broken }
+  if named is some(place) { :to(place, []) } else { :broken }
 }
 
-fn winds_in(text: Str) -> List<Wind>? {
-  letters = try text.strip_prefix("winds=")
-  var winds = List<Wind>()
-  for letter in letters.bytes {
-    winds.push(try Wind.all.first_where(wind => letter_of(wind) == letter))
-  }
+// It skips anything else, and then the ending isn't the one that `ending_for` gives.
+fn winds_in(letters: Str) -> List<Wind> { letters.bytes.filter_map(wind_lettered) }
 
-  winds
-}
+fn wind_lettered(letter: u8) -> Wind? { Wind.all.first_where(wind => letter_of(wind) == letter) }
 
 fn shire_numbered(text: Str) -> Place? {
   number = try text.to_int()
@@ -79,5 +85,23 @@ pub proof fn link_gives_it_back(place: Place, winds: List<Wind>) {
   require if place is :uncharted(seed) { 0 <= seed <= 999_999_999 }
   claim if link_of(ending_for(place, winds)) returns link { link == :to(place, winds) }
 
+  name_gives_it_back(place)
+  name_has_no_ampersand(place)
+  letters_give_them_back(winds)
+  cut_join(name_of(place), '&', "winds={letters_of(winds)}")
+}
+
+proof fn name_gives_it_back(place: Place) {
+  require if place is :uncharted(seed) { 0 <= seed <= 999_999_999 }
+  claim if plain_link_of(name_of(place)) returns link { link == :to(place, []) }
+
   if place is :handmade(design) { code_gives_it_back(design) }
+}
+
+proof fn name_has_no_ampersand(place: Place) {
+  claim if name_of(place) returns name { not name.has('&') }
+}
+
+proof fn letters_give_them_back(winds: List<Wind>) {
+  claim if letters_of(winds) returns letters { winds_in(letters) == winds }
 }
