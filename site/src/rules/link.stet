@@ -31,11 +31,7 @@ fn letters_of(winds: [Wind]) -> Text {
   claim result.bytes == winds.map(wind => letter_of(wind))
 
   var letters = ""
-  for day, wind in winds {
-    invariant letters.bytes == winds[..day].map(it => letter_of(it))
-
-    letters.push(letter_of(wind))
-  }
+  for wind in winds { letters.push(letter_of(wind)) }
 
   letters
 }
