@@ -36,7 +36,7 @@ Opening a link is like choosing its place in the atlas, and the ending then leav
 
 While the game has a wind and isn't paid, Share also offers With my winds, which is off each time that Share opens. It adds `&winds=` and the game's winds, first to last, as the capitals N, E, S and W: `#shire=12&winds=SWES`. That link opens its place with those winds called. They count as days used and not as a hint, and can be undone. It's refused whole if its place would be, if `&winds=` is followed by nothing or by anything else, or if a wind would carry an island off the map, come after tax day or pay the bill.
 
-**If the place already has an unfinished game, that game stays,** since no link may change one. The link opens the place as a plain link would. Unless that shows the same winds, the page then asks whether to keep the game or restart it with the link's winds. Otherwise the link's position becomes the place's unfinished game.
+**If the place already has an unfinished game, that game stays,** since no link may change one. The link opens the place as a plain link would. Unless that shows the same winds, the page then asks whether to keep the game or give it up for the link's. Where there's no such game, the link's position becomes the place's unfinished game.
 
 At 844x390 the workshop's whole map is in sight together with a one-line answer from Survey.
 
@@ -71,28 +71,30 @@ These are proved, for every call that returns.
 - No note starts while the page is muted, and only speaker.stet may use the browser's audio. That the button sets and remembers this is only tested.
 - A made-up land allows 8 to 10 days, starts on the map and in debt, and takes at least five winds. The generator checks each draft as it runs, and draws another until one passes.
 - **Every handmade land that can be played is sound,** whether it came from the workshop, a link or a bookmark, and its treasury is the navigator's lowest bill. A land is refused only if it breaks a rule of soundness, or its link isn't written just as Share would write it. Which reason is given, and for which island, is only tested.
-- **A link's ending gives back exactly the place that it was made for,** and no other ending gives that place. A handmade land's has at most 400 characters after `land=`. That those are plain, that one that's cut short is refused, and that Share and the address pass the ending on, are only tested.
+- **A link's ending gives back exactly the place and the winds that it was made for,** and no other ending gives those. A handmade land's has at most 400 characters after `land=`. That those are plain, that one that's cut short is refused, and that Share and the address pass the ending on, are only tested.
+- **The winds of a game that has any, and isn't paid, give a friend exactly that game,** with every wind to undo and no hint, whatever the friend has played there. Any other winds give no game at all, so a link can't leave the map, pass tax day or pay the bill. That Share puts in the game's own winds, and that the page shows and saves the game that they give, are only tested.
 - Two drawings are one place just if they have the same trimmed name, days and fields, and islands with the same squares and sails in the same order.
-- Opening a link, saving the draft, Survey and Play can't write a place's kept game or a win. That the workshop's keys don't reach the game behind it is only tested.
+- Opening a link can't write a win. It can keep a game in just two ways: one that changes no place's unfinished game, and one that only the question about giving up a game can reach. That this waits for a yes, and that a link leaves the tab's own unfinished game alone, are only tested.
+- Saving the draft, Survey and Play can't write a place's kept game or a win. That the workshop's keys don't reach the game behind it is only tested.
 - Adding a handmade land to the list puts it first if it's new, and moves no other. That the page adds each one that it goes to, saves the list, draws it, and drops just the land that's forgotten, is only tested.
 
 These are only tested.
 
 - The searches finish: the navigator's, the hints' and the generator's. The hints are followed to the end in every shire, from its start and from tax day, and in eight made-up lands. The navigator is also compared with trying every series of winds.
 - **A date or a seed always gives the same land,** which saved games and crowns depend on. The tests pin 31 dates, 30 seeds and the twelve shires by fingerprint, and two more lands field by field. Today's land changes at the player's own midnight.
-- **A link means the same in every release.** The tests pin the codes of two handmade lands, and an ending of each other kind.
-- The workshop's edits, Undo and the draft's saving, by mouse, by touch at 375x667 and by keyboard alone. An edit drops the survey, and calls off one that's under way.
+- **A link means the same in every release.** The tests pin the codes of two handmade lands, an ending of each other kind, each wind's letter, and a position in each kind of place.
+- The workshop's edits, Undo and the draft's saving, by mouse, by touch at 375x667 and by keyboard alone. An edit drops the survey, and calls off one that's under way. At 844x390 the tools, the whole map, an answer with one reason, Survey and Play are in sight together.
 - Each shire starts in debt. In forty made-up lands, the lake can be reached with two days to spare. Reading the maps and the islands' plans is tested by examples.
 - All that the page shows and saves. Tests read back the figures, the ledger, the crowns, the pixels of fields, shadows and sails, and the numerals on the coins. They play the whole campaign by keyboard, read what an earlier release saved, and compare the page with a model through random play and reloads, in one tab and in several.
 - A game that an earlier release saved is kept from the moment that the page opens, unless only its tab had it and its place has been played since. A game that can't be read takes no others with it, and one that can't be saved is reported, stays in its tab, and is tried again with the next change.
 - Crowns outlast the loss of the browser's latest texts, as in a crash, and one that can't be read takes no others with it.
 - A hundred unfinished lands, or a hundred handmade ones, are listed without a search for any of them.
 - A shaded field shows the color of each island over it and of no other, in stripes where there are several. Once the islands are at rest, no token touches a coin, however many share a field.
-- At 375x667 and 844x390, with or without a touch screen, the whole land, the account, the winds, Undo, Restart and Hint are in sight together in every shire, in a made-up land, and in a handmade one with a very wide name. So is a verdict, in place of the winds. Share's link and a refused link's notice cover none of them.
+- At 375x667 and 844x390, with or without a touch screen, the whole land, the account, the winds, Undo, Restart and Hint are in sight together in every shire, in a made-up land, and in a handmade one with a very wide name. So is a verdict, in place of the winds. Share's link, With my winds and a refused link's notice cover none of them.
 - A hint or a refusal stays in sight on a small screen, the keyboard can mark on the land whatever the pointer can, and the picture comes back if the browser wipes it.
 - Which tune each event rings. Nobody has listened to them, and the artwork was checked only by eye.
 
-The browser can still lose crowns if its storage is cleared, or is full until the page is closed. If it's killed, it can lose the last minute of play in unfinished games. Crowns from earlier releases are in one text, `shadow-tax.honors`, which is only read, and counts for nothing if it's damaged. A rollback to such a release shows only those, and loses none of the rest. A release from before handmade lands ignores them, and opens the first shire afresh in place of one.
+The browser can still lose crowns if its storage is cleared, or is full until the page is closed. If it's killed, it can lose the last minute of play in unfinished games. Crowns from earlier releases are in one text, `shadow-tax.honors`, which is only read, and counts for nothing if it's damaged. A rollback to such a release shows only those, and loses none of the rest. A release from before handmade lands ignores them, and opens the first shire afresh in place of one. One from before With my winds refuses a link that has them.
 
 The largest search that's been found for a handmade land has 117,951 arrangements, and takes a desktop about 1.3 seconds and 200 MB. Survey and Play run it on another thread, if the browser can start one. A link, the atlas, a reload and a hint run it on the page's own, which stands still meanwhile.
 
@@ -101,7 +103,7 @@ The largest search that's been found for a handmade land has 117,951 arrangement
 - The sun is straight overhead, and no two islands are at the same height.
 - A wind that would carry an island off the map can't be called, and costs no day. Stopping just that island would leave a sunlit sail standing still.
 - The bill is paid as soon as it fits. Undo is free, even on tax day.
-- Only a wind, an undo, a first hint or a restart changes a game, and that's what "last played" means. Forget is final.
+- Only a wind, an undo, a first hint, a restart or taking up a link's winds changes a game, and that's what "last played" means. Forget is final.
 - A daily land that's dated after today, as when the clock has been put back, is listed like an earlier one.
 - The treasury is the lowest bill that can be reached in time, and each shire allows two days more than that takes.
 - Three shires have the Crag, an island with no sail. It's billed and casts shade like any other.
@@ -109,6 +111,7 @@ The largest search that's been found for a handmade land has 117,951 arrangement
 - A blank draft has no name. The workshop offers only 1 to 13 days and five islands, and lets any other flaw be drawn. A sail stays where it was put, even if its square is removed.
 - A name that's typed in one go is one edit. All tabs share the draft, and an edit in one clears the others' Undo.
 - Each place has one ending, so `#shire=01` is malformed. A refused link's ending leaves the address too. Share leaves out any `?` part of the address.
+- Giving up a game for a link's winds is final, and forgives a hint, as Restart does. Escape, a reload or another link leaves the game as it is. A link with the very winds of the tab's game changes nothing, so a hint that was taken still counts.
 - Going back to a listed handmade land doesn't move it. One that's forgotten while another tab is playing it is listed again when that tab changes its game.
 
 ## The code
