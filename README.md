@@ -49,43 +49,60 @@ At 844x390 the workshop's whole map is in sight together with a one-line answer 
 
 ## The rules that it keeps
 
-These are proved, for every call that returns.
+### Proved
+
+Most proofs are about the game's rules, and not about the page around them. **That the page uses those rules rightly is only tested.** That covers passing on each press and each link, showing the answer, saving each change and nothing else, and reading it back in every tab. Where a line says that the page or a button *can't* do something, that's proved of the page itself. No proof says that a search finishes.
+
+Winds and bills:
 
 - **Which islands move is decided from the shadows before the wind.** An island whose sail had no higher island over it moves, whole, by exactly one square the wind's way. Every other island stays where it is. Once every sail is sunlit, every sail stays so.
 - **Each shaded field is billed exactly once, in whole coins.** The bill is the sum of the rates of the fields that have any island over them, and the charges for the five crops add up to it. A kingdom that shades no new field is never billed more, however many islands it has. The rates themselves are only tested.
-- **Every treasury is enough for an arrangement that the page has reached.** No level has a treasury written in it. A puzzle holds a flight of legal winds from its start, no longer than the days allowed, and its treasury is exactly the bill where that flight ends. A player who calls those winds wins.
+- **Every treasury is enough for an arrangement that the page has reached.** The navigator flies each land within its days, and the treasury is exactly the bill where that flight ends. A player who calls those winds wins.
 - **Nobody can beat the navigator.** No series of winds ends in a lower bill by tax day, or pays this one in fewer days.
 - **There's a hint until the bill is paid, and it's right.** If the bill can still be paid in time, the hint is the first wind of a shortest way to pay. If not, it's the fewest winds to undo before there's a way.
 - A game is won just when the bill fits, and never runs past tax day. A wind is refused only if the game is over or an island would leave the map, and then nothing changes. Otherwise it leads to the bill that was forecast.
-- **A wind's preview is what that wind then does.** It's drawn from the very kingdom that calling the wind leaves, and a wind that would be refused has none. Each of its tokens is on a sail's field, and is bright just if that sail would be sunlit. That it's drawn at all, and the pixels of its tokens and outline, are only tested.
-- A win earns a crown, another for being as quick as the navigator, and another for taking no hint. The page can only get a hint in the way that counts it.
-- **The game that the page holds is the puzzle of its place.** The place, its level and the game are one value, and no handler can make them disagree. That the views show that value, and which level each place has, are only tested.
-- **An unfinished game comes back exactly as it was left.** A game is unfinished if it has a wind or a hint and isn't paid, even on tax day. A change leaves its place with just that game if it's unfinished, or else with a fresh one, and alters no other place. Going there takes that game up, and writes over none. That the page notes every change and nothing else, reads the saved text back in every tab, and hands it to the next visit, is only tested.
-- The atlas's list has each unfinished game of an uncharted land or of another day's land once, last changed first, and nothing else. A game's name and days left are saved with it, and are the game's own. That the atlas draws them is only tested.
-- Forget leaves its place with a fresh game, alters no other, and can't write a win's file. That the button is for the land beside it, and that the land being played has none, is only tested.
-- Choosing the place that's being played goes back to the tab's own game, even on tax day, unless it has been won. That the atlas passes on the choice is only tested.
-- **A game's bookmark gives it back exactly,** with its place, its position, the winds to undo and whether a hint was taken. One that was edited by hand is followed up to the first wind that's refused. Saving it after each change, and reading it from the browser, are only tested. A reload reads the tab's own, and a new tab the latest.
-- **A win never takes a crown away.** It has the place and the crowns of a game that was paid, and each place counts the best of its wins, in any order.
-- **A saved win is never changed or removed.** Each is a file in the browser's storage. The compiler lets only one function write a file, and that one is proved to remove none, and to put in each just its own name, which is the whole win. Left to tests: that a win does get saved, that different wins have different names, and that the page reads them all back and goes on showing them.
-- Each coin is inscribed with the rate that its field is billed at. Which fields get one, and so that they add up to the bill, is only tested.
-- No note starts while the page is muted, and only speaker.stet may use the browser's audio. That the button sets and remembers this is only tested.
-- A made-up land allows 8 to 10 days, starts on the map and in debt, and takes at least five winds. The generator checks each draft as it runs, and draws another until one passes.
-- **Every handmade land that can be played is sound,** whether it came from the workshop, a link or a bookmark, and its treasury is the navigator's lowest bill. A land is refused only if it breaks a rule of soundness, or its link isn't written just as Share would write it. Which reason is given, and for which island, is only tested.
-- **A link's ending gives back exactly the place and the winds that it was made for,** and no other ending gives those. A handmade land's has at most 400 characters after `land=`. That those are plain, that one that's cut short is refused, and that Share and the address pass the ending on, are only tested.
-- **The winds of a game that has any, and isn't paid, give a friend exactly that game,** with every wind to undo and no hint, whatever the friend has played there. Any other winds give no game at all, so a link can't leave the map, pass tax day or pay the bill. That Share puts in the game's own winds, and that the page shows and saves the game that they give, are only tested.
-- Two drawings are one place just if they have the same trimmed name, days and fields, and islands with the same squares and sails in the same order.
-- Opening a link can't write a win. It can keep a game in just two ways: one that changes no place's unfinished game, and one that only the question about giving up a game can reach. That this waits for a yes, and that a link leaves the tab's own unfinished game alone, are only tested.
-- Saving the draft, Survey and Play can't write a place's kept game or a win. That the workshop's keys don't reach the game behind it is only tested.
-- Adding a handmade land to the list puts it first if it's new, and moves no other. That the page adds each one that it goes to, saves the list, draws it, and drops just the land that's forgotten, is only tested.
+- A game is always played on the land, islands and days of its place. Which land each place has is only tested.
+- A made-up land, whether daily or uncharted, allows 8 to 10 days, starts on the map and in debt, and takes at least five winds. The generator checks each land as it makes it, and tries again until one passes.
 
-These are only tested.
+Picture and sound:
+
+- **A wind's preview is what that wind then does,** and a wind that would be refused has none. Each of its tokens is on a sail's field, and is bright just if that sail would be sunlit. That it's drawn, and how it looks, are only tested.
+- Each coin shows the rate that its field is billed at. Which fields get one, and so that they add up to the bill, is only tested.
+- The page can't start a note while it's muted.
+
+Crowns:
+
+- A win earns a crown, another for being as quick as the navigator, and another for taking no hint. Taking a hint marks the game, and Undo doesn't clear the mark. That every hint on the screen was counted is only tested.
+- **A win never takes a crown away.** Each place counts the best of its wins, in any order.
+- **The page can't change or remove a saved win.** Each is a file in the browser's storage, which holds just its own name. That a win does get saved, under a name that no different win has, is only tested.
+- Opening a link, Forget, saving the draft, Survey and Play can't write a win.
+
+Unfinished games, which are those that have a wind or a hint and aren't paid, even on tax day:
+
+- **An unfinished game comes back exactly as it was left,** with its position, its winds to undo and its hint. A place keeps just the game that was last changed there, in any tab, and starts afresh if that one isn't unfinished. A change in one place alters no other.
+- Choosing the place that's being played goes back to the tab's own game, unless it has been won.
+- A saved game that was edited by hand is followed up to the first wind that's refused.
+- The atlas lists each unfinished game of an uncharted land or of another day's land once, last changed first, with its own name and days left. That list has nothing else.
+- Forget leaves its place with a fresh game, and alters no other. That the land being played has no Forget is only tested.
+- Choosing a place in the atlas, saving the draft, Survey and Play can't write over any place's game.
+
+Handmade lands and links:
+
+- **Every handmade land that can be played is sound,** whether it came from the workshop, a link or a saved game, and its treasury is the navigator's lowest bill. A land is refused only if it isn't sound, or its link isn't written just as Share would write it. Which reason is given, and for which island, is only tested.
+- Two drawings are one place just if they have the same trimmed name, days and fields, and islands with the same squares and sails in the same order.
+- A new handmade land goes first in the atlas's list, and moves no other.
+- **A link's ending gives back exactly the place and the winds that it was made for,** and no other ending gives those. A handmade land takes at most 400 characters. That those are plain, and that a land that's cut short is refused, are only tested.
+- **The winds of an unpaid game give exactly that game again,** with every wind to undo and no hint. Winds that would leave the map, pass tax day or pay the bill give no game at all. A friend who has another unfinished game there gets yours only by giving theirs up.
+- No link changes an unfinished game unless the player agrees. **Only part of this is proved:** the rule for keeping a link's game replaces no unfinished one. That the page goes by that rule, leaves the tab's own game alone, and waits for a yes, is only tested.
+
+### Only tested
 
 - The searches finish: the navigator's, the hints' and the generator's. The hints are followed to the end in every shire, from its start and from tax day, and in eight made-up lands. The navigator is also compared with trying every series of winds.
 - **A date or a seed always gives the same land,** which saved games and crowns depend on. The tests pin 31 dates, 30 seeds and the twelve shires by fingerprint, and two more lands field by field. Today's land changes at the player's own midnight.
 - **A link means the same in every release.** The tests pin the codes of two handmade lands, an ending of each other kind, each wind's letter, and a position in each kind of place.
-- The workshop's edits, Undo and the draft's saving, by mouse, by touch at 375x667 and by keyboard alone. An edit drops the survey, and calls off one that's under way. At 844x390 the tools, the whole map, an answer with one reason, Survey and Play are in sight together.
+- The workshop's edits, Undo and the draft's saving, by mouse, by touch at 375x667 and by keyboard alone. The workshop's keys don't reach the game behind it. An edit drops the survey, and calls off one that's under way. At 844x390 the tools, the whole map, an answer with one reason, Survey and Play are in sight together.
 - Each shire starts in debt. In forty made-up lands, the lake can be reached with two days to spare. Reading the maps and the islands' plans is tested by examples.
-- All that the page shows and saves. Tests read back the figures, the ledger, the crowns, the pixels of fields, shadows and sails, and the numerals on the coins. They play the whole campaign by keyboard, read what an earlier release saved, and compare the page with a model through random play and reloads, in one tab and in several.
+- All that the page shows and saves. Tests read back the figures, the ledger, the crowns, the pixels of fields, shadows and sails, and the numerals on the coins. They play the whole campaign by keyboard, read what an earlier release saved, and compare the page with a model through random play and reloads, in one tab and in several. A reload goes back to the tab's own game, and a new tab takes up the latest.
 - A game that an earlier release saved is kept from the moment that the page opens, unless only its tab had it and its place has been played since. A game that can't be read takes no others with it, and one that can't be saved is reported, stays in its tab, and is tried again with the next change.
 - Crowns outlast the loss of the browser's latest texts, as in a crash, and one that can't be read takes no others with it.
 - A hundred unfinished lands, or a hundred handmade ones, are listed without a search for any of them.
