@@ -37,3 +37,34 @@ At 375x667 or 844x390, open `#shire=1&winds=EWEWEW`. Tap Hint, Share, and Hint a
 - **A game that couldn't be saved is lost by a reload and then a trip.** In shire 1 blow E, fill the browser's storage, and blow E E E. The page says that it couldn't save. A reload shows 11, 0, 4, and no warning. Go to shire 2 and back, and it's at 20, 0, 7.
 - **A small phone held sideways doesn't fit.** At 667x375 the game opens with half the land, the account and every wind's button off the screen, and the workshop's seventh row is cut off. README.md promises only 375x667 and 844x390.
 - **The proofs stop short of the code that saves games and counts hints.** In a scratch copy, `stet prove` still passed with three slips: a link's winds replacing an unfinished game unasked, Forget also dropping shire 1's game, and a hint that wasn't counted. The page has none of them, and the tests weren't run on that copy. README.md called all three rules proved, and now says which part is.
+
+## 2027-01-09, a second look, at 5abd54b
+
+The code is the same as above, so those two bugs still stand. This review looked elsewhere, on the released site in Chromium.
+
+- The picture, where the islands come nearest to the land, and the layout at 22 sizes of screen.
+- The next 75 daily lands and 75 uncharted ones, each copied into the workshop, surveyed and paid, against a model written apart from the code. Every bill, ledger, treasury and crown was right.
+- Real builds of three earlier releases (57c037c, 087cbc0 and b0da85a), each upgraded, rolled back and upgraded again. No game or crown was lost.
+- Keys after the focused control has gone, behind each dialog, held down and with modifiers. Swipes that are cancelled, pinched or let go outside the picture. Quick taps on the winds, Undo and Next shire.
+- The workshop with an input method, full storage, no network and a missing worker script. A site on plain HTTP, and a killed browser.
+- 3,749 random clicks, keys, resizes and reloads in two tabs, with no panic.
+
+There's one bug, and it's in the picture alone.
+
+### 1. A low island hides fields in the top row, with their coins and tokens
+
+Open this land, at 1280x800, 375x667 or 844x390. It has three islands, and the lowest covers D4 to E7. The Castle shades the tulips at D1 and E1, and has its sail at E1.
+
+    #land=AQYDBBMfBFJvY2sgICCBgSAgICAgICAgICAgICAgIiAgICAgICAgICAkJCAgICAgICAkJCAgICAgICAkJCAgICAgICAkJCAgACA
+
+- **Right:** D1 and E1 each show a coin of 5, and E1 shows the Castle's token, as the other shaded fields do. README.md says that the whole land is in sight, and the coins are how a player reads the bill.
+- **Seen:** the rock under the lowest island is drawn over most of both fields. E1's coin is a sliver with no numeral, and D1's coin and the Castle's token are half hidden. Those two fields are 10 of the bill's 19. The account and the ledger are right.
+
+In the shires, the worst that was found only clips a coin's edge, as at `#shire=11&winds=SNNWWW`.
+
+### For the owner to decide
+
+- **On a short upright phone, trying to scroll to the controls spends a day.** At 375x553, which is about what a browser's bars leave of 375x667, the winds' buttons are cut off, and Undo, Restart and Hint are off the screen. The picture fills most of the rest. In shire 1, dragging it upwards doesn't scroll, and blows north, from 24, 0, 8 to 26, 0, 7. Shire 12 also cuts off Undo at 360x640 and 768x1024.
+- **With forced colors, as in a high-contrast theme, the workshop doesn't show which tool is chosen.** Choose Wheat and paint a field: all seven tools look alike, and the tip says only "Press a field to paint it."
+- **At 844x390 the roster covers islands in the west of the sky.** Shire 6 opens with most of the Castle behind it. No field is covered.
+- **A killed browser can lose a whole new game,** as README.md warns. Pay shire 1, blow S W E S in shire 12, and kill the browser 0.3 seconds later. The crowns are kept, and the game is gone. Killed after 3 seconds, it kept both.
