@@ -241,3 +241,67 @@ test "the question goes with the next link, and the game stays" {
   tab.click("Use the link's")
   expect account(tab) == [18, 0, 6] and not tab.is_visible(question)
 }
+
+// Both tabs open at the start of shire 1. The other then plays, and this one is returned.
+fn idle_beside(winds: Str, takes_hint: Bool = false) -> BrowserTab {
+  (idle, other) = (open_game(), open_game())
+  blow(other, winds)
+  if takes_hint { other.press("h") }
+  other.close()
+  idle
+}
+
+test "an idle tab is asked about the game that its place keeps, and is left in that game" {
+  set_time_limit(180s)
+  tab = idle_beside("EEEEN")
+  follow(tab, "shire=1&winds=EE")
+  expect tab.is_visible(question) and account(tab) == [3, 0, 3]
+  match each("keep", "escape", "reload") {
+    "keep" => tab.click("Keep mine")
+    "escape" => tab.press("escape")
+    else => tab.reload()
+  }
+
+  expect not tab.is_visible(question) and account(tab) == [3, 0, 3]
+  tab.reload()
+  expect account(tab) == [3, 0, 3]
+  tab.click("Undo")
+  expect account(tab) == [11, 0, 4]
+}
+
+test "an idle tab can give up the game that its place keeps" {
+  tab = idle_beside("EEEEN")
+  follow(tab, "shire=1&winds=EE")
+  tab.click("Use the link's")
+  expect account(tab) == [18, 0, 6] and in_atlas(tab, ".days-left") == ["6 days left"]
+}
+
+test "a link to the winds that its place keeps asks nothing, and the hint still counts" {
+  tab = idle_beside("EE", takes_hint: true)
+  follow(tab, "shire=1&winds=EE")
+  expect not tab.is_visible(question) and account(tab) == [18, 0, 6]
+  blow(tab, "EENN")
+  expect tab.count(css(".verdict .won")) == 2
+}
+
+test "the atlas and a plain link give the place's game, unless the tab has one of its own" {
+  set_time_limit(180s)
+  (own_winds, figures) = each(("", [3, 0, 3]), ("E", [20, 0, 7]))
+  (tab, other) = (open_game(), open_game())
+  blow(tab, own_winds)
+  blow(other, "EEEEN")
+  if each(true, false) { travel(tab, "1. A Fair Wind") } else { follow(tab, "shire=1") }
+  expect account(tab) == figures
+  follow(tab, "shire=1&winds=EE")
+  tab.click("Keep mine")
+  expect account(tab) == figures
+}
+
+test "the game shows behind the question, though another dialog was open" {
+  set_time_limit(120s)
+  tab = open_game()
+  blow(tab, "E")
+  tab.click(role(:button, each("How to play", "Atlas")))
+  follow(tab, "shire=1&winds=EE")
+  expect tab.is_visible(question) and tab.count(css("dialog")) == 1
+}
