@@ -1,10 +1,13 @@
+import json
 import random { Rng }
 import test_tabs { BrowserTab, css }
-import ./player { account, blow, open_game, travel }
+import ./player { account, blow, follow, open_game, travel }
 import ./rules/campaign { shires }
 import ./rules/game { Game }
 import ./rules/grid { Wind }
 import ./rules/hint { hint_for }
+import ./rules/shelf { Entry }
+import ./rules/visit { Bookmark }
 
 with test_tabs
 
@@ -49,6 +52,8 @@ data Attempt { shire: Int, game: Game, had_hint: Bool = false }
 
 fn fresh(shire: Int) -> Attempt { Attempt { shire, game: Game(shires[shire].puzzle()) } }
 
+fn Attempt.is_unfinished(self) -> Bool { self != fresh(@shire) and @game.outcome() != :paid }
+
 fn after_key(before: Attempt, key: Str) -> Attempt {
   var attempt = copy before
   match key {
@@ -77,6 +82,13 @@ fn expect_to_show(tab: BrowserTab, attempt: Attempt) {
   expect tab.is_disabled("Restart") == (attempt == fresh(attempt.shire))
 }
 
+fn expect_to_keep(tab: BrowserTab, attempt: Attempt) {
+  shire = Place.shire(attempt.shire)
+  text = tab.stored(:local, "shadow-tax.game/{json.encode(shire)}")
+  expect (json.try_decode<Entry>(text else "")?.bookmark else Bookmark { place: shire })
+    == Bookmark { place: shire, winds: attempt.game.flight.winds, had_hint: attempt.had_hint }
+}
+
 test "through any play, travel, reloads and new tabs, a place keeps the game last changed there" {
   set_time_limit(240s)
   var rng = random.new(each(1, 2, 3))
@@ -91,9 +103,9 @@ test "through any play, travel, reloads and new tabs, a place keeps the game las
       0..=3 => {
         shire = rng.below(3)
         travel(tabs[who], "{shire + 1}. {shires[shire].title}")
-        if shire != before.shire or before.game.outcome() == :paid {
+        if shire != before.shire or not before.is_unfinished() {
           own[who] = kept[shire]
-          latest = kept[shire]
+          if own[who] != before { latest = kept[shire] }
           if latest != fresh(shire) { taken_up += 1 }
         }
       }
@@ -120,6 +132,56 @@ test "through any play, travel, reloads and new tabs, a place keeps the game las
   expect taken_up > 0  // Otherwise this walk would show nothing about kept games.
 }
 
+// The games are short, so that tabs are often idle and links often have a game's very winds.
+test "whatever two tabs have played, a link leaves the game that it asks about unless it's given up" {
+  set_time_limit(240s)
+  var rng = random.new(each(1, 2, 3))
+  tabs = [open_game(), open_game()]
+  var own: List<Attempt> = [fresh(0), fresh(0)], kept = List.filled_by(2, fresh)
+  var kept_for_idle = 0
+  for _ in 0..50 {
+    who = rng.below(2)
+    (tab, before) = (tabs[who], copy own[who])
+    if rng.chance(0.5) {
+      key = ["up", "h", "z", "r", "r"][rng.below(5)]
+      tab.press(key)
+      own[who] = after_key(before, key)
+      if own[who] != before { kept[before.shire] = own[who] }
+      if own[who].game.outcome() == :paid { kept[before.shire] = fresh(before.shire) }
+      continue
+    }
+
+    (shire, has_winds) = (if rng.chance(0.8) { 0 } else { 1 }, rng.chance(0.8))
+    follow(tab, "shire={shire + 1}{if has_winds { "&winds=N" } else { "" }}")
+    if shire != before.shire or not before.is_unfinished() { own[who] = kept[shire] }
+    sent = after_key(fresh(shire), "up")
+    var takes_link = has_winds and own[who].game != sent.game
+    expect tab.is_visible("Give up your game?") == (takes_link and own[who].is_unfinished())
+    if takes_link and own[who].is_unfinished() {
+      expect_to_show(tab, own[who])
+      if before == fresh(shire) { kept_for_idle += 1 }
+      answer = rng.below(4)
+      takes_link = answer == 0
+      match answer {
+        0 => tab.click("Use the link's")
+        1 => tab.click("Keep mine")
+        2 => tab.press("escape")
+        else => tab.reload()
+      }
+    }
+
+    if takes_link {
+      own[who] = sent
+      kept[shire] = sent
+    }
+
+    expect_to_show(tab, own[who])
+    for attempt in kept { expect_to_keep(tab, attempt) }
+  }
+
+  expect kept_for_idle > 0  // Otherwise this walk would show nothing about idle tabs.
+}
+
 test "a tab that only looks at its own game doesn't put it in place of a later one" {
   set_time_limit(120s)
   (idle, older) = (open_game(), open_game())
@@ -129,10 +191,10 @@ test "a tab that only looks at its own game doesn't put it in place of a later o
   // A second hint, a refused Undo and a Restart at the start change nothing.
   for key in ["h", "z"] { older.press(key) }
   idle.press("r")
-  for tab in [idle, older] {
+  for (tab, figures) in [(older, [24, 0, 8]), (idle, [18, 0, 6])] {
     travel(tab, "1. A Fair Wind")
     tab.reload()
-    expect account(tab) == [24, 0, 8]
+    expect account(tab) == figures
     travel(tab, "2. Horseshoe Lake")
     travel(tab, "1. A Fair Wind")
     expect account(tab) == [18, 0, 6]

@@ -103,12 +103,12 @@ pub fn Shelf.forget(edit self, place: Place) {
   @entries[place] = Entry { bookmark: Bookmark { place }, turn: @next_turn() }
 }
 
-// From anywhere else, a game that its place keeps comes back whole.
-pub proof fn game_comes_back(shelf: Shelf, left: Visit, elsewhere: Visit, there: Visit) {
-  require shelf.bookmark_at(left.place) == left.bookmark() and elsewhere.place != left.place
-  require there.place == left.place
-  claim if elsewhere.after_choosing(there, shelf.bookmark_at(left.place)) returns back {
-    back == left
+// Whoever chooses a place that keeps an unfinished game is never left with a fresh one, whose first
+// wind would wipe it out. They get it back whole, unless they have one of their own there.
+pub proof fn game_comes_back(shelf: Shelf, left: Visit, mine: Visit, there: Visit) {
+  require shelf.bookmark_at(left.place) == left.bookmark() and there.place == left.place
+  claim if mine.after_choosing(there, shelf.bookmark_at(left.place)) returns back {
+    back == left or (back == mine and mine.place == left.place and mine.is_unfinished())
   }
 
   resumes_exactly(left.game)

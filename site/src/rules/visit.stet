@@ -87,12 +87,18 @@ pub proof fn bookmark_gives_it_back(visit: Visit) {
   resumes_exactly(visit.game)
 }
 
+pub fn Visit.is_unfinished(self) -> Bool {
+  claim result == ((@game.days_used() > 0 or @had_hint) and @game.bill() > @game.puzzle.treasury)
+
+  @bookmark().is_begun() and @game.outcome() != :paid
+}
+
 // Choosing a place takes up the game that it has `kept`. But the place that's being played goes
-// back to this game, unless it has been won. `there` is any visit to the chosen place.
+// back to this game if it's unfinished. `there` is any visit to the chosen place.
 pub fn Visit.after_choosing(self, there: Visit, kept: Bookmark) -> Visit {
   require there.place == kept.place
   claim result.place == kept.place
-  claim if kept.place == @place and @game.bill() > @game.puzzle.treasury {
+  claim if kept.place == @place and @is_unfinished() {
     result == self
   } else {
     is_resumed(result, kept)
