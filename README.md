@@ -36,7 +36,7 @@ Opening a link is like choosing its place in the atlas, and the ending then leav
 
 While the game has a wind and isn't paid, Share also offers With my winds, which is off each time that Share opens. It adds `&winds=` and the game's winds, first to last, as the capitals N, E, S and W: `#shire=12&winds=SWES`. That link opens its place with those winds called. They count as days used and not as a hint, and can be undone. It's refused whole if its place would be, if `&winds=` is followed by nothing or by anything else, or if a wind would carry an island off the map, come after tax day or pay the bill.
 
-**If the place already has an unfinished game, that game stays,** since no link may change one. The link opens the place as a plain link would. Unless that shows the same winds, the page then asks whether to keep the game or give it up for the link's. Where there's no such game, the link's position becomes the place's unfinished game.
+**If the place already has an unfinished game, that game stays,** since no link may change one. The link opens the place as a plain link or the atlas would: in the tab's own game there if that's unfinished, and otherwise in the one that the place keeps. Unless that game has the link's winds, the page then asks whether to keep it or give it up for the link's. It shows behind the question, and Keep mine, Escape and a reload leave the player in it, with its winds and its hint. Where there's no such game, the link's position becomes the place's unfinished game.
 
 At 844x390 the workshop's whole map is in sight together with a one-line answer from Survey.
 
@@ -80,7 +80,7 @@ Crowns:
 Unfinished games, which are those that have a wind or a hint and aren't paid, even on tax day:
 
 - **An unfinished game comes back exactly as it was left,** with its position, its winds to undo and its hint. A place keeps just the game that was last changed there, in any tab, and starts afresh if that one isn't unfinished. A change in one place alters no other.
-- Choosing the place that's being played goes back to the tab's own game, unless it has been won.
+- Choosing the place that's being played goes back to the tab's own game if that's unfinished. Otherwise it gives the game that the place keeps, so it never puts a fresh game in front of an unfinished one.
 - A saved game that was edited by hand is followed up to the first wind that's refused.
 - The atlas lists each unfinished game of an uncharted land or of another day's land once, last changed first, with its own name and days left. That list has nothing else.
 - Forget leaves its place with a fresh game, and alters no other. That the land being played has no Forget is only tested.
@@ -93,7 +93,7 @@ Handmade lands and links:
 - A new handmade land goes first in the atlas's list, and moves no other.
 - **A link's ending gives back exactly the place and the winds that it was made for,** and no other ending gives those. A handmade land takes at most 400 characters. That those are plain, and that a land that's cut short is refused, are only tested.
 - **The winds of an unpaid game give exactly that game again,** with every wind to undo and no hint. Winds that would leave the map, pass tax day or pay the bill give no game at all. A friend who has another unfinished game there gets yours only by giving theirs up.
-- No link changes an unfinished game unless the player agrees. **Only part of this is proved:** the rule for keeping a link's game replaces no unfinished one. That the page goes by that rule, leaves the tab's own game alone, and waits for a yes, is only tested.
+- No link changes an unfinished game unless the player agrees. **Only part of this is proved:** the rule for keeping a link's game replaces no unfinished one. That the page goes by that rule, leaves the tab's own game alone, waits for a yes, and otherwise stays in the game that it asked about, is only tested.
 
 ### Only tested
 
@@ -128,7 +128,7 @@ The largest search that's been found for a handmade land has 117,951 arrangement
 - A blank draft has no name. The workshop offers only 1 to 13 days and five islands, and lets any other flaw be drawn. A sail stays where it was put, even if its square is removed.
 - A name that's typed in one go is one edit. All tabs share the draft, and an edit in one clears the others' Undo.
 - Each place has one ending, so `#shire=01` is malformed. A refused link's ending leaves the address too. Share leaves out any `?` part of the address.
-- Giving up a game for a link's winds is final, and forgives a hint, as Restart does. Escape, a reload or another link leaves the game as it is. A link with the very winds of the tab's game changes nothing, so a hint that was taken still counts.
+- Giving up a game for a link's winds is final, and forgives a hint, as Restart does. Escape, a reload or another link leaves the game as it is. A link with the very winds of the game that it opens changes nothing, so a hint that was taken still counts.
 - Going back to a listed handmade land doesn't move it. One that's forgotten while another tab is playing it is listed again when that tab changes its game.
 
 ## The code

@@ -82,15 +82,7 @@ view Page() {
 }
 
 view Masthead() {
-  var shows_help = false
   live mute_label = if saved.is_muted { "Unmute" } else { "Mute" }
-
-  // A link can change the place or the game while the rules are open.
-  task uncover_place {
-    restart on play.place, play.game
-
-    @shows_help = false
-  }
 
   <header class="masthead">
     <h1>"The Shadow Tax"</h1>
@@ -108,10 +100,10 @@ view Masthead() {
       class="ghost small icon"
       aria-label="How to play"
       data-tip="How to play"
-      on.click={@shows_help = true}
+      on.click={help.open()}
     >
       <Icon name={icons.circle_question_mark}/>
     </button>
-    if @shows_help { <Help on.close={@shows_help = false}/> }
+    if help.is_open { <Help/> }
   </header>
 }

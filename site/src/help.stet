@@ -2,11 +2,16 @@ import widgets/dialog
 import widgets/shortcuts
 import ./keys
 
-pub view Help(on.close) {
-  <dialog.Dialog class="help" aria-label="Rules" on.close={on.close()}>
+pub var is_open = false
+
+pub fn open() { @is_open = true }
+pub fn close() { @is_open = false }
+
+pub view Help() {
+  <dialog.Dialog class="help" aria-label="Rules" on.close={close()}>
     <header>
       <h2>"By order of the farmers"</h2>
-      <button on.click={on.close()}>"Close"</button>
+      <button on.click={close()}>"Close"</button>
     </header>
     <ol>
       <li>

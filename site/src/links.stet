@@ -4,6 +4,7 @@ import widgets/dialog
 import widgets/toasts
 import ./atlas
 import ./games
+import ./help
 import ./play
 import ./rules/grid { Wind }
 import ./rules/link { link_of }
@@ -50,6 +51,7 @@ fn go_to(place: Place, winds: List<Wind>) {
   offer.stop()
   play.arrive(there)
   atlas.close()
+  help.close()
   workshop.close()
   if sent is some(visit) and not play.receive(visit) { offer(visit) }
 }

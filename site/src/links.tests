@@ -175,7 +175,7 @@ test "nor do they change one that only this tab has, or only another" {
   blow(second, "E")
   kept = second.stored(:local, first_key)
   follow(first, "shire=1&winds=EE")
-  expect account(first) == [24, 0, 8] and first.stored(:local, first_key) == kept
+  expect account(first) == [20, 0, 7] and first.stored(:local, first_key) == kept
 
   third = open_game()
   third.press("r")

@@ -132,29 +132,29 @@ test "through any play, travel, reloads and new tabs, a place keeps the game las
   expect taken_up > 0  // Otherwise this walk would show nothing about kept games.
 }
 
-// The games are short, so that tabs are often idle and links often have a game's very winds.
+// No game has more than one wind, so that tabs are often idle and links often have the same winds.
 test "whatever two tabs have played, a link leaves the game that it asks about unless it's given up" {
   set_time_limit(240s)
   var rng = random.new(each(1, 2, 3))
   tabs = [open_game(), open_game()]
   var own: List<Attempt> = [fresh(0), fresh(0)], kept = List.filled_by(2, fresh)
   var kept_for_idle = 0
-  for _ in 0..50 {
-    who = rng.below(2)
+  for turn in 0..60 {
+    who = turn % 2
     (tab, before) = (tabs[who], copy own[who])
+    wind = rng.below(3)
     if rng.chance(0.5) {
-      key = ["up", "h", "z", "r", "r"][rng.below(5)]
+      key = if before.is_unfinished() { ["r", "r", "z", "h"][rng.below(4)] } else { arrows[wind] }
       tab.press(key)
       own[who] = after_key(before, key)
       if own[who] != before { kept[before.shire] = own[who] }
-      if own[who].game.outcome() == :paid { kept[before.shire] = fresh(before.shire) }
       continue
     }
 
-    (shire, has_winds) = (if rng.chance(0.8) { 0 } else { 1 }, rng.chance(0.8))
-    follow(tab, "shire={shire + 1}{if has_winds { "&winds=N" } else { "" }}")
+    (shire, has_winds) = (if rng.chance(0.9) { 0 } else { 1 }, rng.chance(0.8))
+    follow(tab, "shire={shire + 1}{if has_winds { "&winds={"NES"[wind..=wind]}" } else { "" }}")
     if shire != before.shire or not before.is_unfinished() { own[who] = kept[shire] }
-    sent = after_key(fresh(shire), "up")
+    sent = after_key(fresh(shire), arrows[wind])
     var takes_link = has_winds and own[who].game != sent.game
     expect tab.is_visible("Give up your game?") == (takes_link and own[who].is_unfinished())
     if takes_link and own[who].is_unfinished() {

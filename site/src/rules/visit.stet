@@ -104,7 +104,7 @@ pub fn Visit.after_choosing(self, there: Visit, kept: Bookmark) -> Visit {
     is_resumed(result, kept)
   }
 
-  if kept.place == @place and @game.outcome() != :paid { self } else { there.with_game(kept) }
+  if kept.place == @place and @is_unfinished() { self } else { there.with_game(kept) }
 }
 
 // Whether a link may hold this game's winds.
