@@ -1,4 +1,4 @@
-import test_tabs { BrowserTab, css, role }
+import test_tabs { BrowserTab, css, open_blank_tab, role }
 import ./player {
   account, blow, follow, heading, open_at, open_game, shared_ending, tab_to, travel,
 }
@@ -125,4 +125,24 @@ test "the keyboard can turn it on, and then play on" {
   expect ending_in(tab) == "shire=1&winds=E"
   blow(tab, "EE")
   expect account(tab)[2] == 5
+}
+
+test "on a phone, a hint or a refusal that's given again after Share comes back into sight" {
+  set_time_limit(120s)
+  (width, height) = each((375, 667), (844, 390))
+  tab = open_blank_tab()
+  tab.add_touch_screen()
+  tab.visit("/#shire=1&winds=EWEWEW")
+  tab.set_frame_rate(2)
+  tab.resize(width, height)
+  for label in ["Hint", "Share", "Hint"] { tab.tap(role(:button, label)) }
+  expect tab.is_visible("The navigator can't pay from here in time. Undo 3 winds.")
+  expect tab.count(css(".shared")) == 0 and account(tab) == [24, 0, 2]
+
+  for label in ["Restart", "Blow west", "Blow west", "Share", "Blow west"] {
+    tab.tap(role(:button, label))
+  }
+
+  expect tab.is_visible("Blowing west would carry an island off the map. No day was spent.")
+  expect tab.count(css(".shared")) == 0 and account(tab) == [24, 0, 7]
 }
