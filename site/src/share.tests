@@ -1,6 +1,7 @@
+import random
 import test_tabs { BrowserTab, css, open_blank_tab, role }
 import ./player {
-  account, blow, follow, heading, open_at, open_game, shared_ending, tab_to, travel,
+  account, blow, follow, heading, news, open_at, open_game, shared_ending, tab_to, travel,
 }
 import ./rules/samples { duck_pond_code }
 
@@ -125,6 +126,22 @@ test "the keyboard can turn it on, and then play on" {
   expect ending_in(tab) == "shire=1&winds=E"
   blow(tab, "EE")
   expect account(tab)[2] == 5
+}
+
+// West is refused in the first and last of these games, and the navigator can't pay from the last.
+test "whatever was pressed before, the link shows after Share, and makes way for any other answer" {
+  set_time_limit(240s)
+  tab = open_at("/#shire=1&winds={each("W", "E", "EWEWW")}")
+  var rng = random.new(7)
+  for _ in 0..30 {
+    key = ["h", "left", "share"][rng.below(3)]
+    before = account(tab)
+    if key == "share" { tab.click(role(:button, "Share")) } else { tab.press(key) }
+    expect tab.count(css(".shared")) == if key == "share" { 1 } else { 0 }
+    if key == "h" { expect news(tab).starts_with("The navigator") }
+    if key == "left" and account(tab) == before { expect news(tab).starts_with("Blowing west") }
+    if account(tab) != before { tab.press("z") }
+  }
 }
 
 test "on a phone, a hint or a refusal that's given again after Share comes back into sight" {
