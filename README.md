@@ -108,7 +108,8 @@ Handmade lands and links:
 - A hundred unfinished lands, or a hundred handmade ones, are listed without a search for any of them.
 - A shaded field shows the color of each island over it and of no other, in stripes where there are several. Once the islands are at rest, no token touches a coin, however many share a field.
 - At 375x667 and 844x390, with or without a touch screen, the whole land, the account, the winds, Undo, Restart and Hint are in sight together in every shire, in a made-up land, and in a handmade one with a very wide name. So is a verdict, in place of the winds. Share's link, With my winds and a refused link's notice cover none of them.
-- A hint or a refusal stays in sight on a small screen, the keyboard can mark on the land whatever the pointer can, and the picture comes back if the browser wipes it.
+- A hint or a refusal stays in sight on a small screen, and takes the place of Share's link each time that it's given.
+- The keyboard can mark on the land whatever the pointer can, and the picture comes back if the browser wipes it.
 - Which tune each event rings. Nobody has listened to them, and the artwork was checked only by eye.
 
 The browser can still lose crowns if its storage is cleared, or is full until the page is closed. If it's killed, it can lose the last minute of play in unfinished games. Crowns from earlier releases are in one text, `shadow-tax.honors`, which is only read, and counts for nothing if it's damaged. A rollback to such a release shows only those, and loses none of the rest. A release from before handmade lands ignores them, and opens the first shire afresh in place of one. One from before With my winds refuses a link that has them.

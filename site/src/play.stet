@@ -17,6 +17,9 @@ var visit =
 // It's about the present position, so it goes as soon as that changes.
 pub var notice: Notice? = none
 
+// A notice can be the same as the last, so this is how to tell that one has been given.
+pub var notices_given = 0
+
 pub live place = @visit.place
 pub live level = @visit.level
 pub live game = @visit.game
@@ -77,7 +80,7 @@ pub fn call(wind: Wind) {
   if @outcome != :flying { return }
   bill_before = @game.bill()
   if not @visit.call(wind) {
-    @notice = :refused(wind)
+    announce(:refused(wind))
     sound.knock()
     return
   }
@@ -102,7 +105,7 @@ pub fn undo() {
 
 pub fn ask_navigator() {
   is_first = not @had_hint
-  @notice = :hint(@visit.take_hint() else return)
+  announce(:hint(@visit.take_hint() else return))
   if is_first { saved.keep(@visit) }
 }
 
@@ -111,6 +114,11 @@ pub fn start_over() {
   if not @visit.bookmark().is_begun() { return }
   @visit.start_over()
   note_move()
+}
+
+fn announce(given: Notice) {
+  @notice = given
+  @notices_given += 1
 }
 
 fn note_move() {

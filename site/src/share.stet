@@ -23,7 +23,7 @@ action share(with_winds: Bool) {
 
 // On a phone it's where a hint goes.
 task make_way {
-  restart on play.place, play.game, play.notice
+  restart on play.place, play.game, play.notice, play.notices_given
 
   @is_shown = false
 }
