@@ -1,13 +1,16 @@
 import random
-import test_tabs { BrowserTab, css, wait }
+import test_tabs { BrowserTab, TestColor, css, wait }
 import ./picture/brush { corner_of }
 import ./picture/camera { Plane, Point }
 import ./picture/coins
 import ./picture/tokens
-import ./player { account, blow, fields_where, ground_of, open_game, shaded_fields, tab_to, travel }
+import ./player {
+  account, blow, fields_where, follow, ground_of, open_at, open_game, shaded_fields, tab_to, travel,
+}
 import ./rules/campaign { shires }
 import ./rules/grid { Square, Wind }
 import ./rules/kingdom { Kingdom }
+import ./rules/samples { rock_code, square_at }
 
 with test_tabs
 
@@ -29,13 +32,10 @@ test "the fields are painted where the map has them, at any size" {
   }
 }
 
+fn is_gold(color: TestColor) -> Bool { color.r > 240 and color.g > 190 and color.b < 150 }
+
 fn fields_with_coins(tab: BrowserTab) -> Text {
-  fields_where(
-    tab,
-    coins.spot.x + 0.12,
-    0.5,
-    color => color.r > 240 and color.g > 190 and color.b < 150,
-  )
+  fields_where(tab, coins.spot.x + 0.12, 0.5, color => is_gold(color))
 }
 
 fn sunlit_sails(tab: BrowserTab) -> Text {
@@ -224,4 +224,42 @@ test "wherever the winds lead, a preview's tokens are the ones that its wind the
     expect token_faces(tab, fields) == previewed and not previewed.is_empty()
     kingdom = next
   }
+}
+
+// Whether each of twelve pixels matches, in a ring whose radius is in hundredths of a square.
+fn is_ringed(tab: BrowserTab, middle: Point, radius: F64, matches: fn(TestColor) -> Bool) -> Bool {
+  ground = ground_of(tab)
+  for hour in 0..12 {
+    angle = F64(hour * 30).to_radians()
+    offset = Point(angle.cos(), angle.sin()) * (radius * ground.unit_at(middle.y) / 100.0)
+    pixel = ground.at(middle) + offset
+    if not matches(tab.color_at(css("#kingdom"), pixel.x, pixel.y)) { return false }
+  }
+
+  true
+}
+
+fn has_whole_coin(tab: BrowserTab, field: Str) -> Bool {
+  is_ringed(tab, corner_of(square_at(field)) + coins.spot, 14.0, color => is_gold(color))
+}
+
+test "a low island in the south hides no coin or token in the top row" {
+  set_time_limit(240s)
+  (width, height) = each((1280, 800), (375, 667), (844, 390))
+  tab = open_at("/#land={rock_code}")
+  tab.resize(width, height, pixel_ratio: 2.0)
+  wait(400ms)
+  expect account(tab) == [19, 10, 6]
+  for field in "D1 E1 B3 D4 E4 D5 E5 D6 E6 D7 E7".words() { expect has_whole_coin(tab, field) }
+  expect is_ringed(tab, Point(4, 0) + tokens.spot, 17.5, color => color.r > 240 and color.g < 150)
+
+  // A phone's numerals have too few pixels to be read this way.
+  if width == 1280 {
+    expect [(3, 0), (4, 0), (1, 2), (4, 6)].map(((x, y)) => numeral_at(tab, Point(F64(x), F64(y))))
+      == [5, 5, 1, 1]
+  }
+
+  follow(tab, "shire=11&winds=SNNWWW")
+  wait(400ms)
+  expect account(tab) == [21, 3, 6] and has_whole_coin(tab, "A1")
 }

@@ -95,3 +95,6 @@ pub fn random_design(seed: u16) -> Design {
   level = Level { title, advice: "", days: 1 + rng.below(13), islands, land: random_land(seed) }
   Design.of(tidied(level)) else panic("it has a flaw")
 }
+
+// Its lowest island is four rows long and in the south, and the Castle shades D1 and E1.
+pub const rock_code = "AQYDBBMfBFJvY2sgICCBgSAgICAgICAgICAgICAgIiAgICAgICAgICAkJCAgICAgICAkJCAgICAgICAkJCAgICAgICAkJCAgACA"
