@@ -1,6 +1,5 @@
 // The islands in the sky.
 import browser
-import ../rules/grid { Square }
 import ./brush { Pen, line, polygon, scatter, stand, trace_shape }
 import ./buildings
 import ./camera { Camera, Plane, Point }
@@ -11,7 +10,7 @@ import ./shadows { trace_figures }
 pub fn draw(pen: Pen, camera: Camera, figures: [Figure], seconds: F64) {
   for rank, figure in reverse figures {
     plane = plane_of(camera, figures, rank, seconds)
-    for i, square in figure.island.squares { draw_rock(pen, plane, figure, square, i + rank * 7) }
+    for rock in rocks_of(figure, rank) { draw_rock(pen, plane, figure, rock) }
     draw_rim(pen, plane, figure)
     draw_turf(pen, plane, figure)
     draw_shade(pen, plane, figure, figures[..rank])
@@ -47,13 +46,26 @@ fn plane_of(camera: Camera, figures: [Figure], rank: Int, seconds: F64) -> Plane
   Plane { ..plane, front: plane.front + bob * plane.unit * 0.03 }
 }
 
-// The jagged rock that hangs below one square.
-fn draw_rock(pen: Pen, plane: Plane, figure: Figure, square: Square, salt: Int) {
+// The jagged rock that hangs below one square. Its three points are in hundredths of a square,
+// from the `root` that it hangs by.
+data Rock { root: Point, left: Point, tip: Point, right: Point }
+
+fn rocks_of(figure: Figure, rank: Int) -> List<Rock> {
+  List.filled_by(figure.island.squares.size, i => {
+    salt = i + rank * 7
+    Rock {
+      root: figure.corner(figure.island.squares[i]) + Point(0.5, 0.9),
+      left: Point(-36, 26.0 + scatter(salt, 3) * 16.0),
+      tip: Point(scatter(salt, 1) * 30.0 - 15.0, 42.0 + scatter(salt, 2) * 20.0),
+      right: Point(35, 26.0 + scatter(salt, 4) * 16.0),
+    }
+  })
+}
+
+fn draw_rock(pen: Pen, plane: Plane, figure: Figure, rock: Rock) {
   tint = if figure.estate == :crag { "225 11%" } else { "20 24%" }
-  tip = Point(scatter(salt, 1) * 30.0 - 15.0, 42.0 + scatter(salt, 2) * 20.0)
-  left = Point(-36, 26.0 + scatter(salt, 3) * 16.0)
-  right = Point(35, 26.0 + scatter(salt, 4) * 16.0)
-  stand(pen, plane, figure.corner(square) + Point(0.5, 0.9), () => {
+  Rock { root, left, tip, right } = rock
+  stand(pen, plane, root, () => {
     notch = Point(-22, 31)
     polygon(pen, "hsl({tint} 42%)", [Point(-50, 6), left, notch, tip, right, Point(50, 6)])
     polygon(pen, "hsl({tint} 50%)", [Point(-50, 6), left, notch, Point(-14, 6)])

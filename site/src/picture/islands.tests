@@ -1,7 +1,9 @@
 import ../rules/campaign { shires }
-import ../rules/kingdom { Kingdom }
-import ../rules/samples { island_at }
+import ../rules/grid { Square, rows }
+import ../rules/kingdom { Island, Kingdom }
+import ../rules/samples { island_at, random_design }
 import ./figure { figures_of }
+import ./tokens { token_overhang }
 
 test "an island that's as long as the map stays in the sky, at any height" {
   camera = each(Camera { width: 375.0, height: 336.0 }, Camera { width: 928.0, height: 720.0 })
@@ -12,6 +14,51 @@ test "an island that's as long as the map stays in the sky, at any height" {
     plane = plane_of(camera, figures, rank, 0.0)
     expect plane.at(Point(0, 7)).y < camera.ground().at(Point(0, 0)).y
     expect plane.at(Point(0, F64(island.squares[0].y))).y > 0.0
+  }
+}
+
+// An island's rocks are the lowest of all that's drawn for it. It bobs once in under six seconds.
+fn expect_land_clear(camera: Camera, kingdom: Kingdom) {
+  (ground, figures) = (camera.ground(), figures_of(kingdom))
+  limit = ground.at(Point(0, 0)).y - ground.unit * token_overhang
+  for rank, figure in figures {
+    for half_seconds in 0..12 {
+      plane = plane_of(camera, figures, rank, F64(half_seconds) / 2.0)
+      for rock in rocks_of(figure, rank) {
+        drop = max(rock.tip.y, max(rock.left.y, rock.right.y)) * plane.unit_at(rock.root.y) / 100.0
+        expect plane.at(rock.root).y + drop < limit
+      }
+    }
+  }
+}
+
+test "no island of any sound land hides a field, a coin or a token, on any canvas" (
+  seed: u16,
+  wider: u16,
+  taller: u16,
+) {
+  camera = Camera { width: F64(360 + wider % 2000), height: F64(300 + taller % 2000) }
+  expect_land_clear(camera, Kingdom { islands: random_design(seed).level.islands })
+}
+
+test "nor does one of any length, in any row and at any height, however it's weighted" {
+  (width, height) = each((360.0, 300.0), (375.0, 336.0), (492.0, 390.0), (928.0, 800.0))
+  for north in 0..rows {
+    for south in north..rows {
+      column = List.filled_by(south - north + 1, i => Square { x: 0, y: north + i })
+      for row in north..=south {
+        arm = List.filled_by(8 - column.size, i => Square { x: 1 + i, y: row })
+        for squares in [column, column + arm] {
+          island = Island { squares, sail: squares.first() }
+          for count in 1..=5 {
+            expect_land_clear(
+              Camera { width, height },
+              Kingdom { islands: List.filled(count, island) },
+            )
+          }
+        }
+      }
+    }
   }
 }
 

@@ -16,8 +16,11 @@ fn gap(one: Circle, other: Circle) -> F64 {
   apart.x.hypot(apart.y) - one.radius - other.radius
 }
 
+// How far above the land's north edge a token may reach, in squares.
+pub const token_overhang = 0.05
+
 // Of the sails over one field, only the first can be sunlit, since its island shades the rest.
-test "however many tokens share any field, each is a pixel clear of every coin" {
+test "however many tokens share any field, each is a pixel clear of every coin, and on the land" {
   (width, height) = each((320.0, 336.0), (375.0, 336.0), (492.0, 390.0), (928.0, 800.0))
   ground = Camera { width, height }.ground()
   corners = List.filled_by(field_count, field => corner_of(square_of(field)))
@@ -28,6 +31,7 @@ test "however many tokens share any field, each is a pixel clear of every coin" 
     reach = size * if index == 0 { ray_reach } else { radius }
     for corner in corners {
       token = circle(ground, corner + spot, offset, reach)
+      expect token.middle.y - token.radius > ground.at(Point {}).y - ground.unit * token_overhang
       for coin in all_coins { expect gap(token, coin) >= 1.0 }
     }
   }
