@@ -54,17 +54,25 @@ pub fn Camera.ground(self) -> Plane {
 
 pub fn Camera.horizon(self) -> F64 { @ground().at(Point(0.0, -0.7)).y }
 
+// The room that an island needs below its south edge, in squares. That's for its rocks, for its
+// bobbing, and for a token in the top row.
+const underside = 0.7
+
 // The plane of the island at `rank`, out of `count`, whose middle is over the row `y`. It's
 // straight above the land, but flatter, and it rises less as it goes north, so that five islands
 // fit the sky. One that has a `reach` of more than two rows from its middle is flatter still.
-pub fn Camera.aloft(self, rank: Int, count: Int, y: F64, reach: F64 = 2.0) -> Plane {
+pub fn Camera.aloft(self, rank: Int, count: Int, y: F64, reach: F64) -> Plane {
   ground = @ground()
+  flat = Plane { ..ground, front: 0.0, depth: ground.depth * 0.52 * min(2.0 / reach, 1.0) }
+  dip = ground.unit * 0.12
+
+  // Even when it's as far south as it can go, all of it has to clear the land.
+  southmost = F64(rows) - reach
+  hang = (southmost - F64(rows) / 2.0) * dip - flat.at(Point(0.0, southmost)).y
   highest = ground.unit * 1.25
-  lowest = ground.front - ground.depth - ground.unit * 0.9
+  lowest = ground.front - ground.depth - ground.unit * underside - hang
   gap = min((lowest - highest) / F64(max(count - 1, 1)), ground.unit * 1.5)
   level = (highest + lowest) / 2.0 + gap * (F64(rank) - F64(count - 1) / 2.0)
-  middle = level + (y - F64(rows) / 2.0) * ground.unit * 0.12
-
-  flat = Plane { ..ground, front: 0.0, depth: ground.depth * 0.52 * min(2.0 / reach, 1.0) }
+  middle = level + (y - F64(rows) / 2.0) * dip
   Plane { ..flat, front: middle - flat.at(Point(0.0, y)).y }
 }

@@ -41,7 +41,7 @@ pub fn draw_shafts(pen: Pen, camera: Camera, figures: [Figure], seconds: F64) {
 }
 
 fn plane_of(camera: Camera, figures: [Figure], rank: Int, seconds: F64) -> Plane {
-  plane = camera.aloft(rank, figures.size, figures[rank].middle().y, reach: figures[rank].reach())
+  plane = camera.aloft(rank, figures.size, figures[rank].middle().y, figures[rank].reach())
   bob = if figures[rank].estate == :crag { 0.0 } else { (seconds * 1.1 + F64(rank) * 1.9).sin() }
   Plane { ..plane, front: plane.front + bob * plane.unit * 0.03 }
 }
