@@ -132,3 +132,23 @@ test "a refused link's notice covers none of them" {
   expect tab.count(css(".toast")) == 1
   expect_all_in_sight(tab, phone, ".wind, .toast")
 }
+
+// Every island, sail and field is on the stage.
+fn expect_roster_clear(tab: BrowserTab, width: Int, height: Int) {
+  (stage, entries) = (tab.bounding_box(css(".stage")), tab.bounding_boxes(css(".roster button")))
+  expect not entries.is_empty()
+  for box in entries {
+    expect box.x >= 0.0 and box.x + box.width <= F64(width)
+    expect box.y >= 0.0 and box.y + box.height <= F64(height) and not box.overlaps(stage)
+  }
+}
+
+test "on a sideways phone, the roster is in sight and covers no island" {
+  set_time_limit(120s)
+  phone = phones[1]
+  tab = open_on(phone, true)
+  for ending in ["shire=6", "shire=12", "shire=1&winds=W", "shire=11&winds=SNNWWW"] {
+    follow(tab, ending)
+    expect_roster_clear(tab, phone.width, phone.height)
+  }
+}
