@@ -1,4 +1,5 @@
 // What a phone shows with no scrolling.
+import random
 import test_tabs { BoundingBox, BrowserTab, css, open_blank_tab, role, wait }
 import ./picture/camera { Point }
 import ./player { blow, follow, ground_of, open_game, travel, travel_today }
@@ -150,5 +151,17 @@ test "on a sideways phone, the roster is in sight and covers no island" {
   for ending in ["shire=6", "shire=12", "shire=1&winds=W", "shire=11&winds=SNNWWW"] {
     follow(tab, ending)
     expect_roster_clear(tab, phone.width, phone.height)
+  }
+}
+
+test "nor does it on a sideways phone of any size, with five islands or a verdict" {
+  set_time_limit(180s)
+  var rng = random.new(5)
+  tab = open_on(phones[1], each(true, false))
+  follow(tab, each("shire=12", "shire=12&winds=SWESNSNSNSNSN"))
+  for _ in 0..12 {
+    (width, height) = (761 + rng.below(300), 375 + rng.below(202))
+    tab.resize(width, height)
+    expect_roster_clear(tab, width, height)
   }
 }
