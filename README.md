@@ -108,6 +108,7 @@ Handmade lands and links:
 - A hundred unfinished lands, or a hundred handmade ones, are listed without a search for any of them.
 - A shaded field shows the color of each island over it and of no other, in stripes where there are several. Once the islands are at rest, every coin and token shows whole: no island of any sound land hangs over a field, and no token touches a coin, however many share a field.
 - At 375x667 and 844x390, with or without a touch screen, the whole land, the account, the winds, Undo, Restart and Hint are in sight together in every shire, in a made-up land, and in a handmade one with a very wide name. So is a verdict, in place of the winds. Share's link, With my winds and a refused link's notice cover none of them.
+- On a sideways phone the roster is beside the picture, so it covers no island or field. On a screen that's over 576 pixels high it lies over the sky, and can cover an island in the west.
 - A hint or a refusal stays in sight on a small screen, and takes the place of Share's link each time that it's given.
 - The keyboard can mark on the land whatever the pointer can, and the picture comes back if the browser wipes it.
 - Which tune each event rings. Nobody has listened to them, and the artwork was checked only by eye.

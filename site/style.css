@@ -22,7 +22,7 @@ body { margin: 0; background: var(--parchment); }
 .game {
   position: relative;
   display: grid;
-  grid-template: "window masthead" auto "window brief" auto "window desk" 1fr / minmax(0, 1fr) 22rem;
+  grid-template: "window masthead" auto "window brief" auto "window roster" auto "window desk" 1fr / minmax(0, 1fr) 22rem;
   min-height: 100dvh;
   background: var(--parchment);
   color: var(--ink);
@@ -88,9 +88,4 @@ dialog header h2 { flex: 1; margin: 0; font-size: 1.5rem; }
 
 @media (max-width: 760px), (orientation: portrait) {
   .toasts { --toasts-inset: 7.8rem 1rem auto auto; }
-}
-
-/* Held sideways, a phone has little sky beside the roster. */
-@media (min-width: 761px) and (max-height: 36rem) {
-  .toasts { max-width: 18.5rem; }
 }

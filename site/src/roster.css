@@ -29,10 +29,11 @@ button.sunlit { background: #fffdf4; color: var(--ink); }
 button[aria-pressed="true"] { box-shadow: 0 0 0 3px var(--gold); }
 small { display: flex; gap: 0.2rem; align-items: center; color: inherit; font-weight: normal; }
 
-@media (max-width: 760px), (orientation: portrait) {
-  .roster { grid-area: roster; flex-flow: row wrap; gap: 3px; justify-self: center; padding: 0.4rem 0 0; }
+/* A small sky has no room for it, so it goes above the account. */
+@media (max-width: 760px), (orientation: portrait), (max-height: 36rem) {
+  .roster { grid-area: roster; flex-flow: row wrap; gap: 3px; justify-content: center; justify-self: center; padding: 0.4rem 0 0; }
   h3 { display: none; }
-  button { gap: 0.2rem; padding-inline: 0.25rem; border-left-width: 6px; font-size: 0.7rem; }
+  button { gap: 0.1rem; padding-inline: 0.2rem; border-left-width: 4px; font-size: 0.7rem; }
 
   /* The icon is enough here, but a screen reader still needs the word. */
   small { gap: 0; }
