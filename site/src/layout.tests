@@ -2,7 +2,7 @@
 import random
 import test_tabs { BoundingBox, BrowserTab, css, open_blank_tab, role, wait }
 import ./picture/camera { Point }
-import ./player { blow, follow, ground_of, open_game, travel, travel_today }
+import ./player { account, blow, follow, ground_of, open_game, travel, travel_today }
 import ./rules/campaign { shires }
 import ./rules/design { Design, tidied }
 import ./rules/level { Level }
@@ -26,6 +26,9 @@ const phones = [
   Phone { width: 375, height: 667, land_width: 356.8 },
   Phone { width: 844, height: 390, land_width: 414.1 },
 ]
+
+// The coins are readable on a land that fills a screen 360 pixels wide.
+fn screen(width: Int, height: Int) -> Phone { Phone { width, height, land_width: 348.0 } }
 
 // A touch screen has larger buttons.
 fn open_on(phone: Phone, has_touch: Bool) -> BrowserTab {
@@ -134,6 +137,35 @@ test "a refused link's notice covers none of them" {
   expect_all_in_sight(tab, phone, ".wind, .toast")
 }
 
+test "a small screen has the land and every control in sight, and a swipe still calls a wind" {
+  set_time_limit(240s)
+  (width, height) = each((360, 553), (375, 553), (360, 640), (667, 375), (768, 1024))
+  phone = screen(width, height)
+  tab = open_on(phone, true)
+  tab.finger_down(css(".stage"), 180, 250)
+  tab.finger_move(css(".stage"), 180, 100)
+  tab.finger_up()
+  expect account(tab) == [26, 0, 7]
+  tab.press("r")
+  for (ending, figures) in [("shire=1", [24, 0, 8]), ("shire=12&winds=SWES", [23, 3, 9])] {
+    follow(tab, ending)
+    expect account(tab) == figures
+    expect_all_in_sight(tab, phone, ".wind")
+    tab.tap(role(:button, "Hint"))
+    expect tab.count(css(".urgent p")) == 1
+    expect_all_in_sight(tab, phone, ".wind")
+    tab.tap(role(:button, "Share"))
+    expect tab.count(css(".shared")) == 1
+    expect_all_in_sight(tab, phone, ".wind")
+    tab.press("r")
+  }
+
+  follow(tab, "shire=1&winds=EWEWEWEW")
+  wait(500ms)
+  expect tab.is_visible("It's tax day")
+  expect_all_in_sight(tab, phone, ".overdue")
+}
+
 // Every island, sail and field is on the stage.
 fn expect_roster_clear(tab: BrowserTab, width: Int, height: Int) {
   (stage, entries) = (tab.bounding_box(css(".stage")), tab.bounding_boxes(css(".roster button")))
@@ -146,7 +178,7 @@ fn expect_roster_clear(tab: BrowserTab, width: Int, height: Int) {
 
 test "on a sideways phone, the roster is in sight and covers no island" {
   set_time_limit(120s)
-  phone = phones[1]
+  phone = each(phones[1], screen(667, 375))
   tab = open_on(phone, true)
   for ending in ["shire=6", "shire=12", "shire=1&winds=W", "shire=11&winds=SNNWWW"] {
     follow(tab, ending)
