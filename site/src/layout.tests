@@ -95,13 +95,18 @@ test "they stay in sight through a hint, a refusal, tax day and a win" {
   }
 }
 
+// The code of the last shire, under a name that's all one letter.
+fn widely_named(letter: Str) -> Text {
+  design = Design.of(tidied(Level { ..shires[11], title: letter.repeat(24) }))
+  (design else panic("it has a flaw")).code()
+}
+
 test "they stay in sight under the widest name, and while its link is shown" {
   set_time_limit(180s)
   phone = each(phones)
   tab = open_on(phone, each(true, false))
   for letter in ["W", "湖", "﷽"] {
-    design = Design.of(tidied(Level { ..shires[11], title: letter.repeat(24) }))
-    follow(tab, "land={(design else panic("it has a flaw")).code()}")
+    follow(tab, "land={widely_named(letter)}")
     expect tab.is_visible("Handmade land") and not tab.overflows_horizontally(css("html"))
     expect_all_in_sight(tab, phone, ".wind")
     tab.click(role(:button, "Share"))
@@ -166,6 +171,71 @@ test "a small screen has the land and every control in sight, and a swipe still 
   expect_all_in_sight(tab, phone, ".overdue")
 }
 
+// The smallest screens, those on each side of a change in the layout, and some that are drawn.
+fn promised_screens() -> List<Phone> {
+  var sizes: List<(Int, Int)> = [
+    (360, 553), (553, 553), (360, 627), (360, 628), (360, 667), (761, 761), (768, 1024), (667, 375),
+    (760, 375), (761, 375), (667, 666), (761, 576), (761, 577),
+  ]
+  var rng = random.new(2)
+  for _ in 0..3 {
+    (width, height) = (360 + rng.below(500), 375 + rng.below(400))
+    sizes.push((width, max(width, 553) + rng.below(300)))
+    sizes.push((max(height + 1, 667) + rng.below(600), height))
+  }
+
+  sizes.map(((width, height)) => screen(width, height))
+}
+
+// Each is the most that some part of the page has to hold.
+type Crowding = advice | made_up | name | hint | refusal | link | tax_day | receipt
+
+// Returns what has to be in sight, besides the parts that always have to be.
+fn crowd(tab: BrowserTab, crowding: Crowding) -> Text {
+  match crowding {
+    :advice => {}
+    :made_up => follow(tab, "day=2027-03-01")
+    :name => follow(tab, "land={widely_named("W")}")
+    :hint => {
+      follow(tab, "shire=12&winds=SWESNSNSNSNS")
+      tab.press("h")
+    }
+    :refusal => blow(tab, "WW")
+    :link => {
+      follow(tab, "shire=12&winds=SWES")
+      tab.click(role(:button, "Share"))
+    }
+    :tax_day => follow(tab, "shire=12&winds=SWESNSNSNSNSN")
+    :receipt => {
+      follow(tab, "shire=12")
+      blow(tab, "SWESWWENNWS")
+    }
+  }
+
+  follow(tab, "shire=1&winds=WW")
+  wait(500ms)
+  expect tab.count(css(".toast")) == 1
+  expect tab.count(css(".urgent")) == if crowding is :hint | :refusal { 1 } else { 0 }
+  match crowding {
+    :tax_day => ".toast, .overdue"
+    :receipt => ".toast, .paid"
+    :link => ".toast, .wind, .shared"
+    :hint | :refusal => ".toast, .wind"
+    else => ".toast, .wind, .brief h2"
+  }
+}
+
+test "every screen that's promised shows it all together, however crowded the page is" {
+  set_time_limit(600s)
+  tab = open_on(phones[0], each(true, false))
+  helm = crowd(tab, each(Crowding.all))
+  for phone in promised_screens() {
+    tab.resize(phone.width, phone.height)
+    expect_all_in_sight(tab, phone, helm)
+    expect tab.count(css(".brief p")) == 1 and not tab.overflows_horizontally(css("html"))
+  }
+}
+
 // Every island, sail and field is on the stage.
 fn expect_roster_clear(tab: BrowserTab, width: Int, height: Int) {
   (stage, entries) = (tab.bounding_box(css(".stage")), tab.bounding_boxes(css(".roster button")))
@@ -192,7 +262,7 @@ test "nor does it on a sideways phone of any size, with five islands or a verdic
   tab = open_on(phones[1], each(true, false))
   follow(tab, each("shire=12", "shire=12&winds=SWESNSNSNSNSN"))
   for _ in 0..12 {
-    (width, height) = (761 + rng.below(300), 375 + rng.below(202))
+    (width, height) = (667 + rng.below(300), 375 + rng.below(202))
     tab.resize(width, height)
     expect_roster_clear(tab, width, height)
   }
