@@ -107,8 +107,9 @@ Handmade lands and links:
 - Crowns outlast the loss of the browser's latest texts, as in a crash, and one that can't be read takes no others with it.
 - A hundred unfinished lands, or a hundred handmade ones, are listed without a search for any of them.
 - A shaded field shows the color of each island over it and of no other, in stripes where there are several. Once the islands are at rest, every coin and token shows whole: no island of any sound land hangs over a field, and no token touches a coin, however many share a field.
-- At 375x667 and 844x390, with or without a touch screen, the whole land, the account, the winds, Undo, Restart and Hint are in sight together in every shire, in a made-up land, and in a handmade one with a very wide name. So is a verdict, in place of the winds. Share's link, With my winds and a refused link's notice cover none of them.
-- On a sideways phone the roster is beside the picture, so it covers no island or field. On a screen that's over 576 pixels high it lies over the sky, and can cover an island in the west.
+- **The game fits any upright screen from 360x553 up, and any sideways one from 667x375 up,** with or without touch. The whole land, the roster, the account, the winds, Undo, Restart and Hint are in sight together, and the coins are never smaller than on a land that fills 360 pixels. A verdict takes the place of the winds, and on an upright screen of the roster too. Share's link, With my winds and a refused link's notice cover none of them. Every shire is tried at 375x667 and 844x390, and the most crowded pages at twenty other sizes.
+- On an upright screen that's under 628 pixels high, the land's advice goes at the foot of the page. The sky is shorter there, and Share's link covers a strip of it.
+- On a sideways phone the roster is beside the picture, so it covers no island or field. On a sideways screen that's over 900 pixels wide and 576 high it lies over the sky, and can cover an island in the west.
 - A hint or a refusal stays in sight on a small screen, and takes the place of Share's link each time that it's given.
 - The keyboard can mark on the land whatever the pointer can, and the picture comes back if the browser wipes it.
 - Which tune each event rings. Nobody has listened to them, and the artwork was checked only by eye.

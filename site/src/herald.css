@@ -10,11 +10,16 @@ p { margin: 0; }
   .urgent p {
     position: sticky;
     top: 0;
-    padding: 0.5rem 1.1rem;
+    padding: 0.5rem var(--gutter);
     background: #ffe9a8;
     text-align: center;
     pointer-events: auto;
   }
 
   :global(.game:has(.urgent) .brief) { opacity: 0; }
+}
+
+/* There's only the land's name for it to cover here, and it mustn't cover the islands. */
+@media ((width < 667px) or (orientation: portrait)) and (height < 39.25rem) {
+  .urgent p { align-content: center; min-height: 2.2rem; padding-block: 0; line-height: 1.1rem; text-wrap: balance; }
 }

@@ -19,7 +19,7 @@ fn is_in_sight(tab: BrowserTab, target: Str, window_height: Int) -> Bool {
   box.y >= 0.0 and box.y + box.height <= F64(window_height)
 }
 
-test "a hint can be seen on a small phone, which has to scroll to its button" {
+test "a hint can be seen on a small phone" {
   tab = open_game()
   tab.resize(375, 553)
   blow(tab, "NN")

@@ -5,6 +5,9 @@ import ./picture/camera { Point }
 import ./player { account, blow, follow, ground_of, open_game, travel, travel_today }
 import ./rules/campaign { shires }
 import ./rules/design { Design, tidied }
+import ./rules/grid { field_count }
+import ./rules/kingdom { Island }
+import ./rules/land { Crop, Land }
 import ./rules/level { Level }
 
 with test_tabs
@@ -175,7 +178,7 @@ test "a small screen has the land and every control in sight, and a swipe still 
 fn promised_screens() -> List<Phone> {
   var sizes: List<(Int, Int)> = [
     (360, 553), (553, 553), (360, 627), (360, 628), (360, 667), (761, 761), (768, 1024), (667, 375),
-    (760, 375), (761, 375), (667, 666), (761, 576), (761, 577),
+    (760, 375), (761, 375), (667, 666), (761, 576), (761, 577), (901, 577),
   ]
   var rng = random.new(2)
   for _ in 0..3 {
@@ -187,8 +190,17 @@ fn promised_screens() -> List<Phone> {
   sizes.map(((width, height)) => screen(width, height))
 }
 
+// Five of the largest islands, over nothing but tulips, with one lake to reach.
+fn dearest_code() -> Text {
+  var crops = List.filled(field_count, Crop.tulips)
+  crops[8] = :lake
+  islands = List.filled_by(5, row => Island(0, row, ["S#######"]))
+  design = Design.of(tidied(Level { ..shires[11], land: Land { crops }, islands }))
+  (design else panic("it has a flaw")).code()
+}
+
 // Each is the most that some part of the page has to hold.
-type Crowding = advice | made_up | name | hint | refusal | link | tax_day | receipt
+type Crowding = advice | made_up | name | figures | hint | refusal | link | tax_day | receipt
 
 // Returns what has to be in sight, besides the parts that always have to be.
 fn crowd(tab: BrowserTab, crowding: Crowding) -> Text {
@@ -196,6 +208,10 @@ fn crowd(tab: BrowserTab, crowding: Crowding) -> Text {
     :advice => {}
     :made_up => follow(tab, "day=2027-03-01")
     :name => follow(tab, "land={widely_named("W")}")
+    :figures => {
+      follow(tab, "land={dearest_code()}")
+      expect account(tab) == [200, 195, 13]
+    }
     :hint => {
       follow(tab, "shire=12&winds=SWESNSNSNSNS")
       tab.press("h")

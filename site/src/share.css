@@ -9,7 +9,7 @@
   gap: 0.1rem 0.3rem;
   align-content: center;
   align-items: center;
-  padding-inline: 1.1rem;
+  padding-inline: var(--gutter);
   background: var(--parchment);
 }
 
@@ -22,3 +22,9 @@ label input { margin: 0; }
 
 /* A link that doesn't fit loses its start instead of its winds. */
 .has-winds { direction: rtl; text-align: left; }
+
+/* The brief is too short for it here, so it takes a strip of the sky too. */
+@media ((width < 667px) or (orientation: portrait)) and (height < 39.25rem) {
+  .shared { bottom: auto; padding-bottom: 0.1rem; }
+  .shared > :is(input, button) { height: 2.1rem; min-height: 0; }
+}

@@ -245,7 +245,7 @@ fn has_whole_coin(tab: BrowserTab, field: Str) -> Bool {
 
 test "a low island in the south hides no coin or token in the top row" {
   set_time_limit(240s)
-  (width, height) = each((1280, 800), (375, 667), (844, 390))
+  (width, height) = each((1280, 800), (375, 667), (844, 390), (360, 553), (667, 375))
   tab = open_at("/#land={rock_code}")
   tab.resize(width, height, pixel_ratio: 2.0)
   wait(400ms)

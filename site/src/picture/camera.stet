@@ -42,13 +42,18 @@ pub fn Plane.tile(self, corner: Point, inset: F64 = 0.0) -> List<Point> {
 
 pub data Camera { width: F64, height: F64 }
 
+// The land's share of a canvas that's this high fills the narrowest phone, and its coins can be read.
+const readable_height = 328.0
+
 pub fn Camera.ground(self) -> Plane {
-  unit = min(@width / (F64(columns) + 0.3), @height * 0.118)
+  // On a shorter one the sky gives way, as far as the islands can spare it.
+  room = readable_height.clamp(@height, @height * 1.12)
+  unit = min(@width / (F64(columns) + 0.3), room * 0.118)
   Plane {
     middle: @width / 2.0,
     front: @height - unit * 0.3,
     unit,
-    depth: min(@height * 0.44, unit * 5.4),
+    depth: min(room * 0.44, unit * 5.4),
   }
 }
 

@@ -6,7 +6,8 @@ import ./figure { figures_of }
 import ./tokens { token_overhang }
 
 test "an island that's as long as the map stays in the sky, at any height" {
-  camera = each(Camera { width: 375.0, height: 336.0 }, Camera { width: 928.0, height: 720.0 })
+  (width, height) = each((375.0, 294.0), (375.0, 336.0), (928.0, 720.0))
+  camera = Camera { width, height }
   island =
     island_at(each("A1 A2 A3 A4 A5 A6 A7 B1", "A1 A2 A3 A4 A5 A6 A7 B7", "A3 B3 C3 D3 A4 A5 A6 A7"))
   figures = figures_of(Kingdom { islands: List.filled(5, island) })
@@ -37,12 +38,12 @@ test "no island of any sound land hides a field, a coin or a token, on any canva
   wider: u16,
   taller: u16,
 ) {
-  camera = Camera { width: F64(360 + wider % 2000), height: F64(300 + taller % 2000) }
+  camera = Camera { width: F64(360 + wider % 2000), height: F64(294 + taller % 2000) }
   expect_land_clear(camera, Kingdom { islands: random_design(seed).level.islands })
 }
 
 test "nor does one of any length, in any row and at any height, however it's weighted" {
-  (width, height) = each((360.0, 300.0), (375.0, 336.0), (492.0, 390.0), (928.0, 800.0))
+  (width, height) = each((360.0, 294.0), (375.0, 336.0), (492.0, 390.0), (928.0, 800.0))
   for north in 0..rows {
     for south in north..rows {
       column = List.filled_by(south - north + 1, i => Square { x: 0, y: north + i })
