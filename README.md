@@ -45,7 +45,7 @@ At 844x390 the workshop's whole map is in sight together with a one-line answer 
 - Restart is final, and forgives a hint.
 - Every date and seed keeps the land that it has, even with fewer than two spare days.
 - A tune that has begun plays out after Mute.
-- The choices below about names, links and the workshop's Undo stand. So does the pause of a second or two on the heaviest handmade lands.
+- The choices below about names, links and the workshop's Undo stand. So does the pause on the heaviest handmade lands.
 
 ## The rules that it keeps
 
@@ -114,9 +114,13 @@ Handmade lands and links:
 - The keyboard can mark on the land whatever the pointer can, and the picture comes back if the browser wipes it.
 - Which tune each event rings. Nobody has listened to them, and the artwork was checked only by eye.
 
-The browser can still lose crowns if its storage is cleared, or is full until the page is closed. If it's killed, it can lose the last minute of play in unfinished games. Crowns from earlier releases are in one text, `shadow-tax.honors`, which is only read, and counts for nothing if it's damaged. A rollback to such a release shows only those, and loses none of the rest. A release from before handmade lands ignores them, and opens the first shire afresh in place of one. One from before With my winds refuses a link that has them.
+### Limits
 
-The largest search that's been found for a handmade land has 117,951 arrangements, and takes a desktop about 1.3 seconds and 200 MB. Survey and Play run it on another thread, if the browser can start one. A link, the atlas, a reload and a hint run it on the page's own, which stands still meanwhile.
+The browser can still lose crowns if its storage is cleared, or is full until the page is closed. If it's killed, it can lose the last minute of play in unfinished games. A game that couldn't be saved can be lost after a reload. Crowns from earlier releases are in one text, `shadow-tax.honors`, which is only read, and counts for nothing if it's damaged. A rollback to such a release shows only those, and loses none of the rest. A release from before handmade lands ignores them, and opens the first shire afresh in place of one. One from before With my winds refuses a link that has them.
+
+The heaviest land that's been found has 149,212 arrangements. There a hint, and each Undo that follows it, takes about three seconds. Survey and Play run the search on another thread, if the browser can start one. A link, the atlas, a reload and a hint run it on the page's own, which stands still meanwhile.
+
+With forced colors, the workshop doesn't mark the chosen tool.
 
 ## Where the brief was silent
 
