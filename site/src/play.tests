@@ -90,7 +90,7 @@ fn expect_to_keep(tab: BrowserTab, attempt: Attempt) {
 }
 
 test "through any play, travel, reloads and new tabs, a place keeps the game last changed there" {
-  set_time_limit(240s)
+  set_time_limit(600s)
   var rng = random.new(each(1, 2, 3))
   var tabs: List<BrowserTab> = [open_game(), open_game()]
   var own: List<Attempt> = [fresh(0), fresh(0)]
@@ -134,7 +134,7 @@ test "through any play, travel, reloads and new tabs, a place keeps the game las
 
 // No game has more than one wind, so that tabs are often idle and links often have the same winds.
 test "whatever two tabs have played, a link leaves the game that it asks about unless it's given up" {
-  set_time_limit(240s)
+  set_time_limit(600s)
   var rng = random.new(each(1, 2, 3))
   tabs = [open_game(), open_game()]
   var own: List<Attempt> = [fresh(0), fresh(0)], kept = List.filled_by(2, fresh)

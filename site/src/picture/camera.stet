@@ -42,7 +42,8 @@ pub fn Plane.tile(self, corner: Point, inset: F64 = 0.0) -> List<Point> {
 
 pub data Camera { width: F64, height: F64 }
 
-// The land's share of a canvas that's this high fills the narrowest phone, and its coins can be read.
+// The land's share of a canvas that's this high fills the narrowest phone, and its coins can be
+// read.
 const readable_height = 328.0
 
 pub fn Camera.ground(self) -> Plane {

@@ -21,7 +21,8 @@ pub const token_overhang = 0.05
 
 // Of the sails over one field, only the first can be sunlit, since its island shades the rest.
 test "however many tokens share any field, each is a pixel clear of every coin, and on the land" {
-  (width, height) = each((320.0, 336.0), (360.0, 294.0), (375.0, 336.0), (492.0, 390.0), (928.0, 800.0))
+  (width, height) =
+    each((320.0, 336.0), (360.0, 294.0), (375.0, 336.0), (492.0, 390.0), (928.0, 800.0))
   ground = Camera { width, height }.ground()
   corners = List.filled_by(field_count, field => corner_of(square_of(field)))
   all_coins = corners.map(corner => circle(ground, corner + coins.spot, Point {}, coins.radius))
