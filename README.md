@@ -45,6 +45,7 @@ At 844x390 the workshop's whole map is in sight together with a one-line answer 
 - Restart is final, and forgives a hint.
 - Every date and seed keeps the land that it has, even with fewer than two spare days.
 - A tune that has begun plays out after Mute.
+- On a large sideways screen the roster stays over the sky.
 - The choices below about names, links and the workshop's Undo stand. So does the pause on the heaviest handmade lands.
 
 ## The rules that it keeps
@@ -118,7 +119,7 @@ Handmade lands and links:
 
 The browser can still lose crowns if its storage is cleared, or is full until the page is closed. If it's killed, it can lose the last minute of play in unfinished games. A game that couldn't be saved can be lost after a reload. Crowns from earlier releases are in one text, `shadow-tax.honors`, which is only read, and counts for nothing if it's damaged. A rollback to such a release shows only those, and loses none of the rest. A release from before handmade lands ignores them, and opens the first shire afresh in place of one. One from before With my winds refuses a link that has them.
 
-The heaviest land that's been found has 149,212 arrangements. There a hint, and each Undo that follows it, takes about three seconds. Survey and Play run the search on another thread, if the browser can start one. A link, the atlas, a reload and a hint run it on the page's own, which stands still meanwhile.
+The heaviest land that's been found has 149,212 arrangements. There a hint, and each Undo that follows it, takes three to five seconds, depending on the machine. Survey and Play run the search on another thread, if the browser can start one. A link, the atlas, a reload and a hint run it on the page's own, which stands still meanwhile.
 
 With forced colors, the workshop doesn't mark the chosen tool.
 
