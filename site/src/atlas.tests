@@ -1,9 +1,10 @@
 import json
 import test_tabs { BrowserTab, becomes_true, css, open_blank_tab, wait }
 import ./player {
-  account, blow, heading, in_atlas, lakes_on, open_game, open_with, total_crowns, travel,
-  travel_today,
+  account, blow, follow, heading, in_atlas, lakes_on, open_at, open_game, open_with, total_crowns,
+  travel, travel_today,
 }
+import ./rules/samples { duck_pond_code }
 import ./rules/visit { Bookmark }
 
 with test_tabs
@@ -309,4 +310,49 @@ test "after Forget, the arrow keys still don't reach the game behind the atlas" 
   blow(tab, "E")
   tab.press("escape")
   expect account(tab) == [24, 0, 8]
+}
+
+test "Forget leaves every other game, in every kind of place" {
+  set_time_limit(180s)
+  tab = open_game()
+  blow(tab, "E")
+  follow(tab, "shire=12&winds=SWES")
+  follow(tab, "uncharted=999999999&winds=ES")
+  follow(tab, "land={duck_pond_code}&winds=ES")
+  follow(tab, "day=2027-03-01&winds=SNW")
+  for title in ["Thistlemere", "Duck Pond"] { forget(tab, title) }
+
+  tab.reload()
+  expect account(tab) == [37, 1, 7] and in_atlas(tab, ".far-land, .handmade .place").is_empty()
+  expect unfinished_shires(tab) == ["1. A Fair Wind 7 days left", "12. The Great Audit 9 days left"]
+  expect in_atlas(tab, ".beyond .days-left") == ["7 days left"]
+  travel(tab, "1. A Fair Wind")
+  expect account(tab) == [20, 0, 7]
+  travel(tab, "12. The Great Audit")
+  expect account(tab) == [23, 3, 9]
+}
+
+test "a link moves an unfinished land in the list only if its winds are taken" {
+  set_time_limit(120s)
+  tab = open_at("/#uncharted=999999999&winds=ES")
+  follow(tab, "day=2027-02-28&winds=S")
+  listed = in_atlas(tab, ".far-land")
+  expect listed == ["Cloverford 2027-02-28 8 days left", "Thistlemere No. 999999999 6 days left"]
+
+  follow(tab, "uncharted=999999999&winds=E")
+  tab.click("Keep mine")
+  expect account(tab) == [21, 2, 6] and in_atlas(tab, ".far-land") == listed
+
+  follow(tab, "uncharted=999999999&winds=E")
+  tab.click("Use the link's")
+  expect account(tab) == [16, 2, 7]
+  expect in_atlas(tab, ".far-land") == ["Thistlemere No. 999999999 7 days left", listed[0]]
+}
+
+// The new tab has to read every saved game before it saves the link's.
+test "a link's winds that open a new tab put their land first in the list" {
+  set_time_limit(120s)
+  blow(open_at("/#uncharted=999999999"), "ES")
+  tab = open_at("/#day=2027-02-28&winds=S")
+  expect in_atlas(tab, ".far-land strong") == ["Cloverford", "Thistlemere"]
 }

@@ -5,7 +5,7 @@ import ./player {
 }
 import ./rules/design { tidied }
 import ./rules/level { Level }
-import ./rules/samples { duck_pond }
+import ./rules/samples { duck_pond, duck_pond_code }
 
 with test_tabs
 
@@ -105,4 +105,14 @@ test "a hundred handmade lands are listed in order, and a damaged one takes no o
   tab.visit("/")
   tab.set_frame_rate(5)
   expect handmade_lands(tab) == titles
+}
+
+test "a tab that was frozen with the atlas open lists the lands that another added meanwhile" {
+  tab = open_game()
+  tab.click("Atlas")
+  tab.hide()
+  tab.store(:local, "shadow-tax.land/{duck_pond_code}", "1", is_heard: false)
+  expect tab.count(css(".handmade .place")) == 0
+  tab.show()
+  expect tab.texts(css(".handmade .place")) == ["Duck Pond"]
 }

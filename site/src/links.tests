@@ -305,3 +305,27 @@ test "the game shows behind the question, though another dialog was open" {
   follow(tab, "shire=1&winds=EE")
   expect tab.is_visible(question) and tab.count(css("dialog")) == 1
 }
+
+test "a game that's given up for a link's winds stays given up in a new tab" {
+  set_time_limit(120s)
+  closed = open_game()
+  blow(closed, "E")
+  closed.press("h")
+  follow(closed, "shire=1&winds=EEEEN")
+  closed.click("Use the link's")
+  closed.close()
+
+  tab = open_game()
+  expect account(tab) == [3, 0, 3] and in_atlas(tab, ".days-left") == ["3 days left"]
+  blow(tab, "N")
+  expect tab.is_visible("Paid in full!") and tab.count(css(".verdict .won")) == 3
+}
+
+test "a link's position ends a notice" {
+  tab = open_at("/#shire=6")
+  blow(tab, "W")
+  expect account(tab) == [31, 2, 10] and news(tab).starts_with("Blowing west would carry")
+  follow(tab, "shire=6&winds=E")
+  expect not tab.is_visible(question) and account(tab) == [21, 2, 9]
+  expect news(tab) == "The Village's sail is in shadow, so the next wind will leave it behind."
+}

@@ -1,5 +1,6 @@
 import test_tabs { BrowserTab, css, open_blank_tab, wait }
-import ../player { account, blow, handmade_lands, heading, open_game, travel }
+import ../player { account, blow, handmade_lands, heading, open_at, open_game, travel }
+import ../rules/samples { duck_pond_code }
 import ./drafter {
   apply, ask, enter, open_on_duck_pond, open_workshop, raise, report, summary, undo,
 }
@@ -135,4 +136,38 @@ test "a phone held sideways shows the tools, the whole map, an answer, Survey an
 test "random clicks and keys in the workshop break nothing" {
   set_time_limit(180s)
   open_on_duck_pond().run_random_steps(60)
+}
+
+test "Play gives an idle tab the game that its land keeps" {
+  set_time_limit(120s)
+  (idle, other) = (open_at("/#land={duck_pond_code}"), open_game())
+  expect heading(other)[0] == "Duck Pond"
+  blow(other, "ES")
+  other.press("h")
+  other.close()
+  expect account(idle) == [8, 1, 8]
+
+  enter(idle)
+  idle.click("Copy the land being played")
+  _ = ask(idle, "Play")
+  expect account(idle) == [8, 1, 6]
+  blow(idle, "NEEE")
+  expect idle.is_visible("Paid in full!") and idle.count(css(".verdict .won")) == 2
+  expect handmade_lands(idle) == ["Duck Pond"]
+}
+
+test "an island can have eight squares, and Survey and Play refuse one of nine" {
+  set_time_limit(120s)
+  tab = open_at("/#land={duck_pond_code}")
+  enter(tab)
+  tab.click("Copy the land being played")
+  apply(tab, "Squares", "A1 B1 C1 A2 B2")
+  expect summary(tab) == "Duck Pond, 8 days, bill 13"
+  expect ask(tab, "Survey") == ["The treasury is 6, and the navigator takes 5 days."]
+
+  apply(tab, "Squares", "C2")
+  expect summary(tab) == "Duck Pond, 8 days, bill 14"
+  for button in ["Survey", "Play"] {
+    expect ask(tab, button) == ["Island 1 (Castle) has more than 8 squares."]
+  }
 }
