@@ -5,6 +5,7 @@ import widgets/tooltips
 import ./account { Account }
 import ./atlas { Atlas }
 import ./controls { Compass, Corrections }
+import ./dialogs
 import ./games
 import ./help { Help }
 import ./herald { Herald }
@@ -73,8 +74,8 @@ view Page() {
       <Herald/>
       <Ledger/>
     </div>
-    if atlas.is_open { <Atlas/> }
-    if workshop.is_open { <Workshop/> }
+    if dialogs.shown == :atlas { <Atlas/> }
+    if dialogs.shown == :workshop { <Workshop/> }
     <dialog.ConfirmDialog/>
     <toasts.ToastList/>
     <tooltips.Tooltips/>
@@ -86,7 +87,9 @@ view Masthead() {
 
   <header class="masthead">
     <h1>"The Shadow Tax"</h1>
-    <button class="ghost small" on.click={atlas.open()}><Icon name={icons.map}/>"Atlas"</button>
+    <button class="ghost small" on.click={dialogs.open(:atlas)}>
+      <Icon name={icons.map}/>"Atlas"
+    </button>
     <ShareButton/>
     <button
       class="ghost small icon"
@@ -100,10 +103,10 @@ view Masthead() {
       class="ghost small icon"
       aria-label="How to play"
       data-tip="How to play"
-      on.click={help.open()}
+      on.click={dialogs.open(:help)}
     >
       <Icon name={icons.circle_question_mark}/>
     </button>
-    if help.is_open { <Help/> }
+    if dialogs.shown == :help { <Help/> }
   </header>
 }

@@ -4,6 +4,7 @@ import locale
 import time { Date }
 import widgets/dialog
 import ./crowns { CrownRow }
+import ./dialogs
 import ./games
 import ./lands
 import ./picture/crops { color_of }
@@ -15,20 +16,9 @@ import ./rules/land { Crop, Land }
 import ./rules/place { Place, every_shire, seed_count }
 import ./rules/shelf { Entry }
 import ./saved
-import ./workshop/workshop
-
-pub var is_open = false
-
-pub fn open() { @is_open = true }
-pub fn close() { @is_open = false }
 
 fn choose(place: Place) {
-  if play.go_to(place) { close() }
-}
-
-fn make_a_land() {
-  @is_open = false
-  workshop.open()
+  if play.go_to(place) { dialogs.close() }
 }
 
 fn todays_date() -> Date {
@@ -49,11 +39,11 @@ pub view Atlas() {
     }
   }
 
-  <dialog.Dialog class="atlas" aria-label="Atlas" on.close={@is_open = false}>
+  <dialog.Dialog class="atlas" aria-label="Atlas" on.close={dialogs.close()}>
     <header>
       <h2>"Atlas"</h2>
       <p class="total">"{@won} of {every_shire.size * most_crowns} crowns"</p>
-      <button on.click={@is_open = false}>"Close"</button>
+      <button on.click={dialogs.close()}>"Close"</button>
     </header>
     <div class="places">
       for index, shire in every_shire key index {
@@ -70,7 +60,7 @@ pub view Atlas() {
       <button on.click={choose(:uncharted(Random.below(seed_count)))}>
         <Icon name={icons.dices}/><span>"Somewhere uncharted"</span>
       </button>
-      <button on.click={make_a_land()}>
+      <button on.click={dialogs.open(:workshop)}>
         <Icon name={icons.pencil_ruler}/><span>"Make a land"</span>
       </button>
     </div>

@@ -1,17 +1,13 @@
 import widgets/dialog
 import widgets/shortcuts
+import ./dialogs
 import ./keys
 
-pub var is_open = false
-
-pub fn open() { @is_open = true }
-pub fn close() { @is_open = false }
-
 pub view Help() {
-  <dialog.Dialog class="help" aria-label="Rules" on.close={close()}>
+  <dialog.Dialog class="help" aria-label="Rules" on.close={dialogs.close()}>
     <header>
       <h2>"By order of the farmers"</h2>
-      <button on.click={close()}>"Close"</button>
+      <button on.click={dialogs.close()}>"Close"</button>
     </header>
     <ol>
       <li>

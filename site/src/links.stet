@@ -2,16 +2,14 @@
 import router
 import widgets/dialog
 import widgets/toasts
-import ./atlas
+import ./dialogs
 import ./games
-import ./help
 import ./play
 import ./rules/grid { Wind }
 import ./rules/link { link_of }
 import ./rules/place { Place }
 import ./rules/visit { Visit }
 import ./wins
-import ./workshop/workshop
 
 task follow_address {
   restart on router.url
@@ -50,9 +48,7 @@ fn go_to(place: Place, winds: List<Wind>) {
 
   offer.stop()
   play.arrive(there)
-  atlas.close()
-  help.close()
-  workshop.close()
+  dialogs.close()
   if sent is some(visit) and not play.receive(visit) { offer(visit) }
 }
 

@@ -1,7 +1,7 @@
 // How the game ended. This takes the compass's place, and leaves the picture in view.
 import icons { Icon }
-import ./atlas
 import ./crowns { CrownRow }
+import ./dialogs
 import ./play
 
 pub view Receipt() {
@@ -21,7 +21,7 @@ pub view Receipt() {
 }
 
 fn move_on() {
-  if play.place.next_shire() is some(next) { play.go_to(next) } else { atlas.open() }
+  if play.place.next_shire() is some(next) { play.go_to(next) } else { dialogs.open(:atlas) }
 }
 
 pub view FinalDemand() {

@@ -1,5 +1,6 @@
 // Survey and Play, which ask the navigator about the draft.
 import worker
+import ../dialogs
 import ../games
 import ../play
 import ../rules/design { Design }
@@ -12,7 +13,6 @@ import ../rules/visit { Visit }
 import ../wins
 import ./drawing
 import ./islands { island_name }
-import ./workshop
 
 type Report = unsound(reasons: List<Text>) | sound(Visit)
 
@@ -33,9 +33,9 @@ action survey(then_play: Bool) {
   claim never uses wins.write
 
   if @report is none { @report = await report_on(drawing.draft.level()) }
-  if then_play and workshop.is_open and @report is some(:sound(there)) {
+  if then_play and dialogs.shown == :workshop and @report is some(:sound(there)) {
     play.arrive(there)
-    workshop.close()
+    dialogs.close()
   }
 }
 

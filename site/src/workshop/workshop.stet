@@ -1,6 +1,7 @@
 // The dialog in which to draw a land.
 import icons { Icon }
 import widgets/dialog
+import ../dialogs
 import ../picture/crops { color_of }
 import ../play
 import ../rules/draft { Draft, blank }
@@ -11,20 +12,15 @@ import ./easel { Easel }
 import ./islands { Islands, island_name }
 import ./survey { Survey }
 
-pub var is_open = false
-
-pub fn open() { @is_open = true }
-pub fn close() { @is_open = false }
-
 pub view Workshop() {
-  <dialog.Dialog class="workshop" aria-label="Workshop" on.close={close()}>
+  <dialog.Dialog class="workshop" aria-label="Workshop" on.close={dialogs.close()}>
     <header>
       <h2>"Workshop"</h2>
       // It isn't disabled, since that would drop the keyboard's place.
       <button aria-disabled={not drawing.can_undo} on.click={drawing.take_back()}>
         <Icon name={icons.undo_2}/>"Undo"
       </button>
-      <button on.click={close()}>"Close"</button>
+      <button on.click={dialogs.close()}>"Close"</button>
     </header>
     <div class="bench">
       <div class="board"><Tools/><Easel/><p class="tip">{tip()}</p></div>
