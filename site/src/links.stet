@@ -26,13 +26,13 @@ fn open(address: Str) {
   match link_of(ending) {
     :other => return
     :broken => refuse("It's mistyped, cut short or out of range, or its land isn't sound.")
-    :to(place, winds) => go_to(place, winds)
+    :to(place, winds) => open_place(place, winds)
   }
 
   router.replace(Href.on_this_site(page) else "/")
 }
 
-fn go_to(place: Place, winds: List<Wind>) {
+fn open_place(place: Place, winds: List<Wind>) {
   there = play.visit_to(place) else {
     refuse("Its land isn't sound, since no winds can lower the bill by tax day.")
     return
@@ -47,9 +47,11 @@ fn go_to(place: Place, winds: List<Wind>) {
   }
 
   offer.stop()
-  play.arrive(there)
   dialogs.close()
-  if sent is some(visit) and not play.receive(visit) { offer(visit) }
+  match sent {
+    none => play.arrive(there)
+    some(visit) => if not play.arrive_with(visit) { offer(visit) }
+  }
 }
 
 action offer(sent: Visit) {

@@ -51,28 +51,29 @@ pub fn arrive(there: Visit) {
 
   lands.add(there.place)
   next = @visit.after_choosing(there, games.bookmark_at(there.place))
-  if next == @visit { return }
-  @visit = next
-  @notice = none
-  saved.keep_as_latest(@visit)
+  if next != @visit { take_up(next) }
 }
 
-// Takes up the game that a link gave, once the tab has arrived at its place. Returns false, and
-// changes nothing, if that would replace an unfinished game, whether the tab's or the place's.
-pub fn receive(sent: Visit) -> Bool {
-  if sent.game == @game { return true }
-  if @visit.bookmark().is_begun() or not games.keep_if_vacant(sent) { return false }
-  @visit = sent
-  @notice = none
-  saved.keep_as_latest(@visit)
+// Goes to the place of the game that a link gave, and takes that game up. Returns false, and stays
+// in the game that it found there, if the tab or the place has an unfinished one.
+pub fn arrive_with(sent: Visit) -> Bool {
+  arrive(sent)
+  if sent.game == @visit.game { return true }
+  if @visit.is_unfinished() or not games.keep_if_vacant(sent) { return false }
+  take_up(sent)
   true
 }
 
-// Like Restart, this is final.
+// Gives up the unfinished game for the one that a link gave. Like Restart, this is final.
 pub fn restart_with(sent: Visit) {
-  @visit = sent
+  games.keep(sent)
+  take_up(sent)
+}
+
+// This is the only way that one game takes the place of another on the page.
+fn take_up(next: Visit) {
+  @visit = next
   @notice = none
-  games.keep(@visit)
   saved.keep_as_latest(@visit)
 }
 
