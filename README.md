@@ -147,7 +147,7 @@ With forced colors, the workshop doesn't mark the chosen tool.
 | picture/ | The drawing, which reads a game and never changes it |
 | workshop/ | The draft that's being edited, its views, and Survey and Play |
 | links.stet, share.stet | Opening a link, and giving one |
-| play.stet, saved.stet, games.stet, lands.stet, wins.stet | The game in progress, and what's kept between visits |
+| play.stet, bookmarks.stet, games.stet, lands.stet, wins.stet, mute.stet, earlier_releases.stet | The game in progress, and what's kept between visits |
 | app.stet | The page, and the claims that cover every handler |
 | The rest | The views, the keys, swipes and sound |
 

@@ -6,6 +6,6 @@ limits site
   // So that Mute, which is proved to silence the speaker, silences everything.
   only site/src/speaker may use Media
   // So that nothing else can write over the saved games and crowns.
-  only site/src/games, site/src/lands, site/src/saved, site/src/wins, site/src/workshop/drawing may use Storage
+  only site/src/bookmarks, site/src/earlier_releases, site/src/games, site/src/lands, site/src/mute, site/src/wins, site/src/workshop/drawing may use Storage
 
 ui site/

@@ -4,6 +4,7 @@ import widgets/toasts
 import widgets/tooltips
 import ./account { Account }
 import ./atlas { Atlas }
+import ./bookmarks
 import ./controls { Compass, Corrections }
 import ./dialogs
 import ./games
@@ -13,11 +14,11 @@ import ./keys
 import ./lands
 import ./ledger { Ledger }
 import ./links
+import ./mute
 import ./play
 import ./roster { Roster }
 import ./rules/hint
 import ./rules/visit
-import ./saved
 import ./share { ShareButton, SharedLink }
 import ./sound
 import ./speaker { Speaker, WebAudio }
@@ -37,13 +38,13 @@ claim never uses hint.hint_for except [visit.Visit.take_hint]
 
 // Only these write to the browser's storage.
 claim never uses Storage.set except [
+  bookmarks.forget,
+  bookmarks.set_own,
+  bookmarks.set_own_and_latest,
   drawing.save,
   games.write,
   lands.write,
-  saved.forget_latest,
-  saved.keep_as_latest,
-  saved.keep_in_tab,
-  saved.toggle_mute,
+  mute.toggle,
   wins.write,
 ]
 
@@ -83,7 +84,7 @@ view Page() {
 }
 
 view Masthead() {
-  live mute_label = if saved.is_muted { "Unmute" } else { "Mute" }
+  live mute_label = if mute.is_on { "Unmute" } else { "Mute" }
 
   <header class="masthead">
     <h1>"The Shadow Tax"</h1>
@@ -95,9 +96,9 @@ view Masthead() {
       class="ghost small icon"
       aria-label={@mute_label}
       data-tip={@mute_label}
-      on.click={saved.toggle_mute()}
+      on.click={mute.toggle()}
     >
-      <Icon name={if saved.is_muted { icons.volume_x } else { icons.volume_2 }}/>
+      <Icon name={if mute.is_on { icons.volume_x } else { icons.volume_2 }}/>
     </button>
     <button
       class="ghost small icon"

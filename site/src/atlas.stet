@@ -3,6 +3,7 @@ import icons { Icon }
 import locale
 import time { Date }
 import widgets/dialog
+import ./bookmarks
 import ./crowns { CrownRow }
 import ./dialogs
 import ./games
@@ -15,10 +16,19 @@ import ./rules/grid { columns, rows, square_of }
 import ./rules/land { Crop, Land }
 import ./rules/place { Place, every_shire, seed_count }
 import ./rules/shelf { Entry }
-import ./saved
+import ./wins
 
 fn choose(place: Place) {
   if play.go_to(place) { dialogs.close() }
+}
+
+fn forget(place: Place) {
+  // The place's crowns stay.
+  claim never uses Storage.set_file
+
+  bookmarks.forget(place)
+  games.forget(place)
+  if place is :handmade(design) { lands.forget(design) }
 }
 
 fn todays_date() -> Date {
@@ -30,7 +40,7 @@ pub view Atlas() {
   var today = todays_date()
   live far_lands = games.shelf.far_lands(@today)
   live handmade = lands.logbook.last_added_first()
-  live won = every_shire.sum(shire => saved.best_at(shire))
+  live won = every_shire.sum(shire => wins.best_at(shire))
 
   task follow_calendar {
     loop {
@@ -54,7 +64,7 @@ pub view Atlas() {
       <button on.click={choose(:daily(todays_date()))}>
         <Icon name={icons.calendar}/>
         <span>"Today's land"</span>
-        <CrownRow crowns={saved.best_at(:daily(@today))}/>
+        <CrownRow crowns={wins.best_at(:daily(@today))}/>
         <DaysLeft place={:daily(@today)}/>
       </button>
       <button on.click={choose(:uncharted(Random.below(seed_count)))}>
@@ -83,7 +93,7 @@ view Card(place: Place, label: Str) {
   <button class="plain place" aria-current={place == play.place} on.click={choose(place)}>
     <Thumbnail land={place.level().land}/>
     <strong dir="auto">{label}</strong>
-    <CrownRow crowns={saved.best_at(place)}/>
+    <CrownRow crowns={wins.best_at(place)}/>
     <DaysLeft place={place}/>
   </button>
 }
@@ -99,7 +109,7 @@ view HandmadeLand(design: Design) {
 
 view Forget(place: Place, title: Str) {
   if place != play.place {
-    <button aria-label="Forget {title}" on.click={saved.forget(place)}>"Forget"</button>
+    <button aria-label="Forget {title}" on.click={forget(place)}>"Forget"</button>
   }
 }
 

@@ -240,7 +240,7 @@ fn open_thistlemere() -> BrowserTab {
   open_with(:local, "shadow-tax.bookmark", `{"place":{"uncharted":999999999}}`)
 }
 
-fn forget(tab: BrowserTab, title: Str) {
+fn press_forget(tab: BrowserTab, title: Str) {
   tab.click("Atlas")
   tab.click("Forget {title}")
   tab.click("Close")
@@ -259,7 +259,7 @@ test "Forget drops one game and leaves its crowns, and the land being played has
 
   _ = visit(tab, "Somewhere uncharted")
   tab.press("h")
-  forget(tab, "Cloverford")
+  press_forget(tab, "Cloverford")
   tab.reload()
   expect in_atlas(tab, ".far-land strong") == heading(tab)[..1]
   win = `{"place":{"daily":"2027-02-28"},"crowns":3}`
@@ -271,7 +271,7 @@ test "a forgotten game stays only in the tab that's playing it, until that tab c
   (playing, other) = (open_thistlemere(), open_game())
   travel(other, "1. A Fair Wind")
   blow(playing, "ESN")
-  forget(other, "Thistlemere")
+  press_forget(other, "Thistlemere")
 
   playing.reload()
   expect account(playing) == [13, 2, 5] and account(open_game())[2] == 8
@@ -320,7 +320,7 @@ test "Forget leaves every other game, in every kind of place" {
   follow(tab, "uncharted=999999999&winds=ES")
   follow(tab, "land={duck_pond_code}&winds=ES")
   follow(tab, "day=2027-03-01&winds=SNW")
-  for title in ["Thistlemere", "Duck Pond"] { forget(tab, title) }
+  for title in ["Thistlemere", "Duck Pond"] { press_forget(tab, title) }
 
   tab.reload()
   expect account(tab) == [37, 1, 7] and in_atlas(tab, ".far-land, .handmade .place").is_empty()

@@ -46,14 +46,15 @@ pub fn bookmark_at(place: Place) -> Bookmark {
   @shelf.bookmark_at(place)
 }
 
-pub fn keep(visit: Visit) {
+// Replaces the game that the visit's place kept, so it's only for a game that has just changed.
+pub fn overwrite(visit: Visit) {
   read(key_of(visit.place))
   @shelf.keep(visit)
   save(visit.place)
 }
 
 // Returns false, and saves nothing, if the place has an unfinished game.
-pub fn keep_if_vacant(visit: Visit) -> Bool {
+pub fn write_if_vacant(visit: Visit) -> Bool {
   read(key_of(visit.place))
   if not @shelf.keep_if_vacant(visit) { return false }
   save(visit.place)

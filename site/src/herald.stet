@@ -2,7 +2,7 @@
 import ./picture/figure { figures_of }
 import ./play
 import ./rules/place { every_shire }
-import ./saved
+import ./wins
 
 pub view Herald() {
   <div class="herald" class.urgent={play.notice is not none} role="status">
@@ -22,7 +22,7 @@ fn news() -> Text {
 fn remark() -> Text {
   match play.outcome {
     :flying => sail_report()
-    :paid if every_shire.all(shire => saved.best_at(shire) > 0) =>
+    :paid if every_shire.all(shire => wins.best_at(shire) > 0) =>
       "Every shire is paid. The farmers grudgingly raise a toast to the crown."
     else => ""
   }

@@ -19,7 +19,7 @@ task follow_address {
 
 fn open(address: Str) {
   // No link changes an unfinished game, or any crowns. Only the player can choose to restart.
-  claim never uses games.write except [games.keep_if_vacant, play.restart_with]
+  claim never uses games.write except [games.write_if_vacant, play.restart_with]
   claim never uses wins.write
 
   (page, some(ending)) = address.cut('#') else return

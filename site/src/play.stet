@@ -1,18 +1,21 @@
 // The game that's being played.
+import ./bookmarks
+import ./earlier_releases
 import ./games
 import ./lands
 import ./rules/grid { Wind }
 import ./rules/hint { Hint }
+import ./rules/honors { win_of }
 import ./rules/place { Place }
 import ./rules/visit { Visit }
-import ./saved
 import ./sound
+import ./wins
 
 pub type Notice = refused(Wind) | hint(Hint)
 
 // A bookmark that was edited by hand may be for a land that isn't sound.
 var visit =
-  Visit.resume(saved.bookmark) else Visit.begin(:shire(0)) else panic("every shire can be played")
+  Visit.resume(bookmarks.opening) else Visit.begin(:shire(0)) else panic("every shire can be played")
 
 // It's about the present position, so it goes as soon as that changes.
 pub var notice: Notice? = none
@@ -28,8 +31,12 @@ pub live outcome = @game.outcome()
 pub live can_send_winds = @visit.can_send_winds()
 pub live crowns = @visit.crowns()
 
-// The game is this tab's from the start, even if another tab plays before this one does.
-task take_up_game { saved.keep_in_tab(@visit) }
+task open_page {
+  earlier_releases.adopt_bookmarks()
+
+  // The game is this tab's from the start, even if another tab plays before this one does.
+  bookmarks.set_own(@visit)
+}
 
 // Returns false, and changes nothing, if it's a handmade land whose bill can't be lowered.
 pub fn go_to(chosen: Place) -> ignorable Bool {
@@ -59,14 +66,14 @@ pub fn arrive(there: Visit) {
 pub fn arrive_with(sent: Visit) -> Bool {
   arrive(sent)
   if sent.game == @visit.game { return true }
-  if @visit.is_unfinished() or not games.keep_if_vacant(sent) { return false }
+  if @visit.is_unfinished() or not games.write_if_vacant(sent) { return false }
   take_up(sent)
   true
 }
 
 // Gives up the unfinished game for the one that a link gave. Like Restart, this is final.
 pub fn restart_with(sent: Visit) {
-  games.keep(sent)
+  games.overwrite(sent)
   take_up(sent)
 }
 
@@ -74,7 +81,7 @@ pub fn restart_with(sent: Visit) {
 fn take_up(next: Visit) {
   @visit = next
   @notice = none
-  saved.keep_as_latest(@visit)
+  bookmarks.set_own_and_latest(@visit)
 }
 
 pub fn call(wind: Wind) {
@@ -107,7 +114,7 @@ pub fn undo() {
 pub fn ask_navigator() {
   is_first = not @had_hint
   announce(:hint(@visit.take_hint() else return))
-  if is_first { saved.keep(@visit) }
+  if is_first { save_change() }
 }
 
 pub fn start_over() {
@@ -124,5 +131,12 @@ fn announce(given: Notice) {
 
 fn note_move() {
   @notice = none
-  saved.keep(@visit)
+  save_change()
+}
+
+fn save_change() {
+  bookmarks.set_own_and_latest(@visit)
+  games.overwrite(@visit)
+  lands.add(@visit.place)
+  if win_of(@visit) is some(win) { wins.add(win) }
 }

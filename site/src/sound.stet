@@ -1,5 +1,5 @@
 // Chimes and bells, which are synthesized as they're needed.
-import ./saved
+import ./mute
 import ./speaker { Note, Speaker }
 
 // The notes of a pentatonic scale, which sound well in any order.
@@ -23,7 +23,7 @@ fn play_tune(notes: [Int], beat: F64, loudness: F64) {
 }
 
 fn ring(frequency: F64, delay: F64, loudness: F64, seconds: F64) {
-  claim Speaker.ring.calls.size == if old saved.is_muted { 0 } else { 1 }
+  claim Speaker.ring.calls.size == if old mute.is_on { 0 } else { 1 }
 
-  if not saved.is_muted { Speaker.ring(Note { frequency, delay, loudness, seconds }) }
+  if not mute.is_on { Speaker.ring(Note { frequency, delay, loudness, seconds }) }
 }

@@ -7,14 +7,18 @@ import json
 import router
 import storage
 import tab
+import ./earlier_releases
+import ./rules/game { Crowns }
 import ./rules/honors { Win }
+import ./rules/place { Place }
 
 const folder = "shadow-tax.wins/"
 
-pub var all = Set<Win>()
+var all = Set<Win>()
 var unsaved = Set<Win>()
 
 live other_tabs = storage.watch(folder, on.outside_change: read())
+live honors = earlier_releases.honors.with_wins(@all.keys())
 
 // A hidden tab may be frozen, and then misses what others save.
 task catch_up {
@@ -31,6 +35,8 @@ action read() {
     @all.add(json.try_decode<Win>(path[folder.size..]) else continue)
   }
 }
+
+pub fn best_at(place: Place) -> Crowns { @honors.best_at(place) }
 
 pub fn add(win: Win) {
   @all.add(win)

@@ -54,7 +54,7 @@ fn is_listed(entry: Entry, today: Date) -> Bool {
 }
 
 // A place keeps a game that's unfinished, and otherwise starts afresh.
-pub fn to_keep(visit: Visit) -> Bookmark {
+pub fn unfinished_or_fresh(visit: Visit) -> Bookmark {
   spec is_unfinished = (visit.game.days_used() > 0 or visit.had_hint)
     and visit.game.bill() > visit.game.puzzle.treasury
   claim result == if is_unfinished { visit.bookmark() } else { Bookmark { place: visit.place } }
@@ -64,7 +64,7 @@ pub fn to_keep(visit: Visit) -> Bookmark {
 
 // Notes a change to a game.
 pub fn Shelf.keep(edit self, visit: Visit) {
-  claim @bookmark_at(visit.place) == to_keep(visit)
+  claim @bookmark_at(visit.place) == unfinished_or_fresh(visit)
   claim @entries.get(visit.place) is some(entry)
     and entry.title == visit.level.title
     and entry.days_left == visit.game.days_left()
@@ -72,7 +72,7 @@ pub fn Shelf.keep(edit self, visit: Visit) {
   claim differ_only_at(old self, self, visit.place)
 
   @entries[visit.place] = Entry {
-    bookmark: to_keep(visit),
+    bookmark: unfinished_or_fresh(visit),
     turn: @next_turn(),
     title: visit.level.title,
     days_left: visit.game.days_left(),
@@ -82,7 +82,7 @@ pub fn Shelf.keep(edit self, visit: Visit) {
 // Keeps a game that a link gave. Returns false if its place has an unfinished one.
 pub fn Shelf.keep_if_vacant(edit self, visit: Visit) -> Bool {
   claim result == ((old self).bookmark_at(visit.place) == Bookmark { place: visit.place })
-  claim if result { @bookmark_at(visit.place) == to_keep(visit) } else { identical(self, old self) }
+  claim if result { @bookmark_at(visit.place) == unfinished_or_fresh(visit) } else { identical(self, old self) }
 
   // No unfinished game is changed, wherever it is.
   claim every place, entry in old @entries {
