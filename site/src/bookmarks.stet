@@ -23,7 +23,11 @@ pub fn set_own_and_latest(visit: Visit) {
 pub fn forget(place: Place) {
   // At most places just the game is forgotten, so a new tab starts afresh there. A handmade land is
   // forgotten itself, so a new tab opens where this one is, in the game that's kept there.
-  instead = if place is :handmade(_) { games.bookmark_at(@opening.place) } else { Bookmark { place } }
+  instead = if place is :handmade(_) {
+    games.bookmark_at(@opening.place)
+  } else {
+    Bookmark { place }
+  }
 
   @latest_slot.change(saved => if saved.place == place { saved = copy instead })
 }

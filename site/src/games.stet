@@ -1,29 +1,21 @@
 // The game that the browser keeps for each place. Each is a text of its own, so one that's damaged,
 // or saved by another tab, can't disturb the rest.
-import calls { CallError }
 import json
-import storage
-import tab
 import ./rules/place { Place }
 import ./rules/shelf { Entry, Shelf }
 import ./rules/visit { Bookmark, Visit }
+import ./upkeep
 
 const prefix = "shadow-tax.game/"
 
 pub var shelf = Shelf()
-var unsaved = Set<Place>()
 
-live other_tabs = storage.watch(prefix, on.outside_change: read_all())
-
-// A hidden tab may be frozen, and then misses what others save.
-task catch_up {
-  restart on tab.visible
-
-  read_all()
-}
+live changes = upkeep.watch(prefix, on.stale: read_all())
+live backlog = upkeep.backlog<Place>("Your game couldn't be saved on this device.")
 
 fn key_of(place: Place) -> Text { prefix + json.encode(place) }
 
+// No game's text is ever removed, so this only has to add to the shelf.
 fn read_all() {
   for key in Storage.keys(:local) {
     if key.starts_with(prefix) { read(key) }
@@ -67,17 +59,12 @@ pub fn forget(place: Place) {
   save(place)
 }
 
-// A game that can't be saved now stays on this tab's shelf, and is tried again with the next.
+// Before each try, a game gives way to any later one that another tab has saved at its place.
 action save(changed: Place) {
-  @unsaved.add(changed)
-  for place in @unsaved {
+  @backlog.save(changed, place => {
     read(key_of(place))
-    if write(@shelf.entries.get(place) else panic("no entry")) { @unsaved.swap_remove(place) }
-  }
-
-  if not @unsaved.is_empty() {
-    fail CallError { kind: :failed, message: "Your game couldn't be saved on this device." }
-  }
+    write(@shelf.entries.get(place) else panic("no entry"))
+  })
 }
 
 fn write(entry: Entry) -> Bool {

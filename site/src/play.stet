@@ -14,8 +14,9 @@ import ./wins
 pub type Notice = refused(Wind) | hint(Hint)
 
 // A bookmark that was edited by hand may be for a land that isn't sound.
-var visit =
-  Visit.resume(bookmarks.opening) else Visit.begin(:shire(0)) else panic("every shire can be played")
+var visit = Visit.resume(bookmarks.opening)
+  else Visit.begin(:shire(0))
+  else panic("every shire can be played")
 
 // It's about the present position, so it goes as soon as that changes.
 pub var notice: Notice? = none

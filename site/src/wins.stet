@@ -5,27 +5,19 @@
 import calls { CallError }
 import json
 import router
-import storage
-import tab
 import ./earlier_releases
 import ./rules/game { Crowns }
 import ./rules/honors { Win }
 import ./rules/place { Place }
+import ./upkeep
 
 const folder = "shadow-tax.wins/"
 
 var all = Set<Win>()
 var unsaved = Set<Win>()
 
-live other_tabs = storage.watch(folder, on.outside_change: read())
+live changes = upkeep.watch(folder, on.stale: read())
 live honors = earlier_releases.honors.with_wins(@all.keys())
-
-// A hidden tab may be frozen, and then misses what others save.
-task catch_up {
-  restart on tab.visible
-
-  read()
-}
 
 // A file's name is its whole win.
 action read() {
@@ -44,7 +36,8 @@ pub fn add(win: Win) {
   save()
 }
 
-// A win that can't be saved now is tried again with the next.
+// A win that can't be saved now is tried again with the next. This isn't an `upkeep.backlog`, since
+// writing a file takes time, and another win can come meanwhile.
 action save() {
   queue if running
 

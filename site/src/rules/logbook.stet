@@ -1,5 +1,6 @@
 // The handmade lands that the player has been to.
 import ./design { Design }
+import ./turns { turn_after }
 
 // A land that was added later has a higher turn.
 pub data Logbook { turns: Map<Design, Int> = Map() }
@@ -15,16 +16,7 @@ pub fn Logbook.add(edit self, design: Design) {
     or (@turns.get(design) is some(turn) and every _, earlier in old @turns { earlier < turn })
 
   if @turns.has(design) { return }
-  @turns[design] = @next_turn()
-}
-
-fn Logbook.next_turn(self) -> Int {
-  claim every _, turn in @turns { turn < result }
-
-  var last = 0
-  for _, turn in @turns { last = max(last, turn) }
-
-  last + 1
+  @turns[design] = turn_after(@turns.values())
 }
 
 pub fn Logbook.last_added_first(self) -> List<Design> {

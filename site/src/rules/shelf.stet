@@ -3,6 +3,7 @@ import json { Json }
 import time { Date }
 import ./game { resumes_exactly }
 import ./place { Place }
+import ./turns { turn_after }
 import ./visit { Bookmark, Visit }
 
 // The last change at a place. A later change, wherever it is, has a higher `turn`. The title and
@@ -82,7 +83,11 @@ pub fn Shelf.keep(edit self, visit: Visit) {
 // Keeps a game that a link gave. Returns false if its place has an unfinished one.
 pub fn Shelf.keep_if_vacant(edit self, visit: Visit) -> Bool {
   claim result == ((old self).bookmark_at(visit.place) == Bookmark { place: visit.place })
-  claim if result { @bookmark_at(visit.place) == unfinished_or_fresh(visit) } else { identical(self, old self) }
+  claim if result {
+    @bookmark_at(visit.place) == unfinished_or_fresh(visit)
+  } else {
+    identical(self, old self)
+  }
 
   // No unfinished game is changed, wherever it is.
   claim every place, entry in old @entries {
@@ -128,10 +133,7 @@ pub fn Shelf.take_in(edit self, entry: Entry) {
 fn Shelf.next_turn(self) -> Int {
   claim every _, entry in @entries { entry.turn < result }
 
-  var last = 0
-  for _, entry in @entries { last = max(last, entry.turn) }
-
-  last + 1
+  turn_after(@entries.map((_, entry) => entry.turn))
 }
 
 spec fn differ_only_at(before: Shelf, after: Shelf, changed: Place) -> Bool {
