@@ -29,20 +29,3 @@ dd { margin: 0; font: bold 1.9rem/1.15 var(--font-heading); font-variant-numeric
 .calendar i { flex: 1; height: 6px; border-radius: 3px; background: var(--gold); transition: background 0.3s; }
 .calendar i.spent { background: #49537a; }
 .calendar span { margin-left: 0.3rem; }
-
-@media (max-width: 760px), (orientation: portrait), (max-height: 36rem) {
-  .account { padding-block: 0.2rem; }
-  dl { display: flex; justify-content: space-between; }
-  dl div { display: flex; gap: 0.35rem; align-items: baseline; }
-  dd { min-width: 1em; font-size: 1.5rem; text-align: start; }
-  .calendar { line-height: 1.2; }
-}
-
-@media ((width < 667px) or (orientation: portrait)) and (height < 39.25rem) {
-  dd { font-size: 1.2rem; }
-}
-
-@media (667px <= width <= 760px) and (orientation: landscape) {
-  .account { padding-inline: 0.5rem; }
-  dd { font-size: 1.2rem; }
-}

@@ -40,9 +40,3 @@
 
 .corrections { display: flex; gap: 6px; }
 .corrections button { flex: 1; padding-inline: 0; touch-action: manipulation; }
-
-@media (max-width: 760px), (orientation: portrait), (max-height: 36rem) {
-  .compass { grid-template: "west north south east" / 1fr 1fr 1fr 1fr; }
-  .compass p { display: none; }
-  .wind { flex-direction: column; gap: 0; }
-}

@@ -28,14 +28,3 @@ button {
 button.sunlit { background: #fffdf4; color: var(--ink); }
 button[aria-pressed="true"] { box-shadow: 0 0 0 3px var(--gold); }
 small { display: flex; gap: 0.2rem; align-items: center; color: inherit; font-weight: normal; }
-
-/* A small sky has no room for it as well as a toast, so it goes above the account. */
-@media (max-width: 900px), (orientation: portrait), (max-height: 36rem) {
-  .roster { grid-area: roster; flex-flow: row wrap; gap: 3px; justify-content: center; justify-self: center; padding: 0.4rem 0 0; }
-  h3 { display: none; }
-  button { gap: 0.1rem; padding-inline: 0.2rem; border-left-width: 4px; font-size: 0.7rem; }
-
-  /* The icon is enough here, but a screen reader still needs the word. */
-  small { gap: 0; }
-  small span { font-size: 0; }
-}

@@ -22,9 +22,3 @@ label input { margin: 0; }
 
 /* A link that doesn't fit loses its start instead of its winds. */
 .has-winds { direction: rtl; text-align: left; }
-
-/* The brief is too short for it here, so it takes a strip of the sky too. */
-@media ((width < 667px) or (orientation: portrait)) and (height < 39.25rem) {
-  .shared { bottom: auto; padding-bottom: 0.1rem; }
-  .shared > :is(input, button) { height: 2.1rem; min-height: 0; }
-}

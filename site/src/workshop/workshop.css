@@ -45,30 +45,3 @@
 .name-and-days { display: grid; grid-template-columns: minmax(0, 1fr) 5rem; gap: 0.6rem; }
 .replacements { display: flex; flex-wrap: wrap; gap: 0.4rem; }
 .replacements button { flex: auto; padding-inline: 0.4rem; }
-
-@media (max-width: 760px), (max-height: 36rem) {
-  .workshop { width: 100vw; height: 100dvh; max-height: none; margin: 0; border: 0; border-radius: 0; }
-  .workshop > :global(*) { padding: 0.2rem 0.5rem; }
-  .bench { flex: 1; align-content: start; }
-}
-
-@media (max-width: 640px) {
-  .bench { grid-template-columns: minmax(0, 1fr); }
-  .board { width: 100%; }
-}
-
-/* On a phone held sideways, the tools go beside the map, and both stay put as the rest scrolls. */
-@media (min-width: 761px) and (max-height: 36rem) {
-  .board {
-    position: sticky;
-    top: 0;
-    display: grid;
-    grid-template: "tools easel" auto "tip easel" 1fr / 7rem minmax(0, 1fr);
-    align-items: start;
-    align-self: start;
-    width: min(100%, 8rem + (100dvh - 8.5rem) * 9 / 7);
-  }
-
-  .board > :global(.easel) { grid-area: easel; }
-  .tools { grid-auto-flow: row; grid-template-columns: 1fr 1fr; }
-}
