@@ -7,6 +7,7 @@
   --ink: #232b4a;
   --faded-ink: #62573f;
   --parchment: #fbf3df;
+  --ivory: #fffdf4;
   --rule: #e2d4b0;
   --gold: #f7c33b;
   --font-heading: "Iowan Old Style", "Palatino Linotype", Palatino, Georgia, "Liberation Serif", serif;
@@ -14,7 +15,7 @@
 
 h2, h3 { font-family: var(--font-heading); }
 
-button:not([class]) { border: 1px solid var(--rule); background: #fffdf4; color: var(--ink); }
+button:not([class]) { border: 1px solid var(--rule); background: var(--ivory); color: var(--ink); }
 button:not([class], :disabled):hover { border-color: var(--gold); }
 
 body { margin: 0; background: var(--parchment); }

@@ -11,7 +11,7 @@
   padding: 0.45rem;
   border: 2px solid var(--rule);
   border-radius: 10px;
-  background: #fffdf4;
+  background: var(--ivory);
   text-align: start;
 }
 
@@ -19,7 +19,7 @@
 .thumbnail { width: 100%; height: 4.6rem; border-radius: 5px; }
 
 .beyond { display: flex; flex-wrap: wrap; gap: 0.6rem; }
-.beyond button { flex: 1 0 14rem; min-height: 3rem; border: 2px solid var(--rule); background: #fffdf4; }
+.beyond button { flex: 1 0 14rem; min-height: 3rem; border: 2px solid var(--rule); background: var(--ivory); }
 
 .days-left {
   padding: 0 0.35rem;
@@ -56,7 +56,7 @@ h3 { margin-bottom: 0.5rem; font-size: 1.1rem; }
   padding: 0.2rem 0.6rem;
   border: 2px solid var(--rule);
   border-radius: 10px;
-  background: #fffdf4;
+  background: var(--ivory);
 }
 
 .far-land strong { font: bold 0.9rem/1.2 var(--font-heading); }

@@ -25,6 +25,6 @@ button {
   transition: background 0.2s;
 }
 
-button.sunlit { background: #fffdf4; color: var(--ink); }
+button.sunlit { background: var(--ivory); color: var(--ink); }
 button[aria-pressed="true"] { box-shadow: 0 0 0 3px var(--gold); }
 small { display: flex; gap: 0.2rem; align-items: center; color: inherit; font-weight: normal; }

@@ -7,7 +7,7 @@
   padding: 0.45rem 0.9rem 0.6rem;
   border: 4px double var(--seal);
   border-radius: 12px;
-  background: #fffdf4;
+  background: var(--ivory);
 }
 
 .paid { --seal: #2f7d45; }

@@ -1,5 +1,5 @@
 .heading { display: flex; align-items: center; justify-content: space-between; margin-bottom: 0.2rem; }
-.heading button { gap: 0.2rem; padding-inline: 0.4rem; border: 1px solid var(--rule); background: #fffdf4; }
+.heading button { gap: 0.2rem; padding-inline: 0.4rem; border: 1px solid var(--rule); background: var(--ivory); }
 h3 { margin: 0; font-size: 1rem; }
 [aria-disabled="true"] { opacity: 0.5; }
 
@@ -18,7 +18,7 @@ h3 { margin: 0; font-size: 1rem; }
   border: 2px solid var(--rule);
   border-left-width: 8px;
   border-radius: 8px;
-  background: #fffdf4;
+  background: var(--ivory);
   color: var(--ink);
   font-size: 0.82rem;
 }

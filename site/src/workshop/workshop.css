@@ -31,7 +31,7 @@
   padding: 0.2rem 0 0.1rem;
   border: 2px solid var(--rule);
   border-radius: 8px;
-  background: #fffdf4;
+  background: var(--ivory);
   font-size: 0.7rem;
 }
 
