@@ -1,7 +1,7 @@
 import random
 import test_tabs { BrowserTab, TestColor, css, wait }
 import ./picture/brush { corner_of }
-import ./picture/camera { Plane, Point }
+import ./picture/camera { Berth, Plane, Point }
 import ./picture/coins
 import ./picture/tokens
 import ./player {
@@ -101,8 +101,8 @@ test "each island hangs over its own shadow, with the Castle above the Village" 
   tab = open_game()
   box = tab.bounding_box(css(".stage"))
   size = Camera { width: box.width, height: box.height }
-  castle = size.aloft(0, 2, 4.0, 1.0).at(Point(1.1, 4.75))
-  village = size.aloft(1, 2, 4.1, 1.1).at(Point(4.92, 4.75))
+  castle = size.aloft(Berth { rank: 0, count: 2, row: 4.0, reach: 1.0 }).at(Point(1.1, 4.75))
+  village = size.aloft(Berth { rank: 1, count: 2, row: 4.1, reach: 1.1 }).at(Point(4.92, 4.75))
   expect castle.y < village.y and castle.x == size.ground().at(Point(1.1, 4.75)).x
   for turf in [castle, village] {
     color = tab.color_at(css("#kingdom"), turf.x, turf.y)

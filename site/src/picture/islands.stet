@@ -2,7 +2,8 @@
 import browser
 import ./brush { Pen, line, polygon, scatter, stand, trace_shape }
 import ./buildings
-import ./camera { Camera, Plane, Point }
+import ./camera { Berth, Camera, Plane, Point }
+import ./clearance { bob_height, longest_rock }
 import ./figure { Figure }
 import ./outline { edges }
 import ./shadows { trace_figures }
@@ -41,26 +42,37 @@ pub fn draw_shafts(pen: Pen, camera: Camera, figures: [Figure], seconds: F64) {
 }
 
 fn plane_of(camera: Camera, figures: [Figure], rank: Int, seconds: F64) -> Plane {
-  plane = camera.aloft(rank, figures.size, figures[rank].middle().y, figures[rank].reach())
-  bob = if figures[rank].estate == :crag { 0.0 } else { (seconds * 1.1 + F64(rank) * 1.9).sin() }
-  Plane { ..plane, front: plane.front + bob * plane.unit * 0.03 }
+  figure = figures[rank]
+  berth = Berth { rank, count: figures.size, row: figure.middle().y, reach: figure.reach() }
+  plane = camera.aloft(berth)
+  bob = if figure.estate == :crag { 0.0 } else { (seconds * 1.1 + F64(rank) * 1.9).sin() }
+  Plane { ..plane, front: plane.front + bob * plane.unit * (bob_height / 100.0) }
 }
 
 // The jagged rock that hangs below one square. Its three points are in hundredths of a square,
 // from the `root` that it hangs by.
 data Rock { root: Point, left: Point, tip: Point, right: Point }
 
+// A rock's left and right points hang between these two, and its tip from there to `longest_rock`.
+const shortest_side = 26.0
+const longest_side = 42.0
+
 fn rocks_of(figure: Figure, rank: Int) -> List<Rock> {
   List.filled_by(figure.island.squares.size, i => {
     salt = i + rank * 7
     Rock {
       root: figure.corner(figure.island.squares[i]) + Point(0.5, 0.9),
-      left: Point(-36, 26.0 + scatter(salt, 3) * 16.0),
-      tip: Point(scatter(salt, 1) * 30.0 - 15.0, 42.0 + scatter(salt, 2) * 20.0),
-      right: Point(35, 26.0 + scatter(salt, 4) * 16.0),
+      left: Point(-36, between(shortest_side, longest_side, scatter(salt, 3))),
+      tip: Point(
+        between(-15, 15, scatter(salt, 1)),
+        between(longest_side, longest_rock, scatter(salt, 2)),
+      ),
+      right: Point(35, between(shortest_side, longest_side, scatter(salt, 4))),
     }
   })
 }
+
+fn between(low: F64, high: F64, share: F64) -> F64 { low + share * (high - low) }
 
 fn draw_rock(pen: Pen, plane: Plane, figure: Figure, rock: Rock) {
   tint = if figure.estate == :crag { "225 11%" } else { "20 24%" }

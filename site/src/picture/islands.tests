@@ -2,8 +2,8 @@ import ../rules/campaign { shires }
 import ../rules/grid { Square, rows }
 import ../rules/kingdom { Island, Kingdom }
 import ../rules/samples { island_at, random_design }
+import ./clearance { token_overhang }
 import ./figure { figures_of }
-import ./tokens { token_overhang }
 
 test "an island that's as long as the map stays in the sky, at any height" {
   (width, height) = each((375.0, 294.0), (375.0, 336.0), (928.0, 720.0))
@@ -21,7 +21,7 @@ test "an island that's as long as the map stays in the sky, at any height" {
 // An island's rocks are the lowest of all that's drawn for it. It bobs once in under six seconds.
 fn expect_land_clear(camera: Camera, kingdom: Kingdom) {
   (ground, figures) = (camera.ground(), figures_of(kingdom))
-  limit = ground.at(Point(0, 0)).y - ground.unit * token_overhang
+  limit = ground.at(Point(0, 0)).y - ground.unit * token_overhang / 100.0
   for rank, figure in figures {
     for half_seconds in 0..12 {
       plane = plane_of(camera, figures, rank, F64(half_seconds) / 2.0)
@@ -42,7 +42,7 @@ test "no island of any sound land hides a field, a coin or a token, on any canva
   expect_land_clear(camera, Kingdom { islands: random_design(seed).level.islands })
 }
 
-test "nor does one of any length, in any row and at any height, however it's weighted" {
+test "no island hides a field, whatever its length, row and height, and however it's weighted" {
   (width, height) = each((360.0, 294.0), (375.0, 336.0), (492.0, 390.0), (928.0, 800.0))
   for north in 0..rows {
     for south in north..rows {

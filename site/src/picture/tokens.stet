@@ -10,7 +10,8 @@ import ./figure { Estate, Figure, figures_of }
 // The tokens have the west of their field, and its coin has the east.
 pub const spot = Point(0.295, 0.5)
 
-// These are in hundredths of a square. Only a sunlit sail's token has rays.
+// These are in hundredths of a square. Only a sunlit sail's token has rays. A larger token may need
+// more of a `token_overhang`, in clearance.stet.
 const radius = 20.0
 const ray_reach = 26.0
 

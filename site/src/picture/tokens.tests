@@ -1,6 +1,7 @@
 import ../rules/grid { field_count, square_of }
 import ./brush { corner_of }
 import ./camera { Camera }
+import ./clearance { token_overhang }
 import ./coins
 
 // In pixels.
@@ -16,9 +17,6 @@ fn gap(one: Circle, other: Circle) -> F64 {
   apart.x.hypot(apart.y) - one.radius - other.radius
 }
 
-// How far above the land's north edge a token may reach, in squares.
-pub const token_overhang = 0.05
-
 // Of the sails over one field, only the first can be sunlit, since its island shades the rest.
 test "however many tokens share any field, each is a pixel clear of every coin, and on the land" {
   (width, height) =
@@ -26,13 +24,14 @@ test "however many tokens share any field, each is a pixel clear of every coin, 
   ground = Camera { width, height }.ground()
   corners = List.filled_by(field_count, field => corner_of(square_of(field)))
   all_coins = corners.map(corner => circle(ground, corner + coins.spot, Point {}, coins.radius))
+  ceiling = ground.at(Point {}).y - ground.unit * token_overhang / 100.0
   count = each(1..=5)
   for index in 0..count {
     Seat { offset, size } = seat(index, count)
     reach = size * if index == 0 { ray_reach } else { radius }
     for corner in corners {
       token = circle(ground, corner + spot, offset, reach)
-      expect token.middle.y - token.radius > ground.at(Point {}).y - ground.unit * token_overhang
+      expect token.middle.y - token.radius > ceiling
       for coin in all_coins { expect gap(token, coin) >= 1.0 }
     }
   }
