@@ -1,8 +1,7 @@
 import json
-import test_tabs { BrowserTab, becomes_true, css, open_blank_tab, wait }
+import test_tabs { BrowserTab, TabStorageArea, becomes_true, css, wait }
 import ./player {
-  account, blow, follow, heading, in_atlas, lakes_on, open_at, open_game, open_with, total_crowns,
-  travel, travel_today,
+  account, blow, follow, heading, in_atlas, lakes_on, open_game, total_crowns, travel, travel_today,
 }
 import ./rules/samples { duck_pond_code }
 import ./rules/visit { Bookmark }
@@ -57,7 +56,7 @@ test "today's land is the same each time, and an uncharted one is new but outlas
 
 // The clock starts at 09:00 UTC on March 1, which is 23:00 on February 28 in Honolulu.
 test "today's land and its crowns change at the player's own midnight" {
-  tab = open_in("Pacific/Honolulu")
+  tab = open_game(time_zone: "Pacific/Honolulu")
   _ = visit(tab, "Today's land")
   expect heading(tab) == ["Cloverford", "Land of 2027-02-28"] and account(tab) == [11, 0, 9]
   blow(tab, "SENNNEES")
@@ -72,7 +71,7 @@ test "today's land and its crowns change at the player's own midnight" {
 }
 
 test "an atlas that's left open past midnight leads to the new day's land" {
-  tab = open_in("Pacific/Honolulu")
+  tab = open_game(time_zone: "Pacific/Honolulu")
   tab.click("Atlas")
   tab.hide()
   wait(1h)
@@ -89,7 +88,7 @@ test "an open atlas follows the player's calendar, however long ago it was opene
     ("Pacific/Auckland", 2, "2027-03-01", "2027-03-02"),
     ("Asia/Kamchatka", 3, "2027-03-01", "2027-03-02"),
   )
-  tab = open_in(zone)
+  tab = open_game(time_zone: zone)
   crowns = `{"best":[[{"daily":"` + yesterday + `"},1],[{"daily":"` + today + `"},2]]}`
   tab.store(:local, "shadow-tax.honors", crowns)
   tab.click("Atlas")
@@ -115,14 +114,6 @@ test "the atlas shows the crowns won in today's land, apart from the shires'" {
   travel(tab, "2. Horseshoe Lake")
   tab.reload()
   expect crowns_for_today(tab) == 2 and total_crowns(tab) == "3 of 36 crowns"
-}
-
-fn open_in(time_zone: Str) -> BrowserTab {
-  tab = open_blank_tab()
-  tab.set_time_zone(time_zone)
-  tab.visit("/")
-  tab.set_frame_rate(5)
-  tab
 }
 
 fn crowns_for_today(tab: BrowserTab) -> Int {
@@ -195,7 +186,7 @@ test "an open atlas follows another tab's play" {
 
 test "an unfinished daily land moves to the list the next day, and leaves it once it's paid" {
   set_time_limit(120s)
-  tab = open_in("Pacific/Auckland")
+  tab = open_game(time_zone: "Pacific/Auckland")
   travel_today(tab)
   blow(tab, "SN")
   travel(tab, "1. A Fair Wind")
@@ -237,7 +228,7 @@ test "uncharted lands are listed last played first, and opening one doesn't move
 }
 
 fn open_thistlemere() -> BrowserTab {
-  open_with(:local, "shadow-tax.bookmark", `{"place":{"uncharted":999999999}}`)
+  open_game(stored: [(:local, "shadow-tax.bookmark", `{"place":{"uncharted":999999999}}`)])
 }
 
 fn press_forget(tab: BrowserTab, title: Str) {
@@ -248,7 +239,7 @@ fn press_forget(tab: BrowserTab, title: Str) {
 
 test "Forget drops one game and leaves its crowns, and the land being played has none" {
   set_time_limit(120s)
-  tab = open_in("Pacific/Honolulu")
+  tab = open_game(time_zone: "Pacific/Honolulu")
   travel_today(tab)
   blow(tab, "SENNNEES")
   tab.click("Undo")
@@ -283,16 +274,15 @@ test "a forgotten game stays only in the tab that's playing it, until that tab c
 // A search for any of these lands would find another name.
 test "a hundred lands are listed from what was saved, and a double click forgets just one" {
   set_time_limit(120s)
-  tab = open_blank_tab()
+  var stored = List<(TabStorageArea, Text, Text)>()
   for seed in 0..100 {
     place = Place.uncharted(seed)
     bookmark = Bookmark { place, had_hint: true }
     entry = Entry { bookmark, turn: 100 - seed, title: "Land {seed}", days_left: 8 }
-    tab.store(:local, "shadow-tax.game/{json.encode(place)}", json.encode(entry))
+    stored.push((:local, "shadow-tax.game/{json.encode(place)}", json.encode(entry)))
   }
 
-  tab.visit("/")
-  tab.set_frame_rate(5)
+  tab = open_game(stored: stored)
   tab.click("Atlas")
   titles = List.filled_by(100, seed => "Land {seed}")
   expect tab.texts(css(".far-land strong")) == titles
@@ -334,7 +324,7 @@ test "Forget leaves every other game, in every kind of place" {
 
 test "a link moves an unfinished land in the list only if its winds are taken" {
   set_time_limit(120s)
-  tab = open_at("/#uncharted=999999999&winds=ES")
+  tab = open_game("/#uncharted=999999999&winds=ES")
   follow(tab, "day=2027-02-28&winds=S")
   listed = in_atlas(tab, ".far-land")
   expect listed == ["Cloverford 2027-02-28 8 days left", "Thistlemere No. 999999999 6 days left"]
@@ -352,7 +342,7 @@ test "a link moves an unfinished land in the list only if its winds are taken" {
 // The new tab has to read every saved game before it saves the link's.
 test "a link's winds that open a new tab put their land first in the list" {
   set_time_limit(120s)
-  blow(open_at("/#uncharted=999999999"), "ES")
-  tab = open_at("/#day=2027-02-28&winds=S")
+  blow(open_game("/#uncharted=999999999"), "ES")
+  tab = open_game("/#day=2027-02-28&winds=S")
   expect in_atlas(tab, ".far-land strong") == ["Cloverford", "Thistlemere"]
 }

@@ -3,7 +3,7 @@ import test_tabs { BrowserTab, TestColor, css, wait }
 import ./picture/brush { corner_of }
 import ./picture/camera { Plane, Point }
 import ./picture/figure { Estate, figures_of }
-import ./player { blow, ground_of, open_game, travel }
+import ./player { blow, ground_of, open_game, sharp_phone, travel }
 import ./rules/campaign { shires }
 import ./rules/grid { Square }
 
@@ -36,15 +36,9 @@ fn islands_over(tab: BrowserTab, ground: Plane, field: Square) -> List<Estate> {
   Estate.all.filter(estate => colors.any(color => is_tinted(color, estate)))
 }
 
-fn open_phone() -> BrowserTab {
-  tab = open_game()
-  tab.resize(375, 667, pixel_ratio: 2.0)
-  tab.set_reduced_motion(true)
-  tab
-}
-
 test "in a crowded shadow, a field is filled with the colors of the islands over it" {
-  tab = open_phone()
+  tab = open_game(screen: sharp_phone)
+  tab.set_reduced_motion(true)
   travel(tab, "12. The Great Audit")
   blow(tab, "SWES")
   wait(400ms)
@@ -60,7 +54,8 @@ test "on the navigator's way, each shaded field shows just the islands that are 
   set_time_limit(240s)
   shire = each(4, 7, 9, 11)
   flight = shires[shire].puzzle().solution
-  tab = open_phone()
+  tab = open_game(screen: sharp_phone)
+  tab.set_reduced_motion(true)
   travel(tab, "{shire + 1}. {shires[shire].title}")
   ground = ground_of(tab)
   for day, wind in flight.winds {

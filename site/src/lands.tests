@@ -1,7 +1,6 @@
-import test_tabs { BrowserTab, becomes_true, css, open_blank_tab, role }
+import test_tabs { BrowserTab, TabStorageArea, becomes_true, css }
 import ./player {
-  account, blow, follow, handmade_lands, heading, in_atlas, lakes_on, open_at, open_game,
-  total_crowns, travel,
+  account, blow, follow, handmade_lands, heading, in_atlas, lakes_on, open_game, total_crowns,
 }
 import ./rules/design { tidied }
 import ./rules/level { Level }
@@ -94,17 +93,15 @@ test "while storage is full the tab lists a land, says so, and saves it with the
 
 test "a hundred handmade lands are listed in order, and a damaged one takes no others with it" {
   set_time_limit(120s)
-  tab = open_blank_tab()
   titles = List.filled_by(100, number => "Pond {number}")
+  var stored = List<(TabStorageArea, Text, Text)>()
   for number, title in titles {
-    tab.store(:local, key_of(pond_called(title)), "{100 - number}")
+    stored.push((:local, key_of(pond_called(title)), "{100 - number}"))
   }
 
-  tab.store(:local, prefix + "AQ", "7")
-  tab.store(:local, key_of(pond_called("Damaged")), "?")
-  tab.visit("/")
-  tab.set_frame_rate(5)
-  expect handmade_lands(tab) == titles
+  stored.push((:local, prefix + "AQ", "7"))
+  stored.push((:local, key_of(pond_called("Damaged")), "?"))
+  expect handmade_lands(open_game(stored: stored)) == titles
 }
 
 test "a tab that was frozen with the atlas open lists the lands that another added meanwhile" {

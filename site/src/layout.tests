@@ -1,8 +1,11 @@
 // What a phone shows with no scrolling.
 import random
-import test_tabs { BoundingBox, BrowserTab, css, open_blank_tab, role, wait }
+import test_tabs { BoundingBox, BrowserTab, css, role, wait }
 import ./picture/camera { Point }
-import ./player { account, blow, follow, ground_of, open_game, travel, travel_today }
+import ./player {
+  Screen, account, blow, follow, ground_of, open_game, sideways_phone, travel, travel_today,
+  upright_phone,
+}
 import ./rules/campaign { shires }
 import ./rules/design { Design, tidied }
 import ./rules/grid { field_count }
@@ -22,25 +25,14 @@ test "Undo can be pressed on a phone without scrolling" {
   expect tab.bounding_box(css(".masthead")).y == 0.0 and undo.y + undo.height <= F64(height)
 }
 
-// The land's width is what it was before the controls were made to fit.
-data Phone { width: Int, height: Int, land_width: F64 }
+const phones = [upright_phone, sideways_phone]
 
-const phones = [
-  Phone { width: 375, height: 667, land_width: 356.8 },
-  Phone { width: 844, height: 390, land_width: 414.1 },
-]
-
-// The coins are readable on a land that fills a screen 360 pixels wide.
-fn screen(width: Int, height: Int) -> Phone { Phone { width, height, land_width: 348.0 } }
-
-// A touch screen has larger buttons.
-fn open_on(phone: Phone, has_touch: Bool) -> BrowserTab {
-  tab = open_blank_tab()
-  if has_touch { tab.add_touch_screen() }
-  tab.visit("/")
-  tab.set_frame_rate(2)
-  tab.resize(phone.width, phone.height)
-  tab
+// The coins are readable on a land that fills a screen 360 pixels wide. The two phones have room
+// for more.
+table least_land_width(width: Int, height: Int) -> F64 {
+  375 | 667 => 356.8
+  844 | 390 => 414.1
+  _   | _   => 348.0
 }
 
 fn land_box(tab: BrowserTab) -> BoundingBox {
@@ -55,46 +47,47 @@ fn land_box(tab: BrowserTab) -> BoundingBox {
 }
 
 // `helm` is the four winds, or the verdict that takes their place.
-fn expect_all_in_sight(tab: BrowserTab, phone: Phone, helm: Str) {
+fn expect_all_in_sight(tab: BrowserTab, screen: Screen, helm: Str) {
   land = land_box(tab)
-  expect land.width >= phone.land_width and tab.bounding_box(css(".masthead")).y == 0.0
+  expect land.width >= least_land_width(screen.width, screen.height)
+    and tab.bounding_box(css(".masthead")).y == 0.0
   boxes = [land, tab.bounding_box(css(".account"))] + tab.bounding_boxes(
     css("{helm}, .corrections button, .roster button, .urgent p, .masthead button")
   )
   for i, box in boxes {
-    expect box.x >= 0.0 and box.x + box.width <= F64(phone.width)
-    expect box.y >= 0.0 and box.y + box.height <= F64(phone.height)
+    expect box.x >= 0.0 and box.x + box.width <= F64(screen.width)
+    expect box.y >= 0.0 and box.y + box.height <= F64(screen.height)
     expect not boxes[..i].any(other => other.overlaps(box))
   }
 }
 
 test "in every place, a phone shows the land, the account and every control together" {
   set_time_limit(180s)
-  phone = each(phones)
-  tab = open_on(phone, each(true, false))
+  screen = each(phones)
+  tab = open_game(has_touch: each(true, false), screen: screen, frame_rate: 2)
   for index, shire in shires {
     travel(tab, "{index + 1}. {shire.title}")
-    expect_all_in_sight(tab, phone, ".wind")
+    expect_all_in_sight(tab, screen, ".wind")
   }
 
   travel_today(tab)
-  expect_all_in_sight(tab, phone, ".wind")
+  expect_all_in_sight(tab, screen, ".wind")
 }
 
 // The first shire has the longest advice.
 test "they stay in sight through a hint, a refusal, tax day and a win" {
   set_time_limit(120s)
-  phone = each(phones)
-  tab = open_on(phone, each(true, false))
+  screen = each(phones)
+  tab = open_game(has_touch: each(true, false), screen: screen, frame_rate: 2)
   blow(tab, "WW")
   follow(tab, "shire=13")
-  expect_all_in_sight(tab, phone, ".wind, .toast")
+  expect_all_in_sight(tab, screen, ".wind, .toast")
   for (winds, helm) in [("NN", ".wind"), ("EWEWEWEW", ".overdue"), ("EEEENN", ".paid")] {
     tab.press("r")
     blow(tab, winds)
     tab.press("h")
     wait(500ms)
-    expect_all_in_sight(tab, phone, helm)
+    expect_all_in_sight(tab, screen, helm)
   }
 }
 
@@ -106,21 +99,21 @@ fn widely_named(letter: Str) -> Text {
 
 test "they stay in sight under the widest name, and while its link is shown" {
   set_time_limit(180s)
-  phone = each(phones)
-  tab = open_on(phone, each(true, false))
+  screen = each(phones)
+  tab = open_game(has_touch: each(true, false), screen: screen, frame_rate: 2)
   for letter in ["W", "湖", "﷽"] {
     follow(tab, "land={widely_named(letter)}")
     expect tab.is_visible("Handmade land") and not tab.overflows_horizontally(css("html"))
-    expect_all_in_sight(tab, phone, ".wind")
+    expect_all_in_sight(tab, screen, ".wind")
     tab.click(role(:button, "Share"))
-    expect_all_in_sight(tab, phone, ".wind, .shared")
+    expect_all_in_sight(tab, screen, ".wind, .shared")
   }
 }
 
 test "they stay in sight while a link with winds is shown" {
   set_time_limit(180s)
-  phone = each(phones)
-  tab = open_on(phone, true)
+  screen = each(phones)
+  tab = open_game(has_touch: true, screen: screen, frame_rate: 2)
   travel(tab, "12. The Great Audit")
   for (winds, helm) in [("SWES", ".wind"), ("SWESNSNSNSNSN", ".overdue")] {
     tab.press("r")
@@ -129,27 +122,27 @@ test "they stay in sight while a link with winds is shown" {
     tab.tap(role(:button, "Share"))
     tab.tap(role(:checkbox, "With my winds"))
     expect tab.value("Link").ends_with("#shire=12&winds={winds}")
-    expect_all_in_sight(tab, phone, "{helm}, .shared")
-    expect_all_in_sight(tab, phone, "{helm}, .shared :is(p, label, button), .shared > input")
+    expect_all_in_sight(tab, screen, "{helm}, .shared")
+    expect_all_in_sight(tab, screen, "{helm}, .shared :is(p, label, button), .shared > input")
   }
 }
 
 // The last shire has the widest roster.
 test "a refused link's notice covers none of them" {
   set_time_limit(120s)
-  phone = each(phones)
-  tab = open_on(phone, true)
+  screen = each(phones)
+  tab = open_game(has_touch: true, screen: screen, frame_rate: 2)
   follow(tab, "shire=12&winds=SWES")
   follow(tab, each("shire=13", "shire=1&winds=WW"))
   expect tab.count(css(".toast")) == 1
-  expect_all_in_sight(tab, phone, ".wind, .toast")
+  expect_all_in_sight(tab, screen, ".wind, .toast")
 }
 
 test "a small screen has the land and every control in sight, and a swipe still calls a wind" {
   set_time_limit(240s)
   (width, height) = each((360, 553), (375, 553), (360, 640), (667, 375), (768, 1024))
-  phone = screen(width, height)
-  tab = open_on(phone, true)
+  screen = Screen { width, height }
+  tab = open_game(has_touch: true, screen: screen, frame_rate: 2)
   tab.finger_down(css(".stage"), 180, 250)
   tab.finger_move(css(".stage"), 180, 100)
   tab.finger_up()
@@ -158,24 +151,24 @@ test "a small screen has the land and every control in sight, and a swipe still 
   for (ending, figures) in [("shire=1", [24, 0, 8]), ("shire=12&winds=SWES", [23, 3, 9])] {
     follow(tab, ending)
     expect account(tab) == figures
-    expect_all_in_sight(tab, phone, ".wind")
+    expect_all_in_sight(tab, screen, ".wind")
     tab.tap(role(:button, "Hint"))
     expect tab.count(css(".urgent p")) == 1
-    expect_all_in_sight(tab, phone, ".wind")
+    expect_all_in_sight(tab, screen, ".wind")
     tab.tap(role(:button, "Share"))
     expect tab.count(css(".shared")) == 1
-    expect_all_in_sight(tab, phone, ".wind")
+    expect_all_in_sight(tab, screen, ".wind")
     tab.press("r")
   }
 
   follow(tab, "shire=1&winds=EWEWEWEW")
   wait(500ms)
   expect tab.is_visible("It's tax day")
-  expect_all_in_sight(tab, phone, ".overdue")
+  expect_all_in_sight(tab, screen, ".overdue")
 }
 
 // The smallest screens, those on each side of a change in the layout, and some that are drawn.
-fn promised_screens() -> List<Phone> {
+fn promised_screens() -> List<Screen> {
   var sizes: List<(Int, Int)> = [
     (360, 553), (553, 553), (360, 627), (360, 628), (360, 667), (761, 761), (768, 1024), (667, 375),
     (760, 375), (761, 375), (667, 666), (761, 576), (761, 577), (901, 577),
@@ -187,7 +180,7 @@ fn promised_screens() -> List<Phone> {
     sizes.push((max(height + 1, 667) + rng.below(600), height))
   }
 
-  sizes.map(((width, height)) => screen(width, height))
+  sizes.map(((width, height)) => Screen { width, height })
 }
 
 // Five of the largest islands, over nothing but tulips, with one lake to reach.
@@ -243,11 +236,11 @@ fn crowd(tab: BrowserTab, crowding: Crowding) -> Text {
 
 test "every screen that's promised shows it all together, however crowded the page is" {
   set_time_limit(600s)
-  tab = open_on(phones[0], each(true, false))
+  tab = open_game(has_touch: each(true, false), screen: upright_phone, frame_rate: 2)
   helm = crowd(tab, each(Crowding.all))
-  for phone in promised_screens() {
-    tab.resize(phone.width, phone.height)
-    expect_all_in_sight(tab, phone, helm)
+  for screen in promised_screens() {
+    tab.resize(screen.width, screen.height)
+    expect_all_in_sight(tab, screen, helm)
     expect tab.count(css(".brief p")) == 1 and not tab.overflows_horizontally(css("html"))
   }
 }
@@ -264,18 +257,18 @@ fn expect_roster_clear(tab: BrowserTab, width: Int, height: Int) {
 
 test "on a sideways phone, the roster is in sight and covers no island" {
   set_time_limit(120s)
-  phone = each(phones[1], screen(667, 375))
-  tab = open_on(phone, true)
+  screen = each(sideways_phone, Screen { width: 667, height: 375 })
+  tab = open_game(has_touch: true, screen: screen, frame_rate: 2)
   for ending in ["shire=6", "shire=12", "shire=1&winds=W", "shire=11&winds=SNNWWW"] {
     follow(tab, ending)
-    expect_roster_clear(tab, phone.width, phone.height)
+    expect_roster_clear(tab, screen.width, screen.height)
   }
 }
 
 test "nor does it on a sideways phone of any size, with five islands or a verdict" {
   set_time_limit(180s)
   var rng = random.new(5)
-  tab = open_on(phones[1], each(true, false))
+  tab = open_game(has_touch: each(true, false), screen: sideways_phone, frame_rate: 2)
   follow(tab, each("shire=12", "shire=12&winds=SWESNSNSNSNSN"))
   for _ in 0..12 {
     (width, height) = (667 + rng.below(300), 375 + rng.below(202))

@@ -1,7 +1,6 @@
-import test_tabs { BrowserTab, TabStorageArea, css, open_blank_tab, role, wait }
+import test_tabs { BrowserTab, TabStorageArea, css, role, wait }
 import ./player {
-  account, blow, follow, handmade_lands, heading, in_atlas, news, open_at, open_game, total_crowns,
-  travel,
+  account, blow, follow, handmade_lands, heading, in_atlas, news, open_game, total_crowns, travel,
 }
 import ./rules/samples { duck_pond_code, hopeless_code }
 
@@ -18,7 +17,7 @@ test "a link opens its place in a new tab, and its ending leaves the address" {
     ("uncharted=999999999", "Thistlemere", "Uncharted land", [12, 2, 8]),
     ("land={duck_pond_code}", "Duck Pond", "Handmade land", [8, 1, 8]),
   )
-  tab = open_at("/?from=mail#{ending}")
+  tab = open_game("/?from=mail#{ending}")
   expect heading(tab) == [title, region]
     and account(tab) == figures
     and tab.address() == "/?from=mail"
@@ -71,27 +70,25 @@ test "a link that's refused says so, and changes nothing else" {
     wait(1s)
   }
 
-  other = open_at("/#land={hopeless_code()}")
+  other = open_game("/#land={hopeless_code()}")
   expect other.has_text(css(".toast"), "That link can't be opened.")
   expect account(other) == [20, 0, 7] and storage_of(other) == stored
 }
 
 test "any other ending is ignored" {
-  tab = open_at("/#shires=2")
+  tab = open_game("/#shires=2")
   expect account(tab) == [24, 0, 8] and tab.address() == "/#shires=2"
   expect tab.count(css(".toast")) == 0
 }
 
 test "a link doesn't lose a game that only an earlier release's bookmark has" {
-  tab = open_blank_tab()
-  tab.store(:local, "shadow-tax.bookmark", `{"place":{"shire":0},"winds":["east"]}`)
-  tab.visit("/#shire=12")
-  tab.set_frame_rate(5)
+  bookmark = `{"place":{"shire":0},"winds":["east"]}`
+  tab = open_game("/#shire=12", stored: [(:local, "shadow-tax.bookmark", bookmark)])
   expect account(tab) == [20, 3, 13] and in_atlas(tab, ".days-left") == ["7 days left"]
 }
 
 test "a link's winds outlast a reload, and can be undone back to the start" {
-  tab = open_at("/#shire=12&winds=SWES")
+  tab = open_game("/#shire=12&winds=SWES")
   expect account(tab) == [23, 3, 9] and tab.address() == "/"
   tab.reload()
   expect account(tab) == [23, 3, 9]
@@ -102,7 +99,7 @@ test "a link's winds outlast a reload, and can be undone back to the start" {
 }
 
 test "a link's winds count as days used, and not as a hint" {
-  tab = open_at("/#shire=2&winds=NE")
+  tab = open_game("/#shire=2&winds=NE")
   expect account(tab) == [9, 0, 4]
   blow(tab, "ES")
   expect tab.texts(css(".verdict p")) == ["You took 4 days, with no hints. The navigator took 4."]
@@ -189,9 +186,8 @@ test "nor one that only an earlier release's bookmark has" {
     (TabStorageArea.local, "shadow-tax.bookmark"),
     (TabStorageArea.session, "shadow-tax.tab-bookmark"),
   )
-  tab = open_blank_tab()
-  tab.store(area, key, `{"place":{"shire":0},"winds":["east"]}`)
-  tab.visit("/#shire=1&winds=EE")
+  bookmark = `{"place":{"shire":0},"winds":["east"]}`
+  tab = open_game("/#shire=1&winds=EE", stored: [(area, key, bookmark)])
   expect account(tab) == [20, 0, 7]
 }
 
@@ -322,7 +318,7 @@ test "a game that's given up for a link's winds stays given up in a new tab" {
 }
 
 test "a link's position ends a notice" {
-  tab = open_at("/#shire=6")
+  tab = open_game("/#shire=6")
   blow(tab, "W")
   expect account(tab) == [31, 2, 10] and news(tab).starts_with("Blowing west would carry")
   follow(tab, "shire=6&winds=E")

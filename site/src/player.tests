@@ -1,25 +1,38 @@
 // Steps that the page tests share.
-import test_tabs {
-  BrowserTab, TabStorageArea, TestColor, css, open_blank_tab, open_tab, role, wait,
-}
+import test_tabs { BrowserTab, TabStorageArea, TestColor, css, open_blank_tab, role, wait }
 import ./picture/camera { Camera, Plane, Point }
 import ./picture/crops { color_of }
 
-pub fn open_game() -> BrowserTab { open_at("/") }
+pub data Screen { width: Int, height: Int, pixel_ratio: F64 = 1.0 }
 
-pub fn open_at(address: Str, browser: Str = "tab") -> BrowserTab {
-  tab = open_tab(address, browser: browser)
-  tab.set_frame_rate(5)
+pub const upright_phone = Screen { width: 375, height: 667 }
+pub const sideways_phone = Screen { width: 844, height: 390 }
+
+// For tests that read fine detail from the picture.
+pub const sharp_phone = Screen { ..upright_phone, pixel_ratio: 2.0 }
+
+// Opens the page, and waits for its first frames. `stored` has the area, the key and the text of
+// whatever the browser has saved already. A touch screen has larger buttons.
+pub fn open_game(
+  address: Str = "/",
+  browser: Str = "tab",
+  stored: [(TabStorageArea, Text, Text)] = [],
+  time_zone: Str? = none,
+  has_touch: Bool = false,
+  screen: Screen? = none,
+  frame_rate: Int = 5,
+) -> BrowserTab {
+  tab = open_blank_tab(browser: browser)
+  for (area, key, text) in stored { tab.store(area, key, text) }
+  if time_zone is some(zone) { tab.set_time_zone(zone) }
+  if has_touch { tab.add_touch_screen() }
+  tab.visit(address)
+  tab.set_frame_rate(frame_rate)
+  if screen is some(size) {
+    tab.resize(size.width, size.height, pixel_ratio: size.pixel_ratio)
+  }
+
   wait(400ms)
-  tab
-}
-
-// Opens the page in a browser that has this text stored.
-pub fn open_with(area: TabStorageArea, key: Str, text: Str) -> BrowserTab {
-  tab = open_blank_tab()
-  tab.store(area, key, text)
-  tab.visit("/")
-  tab.set_frame_rate(5)
   tab
 }
 

@@ -1,6 +1,6 @@
 import random
-import test_tabs { BrowserTab, TabStorageArea, becomes_true, css, open_blank_tab, wait }
-import ./player { account, blow, in_atlas, open_game, open_with, total_crowns, travel }
+import test_tabs { BrowserTab, TabStorageArea, becomes_true, css, wait }
+import ./player { account, blow, in_atlas, open_game, total_crowns, travel }
 import ./rules/campaign { shires }
 import ./rules/game { Game }
 import ./rules/grid { Wind }
@@ -151,11 +151,11 @@ test "a damaged bookmark can't break the page or the rules" {
     (TabStorageArea.local, "shadow-tax.bookmark"),
     (TabStorageArea.session, "shadow-tax.tab-bookmark"),
   )
-  expect account(open_with(area, key, `{"place":{"shire":99}}`)) == [24, 0, 8]
+  expect account(open_game(stored: [(area, key, `{"place":{"shire":99}}`)])) == [24, 0, 8]
 
   // The second west wind would cross the edge.
   text = `{"place":{"shire":0},"winds":["west","west","east"]}`
-  expect account(open_with(area, key, text)) == [24, 0, 7]
+  expect account(open_game(stored: [(area, key, text)])) == [24, 0, 7]
 }
 
 test "muting is remembered, and leaves the crowns alone" {
@@ -172,7 +172,7 @@ test "muting is remembered, and leaves the crowns alone" {
 
 test "a bookmark that an earlier release saved is still read" {
   text = `{"place":{"uncharted":999999999},"winds":["east","south","north"],"had_hint":true}`
-  tab = open_with(:local, "shadow-tax.bookmark", text)
+  tab = open_game(stored: [(:local, "shadow-tax.bookmark", text)])
   expect tab.is_visible("Thistlemere")
   blow(tab, "NNW")
   expect tab.texts(css(".verdict p")) == ["You took 6 days, with a hint. The navigator took 6."]
@@ -254,7 +254,7 @@ test "a game that an earlier release saved is kept, until it's forgotten" {
     (TabStorageArea.local, "shadow-tax.bookmark"),
     (TabStorageArea.session, "shadow-tax.tab-bookmark"),
   )
-  tab = open_with(area, key, thistlemere)
+  tab = open_game(stored: [(area, key, thistlemere)])
   travel(tab, "1. A Fair Wind")
   tab.click("Atlas")
   tab.click(css(".far-land strong", text: "Thistlemere"))
@@ -278,11 +278,10 @@ test "an earlier release's two bookmarks are both kept, and the latest wins at t
     (`{"place":{"uncharted":999999999}}`, "Thistlemere No. 999999999 5 days left"),
     (thistlemere.replace(`"north"`, `"north","north","north","west"`), ""),
   )
-  tab = open_blank_tab()
-  tab.store(:session, "shadow-tax.tab-bookmark", thistlemere)
-  tab.store(:local, "shadow-tax.bookmark", latest)
-  tab.visit("/")
-  tab.set_frame_rate(5)
+  tab = open_game(stored: [
+    (:session, "shadow-tax.tab-bookmark", thistlemere),
+    (:local, "shadow-tax.bookmark", latest),
+  ])
   expect account(tab) == [13, 2, 5] and in_atlas(tab, ".far-land").join(", ") == listed
 }
 
@@ -296,6 +295,8 @@ test "a game that an earlier release went on with in another tab is the one that
 
 test "a bookmark opens a handmade land only if it's sound" {
   (code, figures) = each((duck_pond_code, [8, 1, 8]), (hopeless_code(), [24, 0, 8]))
-  tab = open_with(:local, "shadow-tax.bookmark", `{"place":{"handmade":"` + code + `"}}`)
+  tab = open_game(stored: [
+    (:local, "shadow-tax.bookmark", `{"place":{"handmade":"` + code + `"}}`),
+  ])
   expect account(tab) == figures and tab.is_visible("Handmade land") == (code == duck_pond_code)
 }

@@ -1,7 +1,7 @@
 import random
-import test_tabs { BrowserTab, css, open_blank_tab, role }
+import test_tabs { BrowserTab, css, role }
 import ./player {
-  account, blow, follow, heading, news, open_at, open_game, shared_ending, tab_to, travel,
+  Screen, account, blow, follow, heading, news, open_game, shared_ending, tab_to, travel,
 }
 import ./rules/samples { duck_pond_code }
 
@@ -12,14 +12,14 @@ const choice = "With my winds"
 test "Share copies and shows a link that names the place alone, and opens it in another browser" {
   set_time_limit(180s)
   ending = each("shire=12", "day=2027-03-02", "uncharted=999999999", "land={duck_pond_code}")
-  tab = open_at("/?from=mail#{ending}")
+  tab = open_game("/?from=mail#{ending}")
   start = account(tab)
   blow(tab, "S")
   expect account(tab) != start and shared_ending(tab) == ending
   expect tab.copied() == tab.value("Link") and tab.is_visible("The link has been copied.")
   expect tab.value("Link").starts_with("http") and tab.value("Link").ends_with("/#{ending}")
 
-  friend = open_at("/#{shared_ending(tab)}", browser: "friend")
+  friend = open_game("/#{shared_ending(tab)}", browser: "friend")
   expect heading(friend) == heading(tab) and account(friend) == start
 }
 
@@ -62,7 +62,7 @@ fn share_with_winds(tab: BrowserTab) -> Text {
 
 test "With my winds adds those that weren't undone, and takes them off again" {
   set_time_limit(120s)
-  tab = open_at("/#shire=12")
+  tab = open_game("/#shire=12")
   blow(tab, "SWESN")
   tab.click("Undo")
   tab.click(role(:button, "Share"))
@@ -72,7 +72,7 @@ test "With my winds adds those that weren't undone, and takes them off again" {
   expect ending == "shire=12&winds=SWES"
   tab.click(role(:checkbox, choice))
   expect ending_in(tab) == "shire=12"
-  expect account(open_at("/#{ending}", browser: "friend")) == [23, 3, 9]
+  expect account(open_game("/#{ending}", browser: "friend")) == [23, 3, 9]
 }
 
 test "it's offered only while the game has a wind and isn't paid, and is off each time" {
@@ -90,12 +90,12 @@ test "it's offered only while the game has a wind and isn't paid, and is off eac
 
 test "a friend gets the position in each other kind of place, and can send it on" {
   set_time_limit(180s)
-  tab = open_at("/#land={duck_pond_code}")
+  tab = open_game("/#land={duck_pond_code}")
   blow(tab, "ES")
   pond = share_with_winds(tab)
   expect pond == "land={duck_pond_code}&winds=ES"
 
-  friend = open_at("/#{pond}", browser: "friend")
+  friend = open_game("/#{pond}", browser: "friend")
   expect account(friend) == [8, 1, 6]
   blow(friend, "NEEE")
   expect friend.is_visible("Paid in full!")
@@ -110,7 +110,7 @@ test "a friend gets the position in each other kind of place, and can send it on
 }
 
 test "a position on tax day can be sent" {
-  tab = open_at("/#shire=1&winds=EWEWEWEW")
+  tab = open_game("/#shire=1&winds=EWEWEWEW")
   expect tab.is_visible("It's tax day") and account(tab) == [24, 0, 0]
   expect share_with_winds(tab) == "shire=1&winds=EWEWEWEW"
   tab.click("Undo")
@@ -131,7 +131,7 @@ test "the keyboard can turn it on, and then play on" {
 // West is refused in the first and last of these games, and the navigator can't pay from the last.
 test "whatever was pressed before, the link shows after Share, and makes way for any other answer" {
   set_time_limit(240s)
-  tab = open_at("/#shire=1&winds={each("W", "E", "EWEWW")}")
+  tab = open_game("/#shire=1&winds={each("W", "E", "EWEWW")}")
   var rng = random.new(7)
   for _ in 0..30 {
     key = ["h", "left", "share"][rng.below(3)]
@@ -147,11 +147,7 @@ test "whatever was pressed before, the link shows after Share, and makes way for
 test "on a phone, a hint or a refusal that's given again after Share comes back into sight" {
   set_time_limit(120s)
   (width, height) = each((375, 667), (844, 390))
-  tab = open_blank_tab()
-  tab.add_touch_screen()
-  tab.visit("/#shire=1&winds=EWEWEW")
-  tab.set_frame_rate(2)
-  tab.resize(width, height)
+  tab = open_game("/#shire=1&winds=EWEWEW", has_touch: true, screen: Screen { width, height })
   for label in ["Hint", "Share", "Hint"] { tab.tap(role(:button, label)) }
   expect tab.is_visible("The navigator can't pay from here in time. Undo 3 winds.")
   expect tab.count(css(".shared")) == 0 and account(tab) == [24, 0, 2]

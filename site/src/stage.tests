@@ -5,7 +5,8 @@ import ./picture/camera { Berth, Plane, Point }
 import ./picture/coins
 import ./picture/tokens
 import ./player {
-  account, blow, fields_where, follow, ground_of, open_at, open_game, shaded_fields, tab_to, travel,
+  account, blow, fields_where, follow, ground_of, open_game, shaded_fields, sharp_phone, tab_to,
+  travel,
 }
 import ./rules/campaign { shires }
 import ./rules/grid { Square, Wind }
@@ -147,17 +148,11 @@ test "both canvases are sharp after the window moves to a finer screen" {
 }
 
 // The Beacon's, the Mill's and the Castle's sails are each over a field that has a coin.
-fn open_crowded() -> BrowserTab {
-  tab = open_game()
-  tab.resize(375, 667, pixel_ratio: 2.0)
+test "on a phone, the shade shows between a sail's token and its field's coin" {
+  tab = open_game(screen: sharp_phone)
   travel(tab, "12. The Great Audit")
   blow(tab, "SWES")
   wait(2s)
-  tab
-}
-
-test "on a phone, the shade shows between a sail's token and its field's coin" {
-  tab = open_crowded()
   ground = ground_of(tab)
   for field in [Point(6, 3), Point(7, 4), Point(7, 5)] {
     coin = ground.at(field + coins.spot)
@@ -246,7 +241,7 @@ fn has_whole_coin(tab: BrowserTab, field: Str) -> Bool {
 test "a low island in the south hides no coin or token in the top row" {
   set_time_limit(240s)
   (width, height) = each((1280, 800), (375, 667), (844, 390), (360, 553), (667, 375))
-  tab = open_at("/#land={rock_code}")
+  tab = open_game("/#land={rock_code}")
   tab.resize(width, height, pixel_ratio: 2.0)
   wait(400ms)
   expect account(tab) == [19, 10, 6]

@@ -1,5 +1,5 @@
 import test_tabs { css }
-import ./player { blow, open_game, open_with, travel, travel_today }
+import ./player { blow, open_game, travel, travel_today }
 
 with test_tabs
 
@@ -24,7 +24,7 @@ test "no play in any kind of place changes or removes a saved win of any kind" {
     `{"uncharted":999999999}`, `{"uncharted":7}`,
   ]
   earlier = places.flat_map(place => [1, 3].map(n => `{"place":` + place + `,"crowns":` + "{n}}"))
-  tab = open_with(:local, "shadow-tax.bookmark", `{"place":{"uncharted":999999999}}`)
+  tab = open_game(stored: [(:local, "shadow-tax.bookmark", `{"place":{"uncharted":999999999}}`)])
   for win in earlier { tab.store_file("shadow-tax.wins/{win}", win.bytes) }
 
   for turn, winds in ["ESNNNW", "SNWSNWWW", "EEEENN"] {

@@ -43,8 +43,8 @@ pub fn Plane.tile(self, corner: Point, inset: F64 = 0.0) -> List<Point> {
 
 pub data Camera { width: F64, height: F64 }
 
-// The land's share of a canvas that's this many pixels high fills the narrowest phone, and its coins
-// can be read.
+// The land's share of a canvas that's this many pixels high fills the narrowest phone, and its
+// coins can be read.
 const readable_height = 328.0
 
 // On a shorter canvas the sky gives way, and the land is sized as if it were up to this many times

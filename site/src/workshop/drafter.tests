@@ -1,7 +1,7 @@
 // Steps that the workshop's tests share.
 import json
 import test_tabs { BrowserTab, css, role, wait }
-import ../player { open_game, open_with }
+import ../player { open_game }
 import ../rules/draft { Draft }
 import ../rules/samples { duck_pond, square_at }
 
@@ -50,7 +50,7 @@ pub fn raise(tab: BrowserTab, names: Str) {
 
 // Puts Duck Pond in the workshop, and leaves the first shire being played.
 pub fn open_on_duck_pond() -> BrowserTab {
-  tab = open_with(:local, "shadow-tax.draft", json.encode(Draft.copy_of(duck_pond)))
+  tab = open_game(stored: [(:local, "shadow-tax.draft", json.encode(Draft.copy_of(duck_pond)))])
   enter(tab)
   tab
 }

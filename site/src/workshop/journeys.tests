@@ -1,8 +1,8 @@
 // From a blank draft to a land that's played and shared.
-import test_tabs { BrowserTab, css, open_blank_tab, role, wait }
+import test_tabs { BrowserTab, css, role, wait }
 import ../player {
-  account, blow, follow, handmade_lands, heading, in_atlas, open_at, open_game, shared_ending,
-  total_crowns, travel,
+  account, blow, follow, handmade_lands, heading, in_atlas, open_game, shared_ending, total_crowns,
+  travel, upright_phone,
 }
 import ../rules/samples { duck_pond_code, square_at }
 import ./drafter {
@@ -95,11 +95,7 @@ fn tap_to_ask(tab: BrowserTab, button: Str) -> List<Text> {
 
 test "Duck Pond is drawn and changed by touch, on a phone" {
   set_time_limit(240s)
-  tab = open_blank_tab()
-  tab.add_touch_screen()
-  tab.visit("/")
-  tab.set_frame_rate(5)
-  tab.resize(375, 667)
+  tab = open_game(has_touch: true, screen: upright_phone)
   tab.tap(role(:button, "Atlas"))
   tab.tap("Make a land")
   tab.type("Name", "Duck Pond")
@@ -174,7 +170,7 @@ test "a friend's browser opens just that land, and keeps its crowns through Forg
   blow(tab, "E")
   ending = shared_ending(tab)
 
-  friend = open_at("/#{ending}", browser: "friend")
+  friend = open_game("/#{ending}", browser: "friend")
   expect heading(friend) == [name, "Handmade land"] and account(friend) == [8, 1, 8]
   enter(friend)
   expect summary(friend) == ", 8 days, bill 0"

@@ -1,9 +1,7 @@
-import test_tabs { BrowserTab, css, open_blank_tab, wait }
-import ../player { account, blow, handmade_lands, heading, open_at, open_game, travel }
+import test_tabs { BrowserTab, css, wait }
+import ../player { account, blow, handmade_lands, heading, open_game, sideways_phone, travel }
 import ../rules/samples { duck_pond_code }
-import ./drafter {
-  apply, ask, enter, open_on_duck_pond, open_workshop, raise, report, summary, undo,
-}
+import ./drafter { apply, ask, enter, open_on_duck_pond, raise, report, summary, undo }
 
 with test_tabs
 
@@ -108,11 +106,7 @@ fn expect_in_sight_sideways(tab: BrowserTab) {
 
 test "a phone held sideways shows the tools, the whole map, an answer, Survey and Play together" {
   set_time_limit(180s)
-  tab = open_blank_tab()
-  if each(true, false) { tab.add_touch_screen() }
-  tab.visit("/#shire=12")
-  tab.set_frame_rate(2)
-  tab.resize(844, 390)
+  tab = open_game("/#shire=12", has_touch: each(true, false), screen: sideways_phone, frame_rate: 2)
   enter(tab)
   tab.click("Copy the land being played")
   map = tab.bounding_box(css(".fields"))
@@ -140,7 +134,7 @@ test "random clicks and keys in the workshop break nothing" {
 
 test "Play gives an idle tab the game that its land keeps" {
   set_time_limit(120s)
-  (idle, other) = (open_at("/#land={duck_pond_code}"), open_game())
+  (idle, other) = (open_game("/#land={duck_pond_code}"), open_game())
   expect heading(other)[0] == "Duck Pond"
   blow(other, "ES")
   other.press("h")
@@ -158,7 +152,7 @@ test "Play gives an idle tab the game that its land keeps" {
 
 test "an island can have eight squares, and Survey and Play refuse one of nine" {
   set_time_limit(120s)
-  tab = open_at("/#land={duck_pond_code}")
+  tab = open_game("/#land={duck_pond_code}")
   enter(tab)
   tab.click("Copy the land being played")
   apply(tab, "Squares", "A1 B1 C1 A2 B2")

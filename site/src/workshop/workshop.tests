@@ -1,5 +1,5 @@
-import test_tabs { BrowserTab, TestColor, becomes_true, css, wait }
-import ../player { account, blow, open_game, open_with, travel }
+import test_tabs { BrowserTab, TestColor, becomes_true, css }
+import ../player { account, blow, open_game }
 import ../rules/samples { square_at }
 import ./drafter { apply, described, enter, field, open_workshop, summary, undo }
 
@@ -88,11 +88,8 @@ test "two tabs share the draft, and neither's Undo wipes out the other's edit" {
 }
 
 test "a draft that can't be read gives way to a blank one" {
-  tab = open_with(
-    :local,
-    "shadow-tax.draft",
-    `{"name":"?","days":8,"land":{"crops":[]},"pieces":[]}`,
-  )
+  damaged = `{"name":"?","days":8,"land":{"crops":[]},"pieces":[]}`
+  tab = open_game(stored: [(:local, "shadow-tax.draft", damaged)])
   enter(tab)
   expect summary(tab) == blank_summary
 }
