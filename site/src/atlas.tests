@@ -1,7 +1,8 @@
 import json
 import test_tabs { BrowserTab, TabStorageArea, becomes_true, css, wait }
 import ./player {
-  account, blow, follow, heading, in_atlas, lakes_on, open_game, total_crowns, travel, travel_today,
+  account, blow, follow, heading, in_atlas, lakes_on, open_game, press_forget, total_crowns, travel,
+  travel_today,
 }
 import ./rules/samples { duck_pond_code }
 import ./rules/visit { Bookmark }
@@ -229,12 +230,6 @@ test "uncharted lands are listed last played first, and opening one doesn't move
 
 fn open_thistlemere() -> BrowserTab {
   open_game(stored: [(:local, "shadow-tax.bookmark", `{"place":{"uncharted":999999999}}`)])
-}
-
-fn press_forget(tab: BrowserTab, title: Str) {
-  tab.click("Atlas")
-  tab.click("Forget {title}")
-  tab.click("Close")
 }
 
 test "Forget drops one game and leaves its crowns, and the land being played has none" {

@@ -1,6 +1,6 @@
 import test_tabs { BrowserTab, TestColor, css, wait }
 import ./picture/camera { Point }
-import ./player { blow, ground_of, open_game, tab_to, travel }
+import ./player { blow, ground_of, open_game, reach, travel }
 import ./rules/grid { Wind }
 
 with test_tabs
@@ -26,9 +26,9 @@ test "pointing at a wind outlines the shadow that it would leave" {
 
 test "tabbing to a wind outlines its shadow too, until the focus moves on" {
   tab = open_game()
-  tab_to(tab, "Blow south")
+  reach(tab, "Blow south")
   expect color_over(tab, 3.0, 6.0).a == 255
-  tab_to(tab, "Hint")
+  reach(tab, "Hint")
   expect color_over(tab, 3.0, 6.0).a == 0
 }
 
@@ -65,7 +65,7 @@ test "whatever pointing at a control marks on the land, the keyboard can mark to
     tab.hover(control)
     pointed = marks(tab)
     tab.hover(css("h1"))
-    tab_to(tab, control)
+    reach(tab, control)
     if islands.has(control) { tab.press("enter") }
     expect pointed != plain and marks(tab) == pointed
     tab.reload()

@@ -1,9 +1,7 @@
 import test_tabs { css }
-import ./player { account, blow, in_atlas, open_game, travel }
+import ./player { account, blow, first_shire_key, in_atlas, open_game, travel }
 
 with test_tabs
-
-const first_key = `shadow-tax.game/{"shire":0}`
 
 test "a game that can't be read takes no others with it" {
   tab = open_game()
@@ -11,7 +9,7 @@ test "a game that can't be read takes no others with it" {
   travel(tab, "2. Horseshoe Lake")
   blow(tab, "N")
   travel(tab, "3. The Back Door")
-  tab.store(:local, first_key, each("?", `{"bookmark":{"place":{"shire":12}},"turn":9}`))
+  tab.store(:local, first_shire_key, each("?", `{"bookmark":{"place":{"shire":12}},"turn":9}`))
   tab.reload()
   travel(tab, "1. A Fair Wind")
   expect account(tab) == [24, 0, 8]
@@ -24,7 +22,7 @@ test "a tab that was frozen takes up the game that another saved meanwhile" {
   blow(tab, "E")
   travel(tab, "2. Horseshoe Lake")
   later = `{"bookmark":{"place":{"shire":0},"winds":["east","east"]},"turn":2}`
-  tab.store(:local, first_key, later, is_heard: false)
+  tab.store(:local, first_shire_key, later, is_heard: false)
   travel(tab, "1. A Fair Wind")
   expect account(tab) == [18, 0, 6]
 }
@@ -33,7 +31,7 @@ test "a tab that was frozen lists the games that another saved meanwhile" {
   tab = open_game()
   tab.hide()
   saved = `{"bookmark":{"place":{"shire":0},"winds":["east"]},"turn":1,"days_left":7}`
-  tab.store(:local, first_key, saved, is_heard: false)
+  tab.store(:local, first_shire_key, saved, is_heard: false)
   tab.show()
   expect in_atlas(tab, ".days-left") == ["7 days left"]
 }

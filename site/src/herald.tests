@@ -1,5 +1,5 @@
-import test_tabs { BrowserTab, css, wait }
-import ./player { blow, open_game, total_crowns, travel }
+import test_tabs { css, wait }
+import ./player { Screen, blow, expect_apart, expect_in_sight, open_game, total_crowns, travel }
 
 with test_tabs
 
@@ -14,35 +14,30 @@ test "the herald says who the next wind will leave behind" {
 
 const dead_end = "The navigator can't pay from here in time. Undo 2 winds."
 
-fn is_in_sight(tab: BrowserTab, target: Str, window_height: Int) -> Bool {
-  box = tab.bounding_box(target)
-  box.y >= 0.0 and box.y + box.height <= F64(window_height)
-}
-
 test "a hint can be seen on a small phone" {
-  tab = open_game()
-  tab.resize(375, 553)
+  screen = Screen { width: 375, height: 553 }
+  tab = open_game(screen: screen)
   blow(tab, "NN")
   tab.click("Hint")
-  expect is_in_sight(tab, css("p", text: dead_end), 553)
+  expect_in_sight([tab.bounding_box(css("p", text: dead_end))], screen.box())
 }
 
 test "a notice is in sight and clear of Undo, on any screen and however far it's scrolled" {
   set_time_limit(120s)
   (width, height) = each((320, 480), (390, 800), (667, 375), (844, 390), (1280, 480), (1280, 600))
-  tab = open_game()
-  tab.resize(width, height)
+  screen = Screen { width, height }
+  tab = open_game(screen: screen)
   blow(tab, "NN")
   tab.press("h")
-  notice = css("p", text: dead_end)
   for _ in 0..5 {
-    expect is_in_sight(tab, notice, height)
-    expect not tab.bounding_box(notice).overlaps(tab.bounding_box("Undo"))
+    notice = tab.bounding_box(css("p", text: dead_end))
+    expect_in_sight([notice], screen.box())
+    expect_apart([notice, tab.bounding_box("Undo")])
     tab.scroll_by(css(".game"), 0, 150)
     wait(400ms)
   }
 
-  expect is_in_sight(tab, css(".ledger tr:last-child td:last-child"), height)
+  expect_in_sight([tab.bounding_box(css(".ledger tr:last-child td:last-child"))], screen.box())
 }
 
 test "one crown in each shire is enough for the toast" {

@@ -1,24 +1,16 @@
 import test_tabs { BrowserTab, TabStorageArea, becomes_true, css }
 import ./player {
-  account, blow, follow, handmade_lands, heading, in_atlas, lakes_on, open_game, total_crowns,
+  account, blow, follow, handmade_lands, heading, in_atlas, lakes_on, open_game, press_forget,
+  total_crowns,
 }
-import ./rules/design { tidied }
 import ./rules/level { Level }
-import ./rules/samples { duck_pond, duck_pond_code }
+import ./rules/samples { design_of, duck_pond, duck_pond_code }
 
 with test_tabs
 
-fn pond_called(title: Str) -> Design {
-  Design.of(tidied(Level { ..duck_pond, title })) else panic("it has a flaw")
-}
+fn pond_called(title: Str) -> Design { design_of(Level { ..duck_pond, title }) }
 
 fn go(tab: BrowserTab, title: Str) { follow(tab, "land={pond_called(title).code()}") }
-
-fn press_forget(tab: BrowserTab, title: Str) {
-  tab.click("Atlas")
-  tab.click("Forget {title}")
-  tab.click("Close")
-}
 
 test "handmade lands are listed last added first, with their maps, crowns and days left" {
   set_time_limit(120s)

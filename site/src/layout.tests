@@ -1,17 +1,17 @@
-// What a phone shows with no scrolling.
+// What each size of screen shows with no scrolling.
 import random
 import test_tabs { BoundingBox, BrowserTab, css, role, wait }
 import ./picture/camera { Point }
 import ./player {
-  Screen, account, blow, follow, ground_of, open_game, sideways_phone, travel, travel_today,
-  upright_phone,
+  Screen, account, blow, expect_apart, expect_in_sight, follow, ground_of, open_game,
+  sideways_phone, travel, travel_today, upright_phone,
 }
 import ./rules/campaign { shires }
-import ./rules/design { Design, tidied }
 import ./rules/grid { field_count }
 import ./rules/kingdom { Island }
 import ./rules/land { Crop, Land }
 import ./rules/level { Level }
+import ./rules/samples { design_of }
 
 with test_tabs
 
@@ -54,11 +54,8 @@ fn expect_all_in_sight(tab: BrowserTab, screen: Screen, helm: Str) {
   boxes = [land, tab.bounding_box(css(".account"))] + tab.bounding_boxes(
     css("{helm}, .corrections button, .roster button, .urgent p, .masthead button")
   )
-  for i, box in boxes {
-    expect box.x >= 0.0 and box.x + box.width <= F64(screen.width)
-    expect box.y >= 0.0 and box.y + box.height <= F64(screen.height)
-    expect not boxes[..i].any(other => other.overlaps(box))
-  }
+  expect_in_sight(boxes, screen.box())
+  expect_apart(boxes)
 }
 
 test "in every place, a phone shows the land, the account and every control together" {
@@ -93,8 +90,7 @@ test "they stay in sight through a hint, a refusal, tax day and a win" {
 
 // The code of the last shire, under a name that's all one letter.
 fn widely_named(letter: Str) -> Text {
-  design = Design.of(tidied(Level { ..shires[11], title: letter.repeat(24) }))
-  (design else panic("it has a flaw")).code()
+  design_of(Level { ..shires[11], title: letter.repeat(24) }).code()
 }
 
 test "they stay in sight under the widest name, and while its link is shown" {
@@ -188,8 +184,7 @@ fn dearest_code() -> Text {
   var crops = List.filled(field_count, Crop.tulips)
   crops[8] = :lake
   islands = List.filled_by(5, row => Island(0, row, ["S#######"]))
-  design = Design.of(tidied(Level { ..shires[11], land: Land { crops }, islands }))
-  (design else panic("it has a flaw")).code()
+  design_of(Level { ..shires[11], land: Land { crops }, islands }).code()
 }
 
 // Each is the most that some part of the page has to hold.
@@ -246,13 +241,10 @@ test "every screen that's promised shows it all together, however crowded the pa
 }
 
 // Every island, sail and field is on the stage.
-fn expect_roster_clear(tab: BrowserTab, width: Int, height: Int) {
+fn expect_roster_clear(tab: BrowserTab, screen: Screen) {
   (stage, entries) = (tab.bounding_box(css(".stage")), tab.bounding_boxes(css(".roster button")))
-  expect not entries.is_empty()
-  for box in entries {
-    expect box.x >= 0.0 and box.x + box.width <= F64(width)
-    expect box.y >= 0.0 and box.y + box.height <= F64(height) and not box.overlaps(stage)
-  }
+  expect_in_sight(entries, screen.box())
+  for entry in entries { expect_apart([entry, stage]) }
 }
 
 test "on a sideways phone, the roster is in sight and covers no island" {
@@ -261,7 +253,7 @@ test "on a sideways phone, the roster is in sight and covers no island" {
   tab = open_game(has_touch: true, screen: screen, frame_rate: 2)
   for ending in ["shire=6", "shire=12", "shire=1&winds=W", "shire=11&winds=SNNWWW"] {
     follow(tab, ending)
-    expect_roster_clear(tab, screen.width, screen.height)
+    expect_roster_clear(tab, screen)
   }
 }
 
@@ -273,6 +265,6 @@ test "nor does it on a sideways phone of any size, with five islands or a verdic
   for _ in 0..12 {
     (width, height) = (667 + rng.below(300), 375 + rng.below(202))
     tab.resize(width, height)
-    expect_roster_clear(tab, width, height)
+    expect_roster_clear(tab, Screen { width, height })
   }
 }

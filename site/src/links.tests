@@ -1,13 +1,13 @@
 import test_tabs { BrowserTab, TabStorageArea, css, role, wait }
 import ./player {
-  account, blow, follow, handmade_lands, heading, in_atlas, news, open_game, total_crowns, travel,
+  account, blow, first_shire_key, follow, handmade_lands, heading, in_atlas, news, open_game,
+  total_crowns, travel,
 }
 import ./rules/samples { duck_pond_code, hopeless_code }
 
 with test_tabs
 
 const question = "Give up your game?"
-const first_key = `shadow-tax.game/{"shire":0}`
 
 test "a link opens its place in a new tab, and its ending leaves the address" {
   set_time_limit(120s)
@@ -158,21 +158,23 @@ test "a link's winds don't change an unfinished game, even after a reload" {
   (key, figures) = each(("right", [20, 0, 7]), ("h", [24, 0, 8]))
   tab = open_game()
   tab.press(key)
-  kept = tab.stored(:local, first_key)
+  kept = tab.stored(:local, first_shire_key)
   if each(true, false) { travel(tab, "2. Horseshoe Lake") }
   follow(tab, "shire=1&winds=EE")
   expect account(tab) == figures and tab.is_visible(question)
   tab.reload()
-  expect account(tab) == figures and kept is not none and tab.stored(:local, first_key) == kept
+  expect account(tab) == figures
+    and kept is not none
+    and tab.stored(:local, first_shire_key) == kept
 }
 
 test "nor do they change one that only this tab has, or only another" {
   set_time_limit(120s)
   (first, second) = (open_game(), open_game())
   blow(second, "E")
-  kept = second.stored(:local, first_key)
+  kept = second.stored(:local, first_shire_key)
   follow(first, "shire=1&winds=EE")
-  expect account(first) == [20, 0, 7] and first.stored(:local, first_key) == kept
+  expect account(first) == [20, 0, 7] and first.stored(:local, first_shire_key) == kept
 
   third = open_game()
   third.press("r")

@@ -1,7 +1,12 @@
 // Steps that the page tests share.
-import test_tabs { BrowserTab, TabStorageArea, TestColor, css, open_blank_tab, role, wait }
+import test_tabs {
+  BoundingBox, BrowserTab, TabStorageArea, TestColor, css, open_blank_tab, role, wait,
+}
 import ./picture/camera { Camera, Plane, Point }
 import ./picture/crops { color_of }
+
+// Where the browser keeps the first shire's game.
+pub const first_shire_key = `shadow-tax.game/{"shire":0}`
 
 pub data Screen { width: Int, height: Int, pixel_ratio: F64 = 1.0 }
 
@@ -34,6 +39,23 @@ pub fn open_game(
 
   wait(400ms)
   tab
+}
+
+pub fn Screen.box(self) -> BoundingBox {
+  BoundingBox { x: 0.0, y: 0.0, width: F64(@width), height: F64(@height) }
+}
+
+// Each box is wholly inside the frame, which is usually a screen's box.
+pub fn expect_in_sight(boxes: [BoundingBox], frame: BoundingBox) {
+  expect not boxes.is_empty()
+  for box in boxes {
+    expect box.x >= frame.x and box.x + box.width <= frame.x + frame.width
+    expect box.y >= frame.y and box.y + box.height <= frame.y + frame.height
+  }
+}
+
+pub fn expect_apart(boxes: [BoundingBox]) {
+  for i, box in boxes { expect not boxes[..i].any(other => other.overlaps(box)) }
 }
 
 pub fn ground_of(tab: BrowserTab) -> Plane {
@@ -73,13 +95,14 @@ pub fn blow(tab: BrowserTab, winds: Str) {
   }
 }
 
-pub fn tab_to(tab: BrowserTab, target: Str) {
+// Presses a key until the target has the focus.
+pub fn reach(tab: BrowserTab, target: Str, key: Str = "tab") {
   for _ in 0..30 {
-    tab.press("tab")
     if tab.is_focused(target) { return }
+    tab.press(key)
   }
 
-  panic("Tab doesn't reach it")
+  panic("the keys don't reach it")
 }
 
 // The bill, the treasury and the days left.
@@ -102,6 +125,12 @@ pub fn travel(tab: BrowserTab, label: Str) {
 pub fn travel_today(tab: BrowserTab) {
   tab.click(role(:button, "Atlas"))
   tab.click(css(".beyond span", text: "Today's land"))
+}
+
+pub fn press_forget(tab: BrowserTab, title: Str) {
+  tab.click("Atlas")
+  tab.click("Forget {title}")
+  tab.click("Close")
 }
 
 pub fn total_crowns(tab: BrowserTab) -> Text { in_atlas(tab, ".total").join("") }

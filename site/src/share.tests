@@ -1,7 +1,7 @@
 import random
 import test_tabs { BrowserTab, css, role }
 import ./player {
-  Screen, account, blow, follow, heading, news, open_game, shared_ending, tab_to, travel,
+  Screen, account, blow, follow, heading, news, open_game, reach, shared_ending, travel,
 }
 import ./rules/samples { duck_pond_code }
 
@@ -121,7 +121,7 @@ test "the keyboard can turn it on, and then play on" {
   tab = open_game()
   blow(tab, "E")
   tab.click(role(:button, "Share"))
-  tab_to(tab, role(:checkbox, choice))
+  reach(tab, role(:checkbox, choice))
   tab.press("space")
   expect ending_in(tab) == "shire=1&winds=E"
   blow(tab, "EE")

@@ -5,7 +5,7 @@ import ./picture/camera { Berth, Plane, Point }
 import ./picture/coins
 import ./picture/tokens
 import ./player {
-  account, blow, fields_where, follow, ground_of, open_game, shaded_fields, sharp_phone, tab_to,
+  account, blow, fields_where, follow, ground_of, open_game, reach, shaded_fields, sharp_phone,
   travel,
 }
 import ./rules/campaign { shires }
@@ -172,7 +172,7 @@ test "the west wind's preview has each sail where that wind then puts it, in sun
   wait(400ms)
   expect sunlit_sails(tab) == "7,2 4,3 7,4" and shaded_sails(tab) == "6,3 5,4"
 
-  if each(true, false) { tab.hover("Blow west") } else { tab_to(tab, "Blow west") }
+  if each(true, false) { tab.hover("Blow west") } else { reach(tab, "Blow west") }
   wait(400ms)
   expect sunlit_sails(tab) == "3,3 6,3 6,4" and shaded_sails(tab) == "6,2 5,4"
 

@@ -1,7 +1,5 @@
 import ./campaign { shires }
-import ./samples { duck_pond, duck_pond_code, island_at, random_design, square_at }
-
-fn design_of(level: Level) -> Design { Design.of(tidied(level)) else panic("it has a flaw") }
+import ./samples { design_of, duck_pond, duck_pond_code, island_at, random_design, square_at }
 
 // Links and saved crowns depend on these. If this fails, mend the code.
 test "a land has the code that it always has" {

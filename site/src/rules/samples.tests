@@ -52,6 +52,8 @@ pub fn island_at(names: Str) -> Island {
   Island { squares, sail: squares.first() }
 }
 
+pub fn design_of(level: Level) -> Design { Design.of(tidied(level)) else panic("it has a flaw") }
+
 pub const duck_pond = Level {
   title: "Duck Pond",
   advice: "",
@@ -73,8 +75,7 @@ pub const duck_pond_code = "AQgCExQJRHVjayBQb25kICAgICAgICAgICAgICAgICAgICEjICAA
 // Duck Pond with every field pasture and no lower island, whose bill can't fall below 3.
 pub fn hopeless_code() -> Text {
   land = Land { crops: List.filled(field_count, Crop.pasture) }
-  level = Level { ..duck_pond, land, islands: duck_pond.islands[..1] }
-  (Design.of(tidied(level)) else panic("it has a flaw")).code()
+  design_of(Level { ..duck_pond, land, islands: duck_pond.islands[..1] }).code()
 }
 
 // Grows each island a square at a time. At most one of them is the Crag.
@@ -92,8 +93,7 @@ pub fn random_design(seed: u16) -> Design {
   }
 
   title = List.filled_by(1 + rng.below(24), _ => ["a", "é", "湖", "🦆"][rng.below(4)]).join("")
-  level = Level { title, advice: "", days: 1 + rng.below(13), islands, land: random_land(seed) }
-  Design.of(tidied(level)) else panic("it has a flaw")
+  design_of(Level { title, advice: "", days: 1 + rng.below(13), islands, land: random_land(seed) })
 }
 
 // Its lowest island is four rows long and in the south, and the Castle shades D1 and E1.

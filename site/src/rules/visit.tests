@@ -1,6 +1,5 @@
 import time { Date }
-import ./design { Design, tidied }
-import ./samples { duck_pond, lowest_bill, random_design }
+import ./samples { design_of, duck_pond, lowest_bill, random_design }
 
 test "a bookmark survives being written as JSON" (bookmark: Bookmark) {
   expect json.try_decode<Bookmark>(json.encode(bookmark)) == bookmark
@@ -8,7 +7,7 @@ test "a bookmark survives being written as JSON" (bookmark: Bookmark) {
 
 test "a visit to each kind of place comes back from its bookmark" {
   leap_day = Date.of(2028, 2, 29) else panic("not a date")
-  pond = Design.of(tidied(duck_pond)) else panic("it has a flaw")
+  pond = design_of(duck_pond)
   place =
     each(Place.shire(11), Place.daily(leap_day), Place.uncharted(999_999_999), Place.handmade(pond))
   var visit = Visit.resume(Bookmark { place }) else panic("it can't be played")
@@ -21,7 +20,7 @@ test "a handmade land can be played just if some winds lower its bill, and for t
   seed: u16,
 ) {
   level = Level { ..random_design(seed).level, days: 1 + seed % 4 }
-  place = Place.handmade(Design.of(level) else panic("it has a flaw"))
+  place = Place.handmade(design_of(level))
   start = Kingdom { islands: level.islands }
   lowest = lowest_bill(level.land, start, level.days)
   expect Visit.begin(place)?.game.puzzle.treasury

@@ -1,8 +1,8 @@
 // From a blank draft to a land that's played and shared.
 import test_tabs { BrowserTab, css, role, wait }
 import ../player {
-  account, blow, follow, handmade_lands, heading, in_atlas, open_game, shared_ending, total_crowns,
-  travel, upright_phone,
+  account, blow, expect_in_sight, follow, handmade_lands, heading, in_atlas, open_game, reach,
+  shared_ending, total_crowns, travel, upright_phone,
 }
 import ../rules/samples { duck_pond_code, square_at }
 import ./drafter {
@@ -12,15 +12,6 @@ import ./drafter {
 with test_tabs
 
 const pond_survey = "The treasury is 1, and the navigator takes 6 days."
-
-fn reach(tab: BrowserTab, target: Str, key: Str = "tab") {
-  for _ in 0..30 {
-    if tab.is_focused(target) { return }
-    tab.press(key)
-  }
-
-  panic("the keys don't reach it")
-}
 
 fn push(tab: BrowserTab, target: Str, key: Str = "tab") {
   reach(tab, target, key: key)
@@ -85,11 +76,8 @@ fn tap_in(tab: BrowserTab, tool: Str, names: Str) {
 fn tap_to_ask(tab: BrowserTab, button: Str) -> List<Text> {
   tab.tap(button)
   wait(200ms)
-  for box in tab.bounding_boxes(css(".workshop header button, .fields, .survey")) {
-    expect box.x >= 0.0 and box.x + box.width <= 375.0
-    expect box.y >= 0.0 and box.y + box.height <= 667.0
-  }
-
+  boxes = tab.bounding_boxes(css(".workshop header button, .fields, .survey"))
+  expect_in_sight(boxes, upright_phone.box())
   report(tab)
 }
 

@@ -1,5 +1,8 @@
 import test_tabs { BrowserTab, css, wait }
-import ../player { account, blow, handmade_lands, heading, open_game, sideways_phone, travel }
+import ../player {
+  account, blow, expect_apart, expect_in_sight, handmade_lands, heading, open_game, sideways_phone,
+  travel,
+}
 import ../rules/samples { duck_pond_code }
 import ./drafter { apply, ask, enter, open_on_duck_pond, raise, report, summary, undo }
 
@@ -93,15 +96,11 @@ test "a copy of the longest shire surveys as it does, and so does a far larger s
 fn expect_in_sight_sideways(tab: BrowserTab) {
   // Whatever is outside the bench has been scrolled away.
   bench = tab.bounding_box(css(".bench"))
-  for box in tab.bounding_boxes(css(".tools label, .fields, .tip")) {
-    expect box.y >= bench.y and box.y + box.height <= bench.y + bench.height
-  }
+  expect_in_sight(tab.bounding_boxes(css(".tools label, .fields, .tip")), bench)
 
   boxes = tab.bounding_boxes(css(".tools label, .fields, .tip, .survey p, .survey button"))
-  for i, box in boxes {
-    expect box.x >= 0.0 and box.x + box.width <= 844.0 and box.y + box.height <= 390.0
-    expect not boxes[..i].any(other => other.overlaps(box))
-  }
+  expect_in_sight(boxes, sideways_phone.box())
+  expect_apart(boxes)
 }
 
 test "a phone held sideways shows the tools, the whole map, an answer, Survey and Play together" {
