@@ -24,7 +24,7 @@ test "pointing at a wind outlines the shadow that it would leave" {
   expect color_over(tab, 3.0, 6.0).a == 0
 }
 
-test "tabbing to a wind outlines its shadow too, until the focus moves on" {
+test "tabbing to a wind outlines its shadow, until the focus moves on" {
   tab = open_game()
   reach(tab, "Blow south")
   expect color_over(tab, 3.0, 6.0).a == 255

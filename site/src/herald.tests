@@ -40,7 +40,7 @@ test "a notice is in sight and clear of Undo, on any screen and however far it's
   expect_in_sight([tab.bounding_box(css(".ledger tr:last-child td:last-child"))], screen.box())
 }
 
-test "one crown in each shire is enough for the toast" {
+test "one crown in each shire is enough for the farmers' toast" {
   tab = open_game()
   crowns = List.filled_by(11, index => `[{"shire":` + "{index + 1}" + "},1]").join(",")
   tab.store(:local, "shadow-tax.honors", `{"best":[` + crowns + "]}")

@@ -15,16 +15,6 @@ import ./rules/samples { design_of }
 
 with test_tabs
 
-test "Undo can be pressed on a phone without scrolling" {
-  (width, height) = each((375, 667), (844, 390))
-  tab = open_game()
-  tab.resize(width, height)
-  travel(tab, "12. The Great Audit")
-  blow(tab, "S")
-  undo = tab.bounding_box("Undo")
-  expect tab.bounding_box(css(".masthead")).y == 0.0 and undo.y + undo.height <= F64(height)
-}
-
 const phones = [upright_phone, sideways_phone]
 
 // The coins are readable on a land that fills a screen 360 pixels wide. The two phones have room
@@ -72,7 +62,7 @@ test "in every place, a phone shows the land, the account and every control toge
 }
 
 // The first shire has the longest advice.
-test "they stay in sight through a hint, a refusal, tax day and a win" {
+test "a phone keeps the land and controls in sight through a hint, a refusal, tax day and a win" {
   set_time_limit(120s)
   screen = each(phones)
   tab = open_game(has_touch: each(true, false), screen: screen, frame_rate: 2)
@@ -93,7 +83,7 @@ fn widely_named(letter: Str) -> Text {
   design_of(Level { ..shires[11], title: letter.repeat(24) }).code()
 }
 
-test "they stay in sight under the widest name, and while its link is shown" {
+test "a phone keeps the land and controls in sight under the widest name, and with its link shown" {
   set_time_limit(180s)
   screen = each(phones)
   tab = open_game(has_touch: each(true, false), screen: screen, frame_rate: 2)
@@ -106,7 +96,7 @@ test "they stay in sight under the widest name, and while its link is shown" {
   }
 }
 
-test "they stay in sight while a link with winds is shown" {
+test "a phone keeps the land and controls in sight while a link with winds is shown" {
   set_time_limit(180s)
   screen = each(phones)
   tab = open_game(has_touch: true, screen: screen, frame_rate: 2)
@@ -124,7 +114,7 @@ test "they stay in sight while a link with winds is shown" {
 }
 
 // The last shire has the widest roster.
-test "a refused link's notice covers none of them" {
+test "on a phone, a refused link's notice covers neither the land nor any control" {
   set_time_limit(120s)
   screen = each(phones)
   tab = open_game(has_touch: true, screen: screen, frame_rate: 2)
@@ -229,7 +219,7 @@ fn crowd(tab: BrowserTab, crowding: Crowding) -> Text {
   }
 }
 
-test "every screen that's promised shows it all together, however crowded the page is" {
+test "every promised screen shows the land and controls together, however crowded the page is" {
   set_time_limit(600s)
   tab = open_game(has_touch: each(true, false), screen: upright_phone, frame_rate: 2)
   helm = crowd(tab, each(Crowding.all))
@@ -257,7 +247,7 @@ test "on a sideways phone, the roster is in sight and covers no island" {
   }
 }
 
-test "nor does it on a sideways phone of any size, with five islands or a verdict" {
+test "the roster covers no island on a sideways phone of any size, with five islands or a verdict" {
   set_time_limit(180s)
   var rng = random.new(5)
   tab = open_game(has_touch: each(true, false), screen: sideways_phone, frame_rate: 2)

@@ -75,7 +75,7 @@ test "a link that's refused says so, and changes nothing else" {
   expect account(other) == [20, 0, 7] and storage_of(other) == stored
 }
 
-test "any other ending is ignored" {
+test "an address whose ending isn't a link's is ignored" {
   tab = open_game("/#shires=2")
   expect account(tab) == [24, 0, 8] and tab.address() == "/#shires=2"
   expect tab.count(css(".toast")) == 0
@@ -168,7 +168,7 @@ test "a link's winds don't change an unfinished game, even after a reload" {
     and tab.stored(:local, first_shire_key) == kept
 }
 
-test "nor do they change one that only this tab has, or only another" {
+test "a link's winds don't change an unfinished game that only this tab has, or only another" {
   set_time_limit(120s)
   (first, second) = (open_game(), open_game())
   blow(second, "E")
@@ -183,7 +183,7 @@ test "nor do they change one that only this tab has, or only another" {
   expect account(second) == [20, 0, 7]
 }
 
-test "nor one that only an earlier release's bookmark has" {
+test "a link's winds don't change a game that only an earlier release's bookmark has" {
   (area, key) = each(
     (TabStorageArea.local, "shadow-tax.bookmark"),
     (TabStorageArea.session, "shadow-tax.tab-bookmark"),
@@ -224,7 +224,7 @@ test "an unfinished game is given up for a link's winds only if the player says 
   expect tab.texts(css(".verdict p")) == ["You took 6 days, with no hints. The navigator took 6."]
 }
 
-test "the question goes with the next link, and the game stays" {
+test "the question about giving up a game goes with the next link, and the game stays" {
   set_time_limit(120s)
   tab = open_game()
   blow(tab, "E")
@@ -295,7 +295,7 @@ test "the atlas and a plain link give the place's game, unless the tab has one o
   expect account(tab) == figures
 }
 
-test "the game shows behind the question, though another dialog was open" {
+test "a game shows behind the question about giving it up, though another dialog was open" {
   set_time_limit(120s)
   tab = open_game()
   blow(tab, "E")

@@ -23,7 +23,7 @@ test "Share copies and shows a link that names the place alone, and opens it in 
   expect heading(friend) == heading(tab) and account(friend) == start
 }
 
-test "the link goes with the next wind, hint or place, or when it's hidden" {
+test "Share's link goes with the next wind, hint or place, or when it's hidden" {
   set_time_limit(120s)
   tab = open_game()
   for step in 0..4 {
@@ -40,7 +40,7 @@ test "the link goes with the next wind, hint or place, or when it's hidden" {
   }
 }
 
-test "an arrow key in the link calls no wind" {
+test "an arrow key in Share's link calls no wind" {
   tab = open_game()
   expect shared_ending(tab) == "shire=1"
   tab.press_in("Link", "right")
@@ -75,7 +75,7 @@ test "With my winds adds those that weren't undone, and takes them off again" {
   expect account(open_game("/#{ending}", browser: "friend")) == [23, 3, 9]
 }
 
-test "it's offered only while the game has a wind and isn't paid, and is off each time" {
+test "With my winds is offered only while the game has a wind and isn't paid, and is off each time" {
   set_time_limit(120s)
   tab = open_game()
   tab.press("h")
@@ -88,7 +88,7 @@ test "it's offered only while the game has a wind and isn't paid, and is off eac
   expect shared_ending(tab) == "shire=1" and not tab.is_visible(choice)
 }
 
-test "a friend gets the position in each other kind of place, and can send it on" {
+test "a friend gets the position in a handmade, uncharted or daily land, and can send it on" {
   set_time_limit(180s)
   tab = open_game("/#land={duck_pond_code}")
   blow(tab, "ES")
@@ -117,7 +117,7 @@ test "a position on tax day can be sent" {
   expect account(tab) == [20, 0, 1]
 }
 
-test "the keyboard can turn it on, and then play on" {
+test "the keyboard can turn on With my winds, and then play on" {
   tab = open_game()
   blow(tab, "E")
   tab.click(role(:button, "Share"))

@@ -21,7 +21,7 @@ test "the coins add up to the bill on each day of each shire" {
   for kingdom in puzzle.solution.stops { expect_coins_to_be_the_bill(puzzle.land, kingdom) }
 }
 
-test "the far corners get their coins too" {
+test "the map's four corners get their coins" {
   corners = [(0, 0), (8, 0), (0, 6), (8, 6)].map(((x, y)) => Island(x, y, ["#"]))
   expect_coins_to_be_the_bill(shires[0].land, Kingdom { islands: corners })
 }

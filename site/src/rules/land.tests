@@ -23,7 +23,7 @@ test "a field under three islands is billed once" {
   expect farm.charge(kingdom, :pasture) == Charge { crop: :pasture, fields: 0, coins: 0 }
 }
 
-test "the far corners are billed too" {
+test "the map's four corners are billed" {
   expect farm.bill(Kingdom { islands: [Island(0, 6, ["S"]), Island(8, 6, ["#"])] }) == 8
   expect farm.crop_at(Square { x: 8, y: 6 }) == :tulips
 }

@@ -73,7 +73,7 @@ test "an ending that's malformed or out of range is broken" {
   expect link_of(ending) == :broken
 }
 
-test "any other ending isn't a link" {
+test "an ending that names no kind of place isn't a link" {
   expect link_of(each("", "top", "shire", "shires=1", "Shire=1", "=1", "x=shire=1")) == :other
   expect link_of(each("winds=E", "shire&winds=E", "&shire=1", "winds=E&shire=1")) == :other
 }

@@ -59,7 +59,7 @@ test "islands are put in order by dragging or by the keys, and the choice follow
   expect account(tab) == [20, 0, 7]
 }
 
-test "there's no sixth island" {
+test "the workshop adds no sixth island" {
   tab = open_workshop()
   for _ in 0..6 { tab.press_in("Add an island", "enter") }
 
