@@ -200,3 +200,59 @@ test "a tab that only looks at its own game doesn't put it in place of a later o
     expect account(tab) == [18, 0, 6]
   }
 }
+
+// Most winds are the ones that a hint would give, since random ones would hardly ever win.
+test "through any play and reloads, the page shows the game and the crowns of a plain model" {
+  set_time_limit(180s)
+  var rng = random.new(each(1, 2, 3))
+  tab = open_game()
+  var shire = 0, model = Game(shires[0].puzzle()), was_hinted = false, best = [0, 0, 0]
+  var left = List.filled_by(3, index => (Game(shires[index].puzzle()), false))
+  for _ in 0..100 {
+    match rng.below(20) {
+      0 => {
+        is_paid = model.outcome() == :paid
+        left[shire] = if is_paid { (Game(model.puzzle), false) } else { (model, was_hinted) }
+        shire = (shire + 1 + rng.below(2)) % 3
+        travel(tab, "{shire + 1}. {shires[shire].title}")
+        (model, was_hinted) = left[shire]
+      }
+      1 => {
+        tab.press("r")
+        model.rewind_to(0)
+        was_hinted = false
+      }
+      2 => {
+        tab.press("h")
+        if model.outcome() != :paid { was_hinted = true }
+      }
+      3 | 4 | 5 => tab.reload()
+      6 | 7 => {
+        tab.press("z")
+        model.rewind_to(max(model.days_used() - 1, 0))
+      }
+      else => {
+        is_advised = rng.below(8) > 0
+        wind = match hint_for(model) {
+          some(:blow(advised)) if is_advised => advised
+          else => rng.choice(Wind.all) else panic("no winds")
+        }
+
+        blow(tab, wind.name.upper_ascii()[..1])
+        _ = model.call(wind)
+      }
+    }
+
+    best[shire] = max(best[shire], model.crowns(was_hinted))
+    expect tab.texts(css(".brief h2")) == [shires[shire].title]
+    expect account(tab) == [model.bill(), model.puzzle.treasury, model.days_left()]
+    expect tab.count(css(".verdict .won")) == model.crowns(was_hinted)
+    expect tab.count(css(".bill.fits")) == if model.outcome() == :paid { 1 } else { 0 }
+  }
+
+  expect best.sum() > 0  // Otherwise this walk would show nothing about crowns.
+  tab.click("Atlas")
+  for index, crowns in best {
+    expect tab.count(css(".place:nth-child({index + 1}) .won")) == crowns
+  }
+}
