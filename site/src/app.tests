@@ -15,6 +15,18 @@ test "each wind spends a day, and leads to the bill that its button promised" {
   expect tab.count(css(".calendar i")) == 8 and tab.count(css(".calendar .spent")) == 1
 }
 
+test "the README's example runs as shown" {
+  tab = open_game()
+  expect account(tab) == [24, 0, 8] and news(tab) == village_is_shaded
+  for (wind, bill) in [("E", 20), ("E", 18), ("E", 13), ("E", 11), ("N", 3), ("N", 0)] {
+    blow(tab, wind)
+    expect account(tab)[0] == bill
+  }
+
+  expect tab.is_visible("Paid in full!") and tab.count(css(".verdict .won")) == 3
+  expect tab.is_visible("Next shire")
+}
+
 test "a button promises a bill of nothing where the wind would park the kingdom on the lake" {
   tab = open_game()
   blow(tab, "EEEEN")
