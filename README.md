@@ -37,12 +37,12 @@ Next shire takes you on, and the atlas has every other place to play.
 - A wind that would carry an island off the map is refused, and costs no day.
 - Each shaded field is billed once. A lake is free, pasture costs 1 coin, wheat 2, an orchard 3 and tulips 5.
 - The treasury is the lowest bill that the navigator can reach by tax day. You win as soon as the bill fits it.
-- A win earns a crown, another for being as quick as the navigator, and another for taking no hint. Each place counts its best win.
+- A win earns a crown, another for being as quick as the navigator, and another for taking no hint. The browser keeps your best win in each place.
 - A hint is the first wind of a shortest way to pay in time, or else the fewest winds to undo before there's one. Undo is free, even on tax day, but it doesn't forgive a hint. Restart does, and is final.
 
 ### Places
 
-Each of the twelve shires starts in debt, and allows two days more than the navigator takes. Their crowns are the 36 that the atlas counts.
+Each of the twelve shires starts in debt, and allows two days more than the navigator takes. The atlas counts their 36 crowns.
 
 There's also a new land each day, from your own midnight, and as many uncharted lands as you like. Each of these made-up lands starts in debt, allows 8 to 10 days, and takes at least five winds. A date or a seed always keeps its land, even one that has fewer than two spare days.
 
@@ -68,9 +68,9 @@ Make a land, in the atlas, opens the workshop and your one draft. Survey asks th
 - Each sail is on its own island, and at most one island has none.
 - The navigator can lower its bill by tax day.
 
-A blank draft has no name. The workshop offers only 1 to 13 days and five islands, and lets you draw any other flaw. A sail stays where it was put, even if its square is removed. An edit drops the survey, and calls off one that's under way. A name that's typed in one go is one edit. All tabs share the draft, and an edit in one clears the others' Undo. The workshop's keys don't reach the game behind it, and no drawing changes an unfinished game or any crowns.
+A blank draft has no name. The workshop offers only 1 to 13 days and five islands, and lets you draw any other flaw. A sail stays where it was put, even if its square is removed. An edit drops the survey, and calls off one that's under way. A name that's typed in one go is one edit. The browser keeps the draft for all tabs, and an edit in one clears the others' Undo. The workshop's keys don't reach the game behind it, and no drawing changes an unfinished game or any crowns.
 
-A handmade land is a place like any other. Two are one place just if they have the same name, days and fields, and the same islands in the same order. The atlas lists those that you've been to, last added first, and going back to one doesn't move it. Forget drops the land with its game. If another tab is playing that land, it's listed again when that tab changes its game.
+A handmade land is a place like any other, though its crowns aren't among the 36. Two are one place just if they have the same name, days and fields, and the same islands in the same order. The atlas lists those that you've been to, last added first, and going back to one doesn't move it. Forget drops the land with its game. If another tab is playing that land, it's listed again when that tab changes its game.
 
 ### Links
 
@@ -98,7 +98,7 @@ No link takes a crown away, or changes an unfinished game unless you agree. What
 - A shaded field shows the color of each island over it and of no other, in stripes where there are several. It has a coin for its rate, and a token marks each sail. Once the islands are at rest, no island hangs over a field, and every coin and token shows whole. The picture comes back if the browser wipes it.
 - Pointing at a wind previews it on the land. The keyboard can mark whatever the pointer can.
 - The game fits any upright screen from 360x553 up, and any sideways one from 667x375 up, with or without touch. The whole land, the roster of islands, the account, the winds, Undo, Restart and Hint are in sight together. The coins are never smaller than on a land that fills 360 pixels.
-- A verdict takes the place of the winds, and on an upright screen of the roster too. Share's link, With my winds and a refused link's notice cover neither the land nor a control.
+- A verdict takes the place of the winds, and on an upright screen of the roster too. Share's link, With my winds and a refused link's notice cover none of what has to be in sight.
 - A hint or a refusal stays in sight on a small screen, and takes the place of Share's link each time that it's given.
 - On an upright screen that's under 628 pixels high, the land's advice goes at the foot of the page. The sky is shorter there, and Share's link covers a strip of it.
 - On a sideways phone the roster is beside the picture. On a sideways screen that's over 900 pixels wide and 576 high it lies over the sky, and can cover an island in the west.
