@@ -16,7 +16,7 @@ pub fn Logbook.add(edit self, design: Design) {
     or (@turns.get(design) is some(turn) and every _, earlier in old @turns { earlier < turn })
 
   if @turns.has(design) { return }
-  @turns[design] = turn_after(@turns.values())
+  @turns[design] = turn_after(@turns, turn => turn)
 }
 
 pub fn Logbook.last_added_first(self) -> List<Design> {

@@ -133,7 +133,7 @@ pub fn Shelf.take_in(edit self, entry: Entry) {
 fn Shelf.next_turn(self) -> Int {
   claim every _, entry in @entries { entry.turn < result }
 
-  turn_after(@entries.map((_, entry) => entry.turn))
+  turn_after(@entries, entry => entry.turn)
 }
 
 spec fn differ_only_at(before: Shelf, after: Shelf, changed: Place) -> Bool {
